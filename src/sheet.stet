@@ -1,0 +1,116 @@
+// Reads the shop's flat list. Cells are kept as text, so a price or a quantity is never rounded or
+// rewritten.
+import csv
+import unicode
+
+pub data Row { number: Size, cells: List<Text> }  // The number is the one a spreadsheet shows.
+
+// Items are shared, since they're regrouped several times and never changed.
+pub type Item = Frozen<Row>
+
+// The names of the columns that every list needs.
+pub data Headings {
+  sku: Text = "sku",
+  style: Text = "style",
+  price: Text = "price",
+  quantity: Text = "quantity",
+}
+
+// The positions of those columns.
+pub data Layout { sku: Size, style: Size, price: Size, quantity: Size }
+
+pub data Sheet { columns: List<Text>, layout: Layout, items: List<Item>, separator: csv.Separator }
+
+pub type Problem =
+  | empty
+  | missing_column(Text)
+  | repeated_column(Text)
+  | shared_column
+  | wrong_cell_count(row: Size, found: Size, expected: Size)
+  | blank_sku(row: Size)
+  | repeated_sku(row: Size, sku: Text, first_row: Size)
+
+Problem is Shown {
+  fn text(self) -> Text {
+    match self {
+      :empty => "there's no header row"
+      :missing_column(name) => "there's no column called \"{name}\""
+      :repeated_column(name) => "two columns are called \"{name}\""
+      :shared_column => "the stock code, style, price and quantity each need their own column"
+      :wrong_cell_count(row, found, expected) =>
+        "row {row} has {found.with_noun("cell", "cells")}, but the header has {expected}"
+      :blank_sku(row) => "row {row} has no stock code"
+      :repeated_sku(row, sku, first_row) =>
+        "row {row} repeats the stock code \"{sku}\" from row {first_row}"
+    }
+  }
+}
+
+pub fn is_blank(cell: Str) -> Bool { unicode.trim(cell).is_empty() }
+
+pub fn find_column(columns: [Text], name: Str) -> Size? {
+  key = unicode.name_key(name)
+  columns.find_where(column => unicode.name_key(column) == key)
+}
+
+pub fn required_column(columns: [Text], name: Str) -> Size {
+  find_column(columns, name) else fail Problem.missing_column(name)
+}
+
+pub fn Layout.positions(self) -> List<Size> { [@sku, @style, @price, @quantity] }
+
+fn read_layout(columns: [Text], headings: Headings) -> Layout {
+  var seen = Set<Text>()
+  for column in columns {
+    if is_blank(column) { continue }  // Spreadsheets often export a few nameless columns.
+    if not seen.add(unicode.name_key(column)) { fail Problem.repeated_column(column) }
+  }
+
+  layout = Layout {
+    sku: required_column(columns, headings.sku),
+    style: required_column(columns, headings.style),
+    price: required_column(columns, headings.price),
+    quantity: required_column(columns, headings.quantity),
+  }
+
+  if Set.of(layout.positions()).size < 4 { fail Problem.shared_column }
+  layout
+}
+
+fn refuse_bad_skus(items: [Item], column: Size) {
+  // A list is only accepted if no two of its items have the same stock code.
+  claim if succeeds {
+    every i in 0..items.size {
+      every j in 0..i { items[j].cells[column] != items[i].cells[column] }
+    }
+  }
+
+  var first_rows = Map<Text, Size>()
+  for item in items {
+    sku = unicode.trim(item.cells[column])
+    if sku.is_empty() { fail Problem.blank_sku(item.number) }
+    if first_rows.get(sku) is some(first) { fail Problem.repeated_sku(item.number, sku, first) }
+    first_rows[sku] = item.number
+  }
+}
+
+pub fn read(text: Str, headings: Headings = Headings {}) -> Sheet {
+  separator = csv.guess_separator(text.trim_start().cut('\n').0)
+  var reader = csv.reader(text, separator)
+  if not reader.next() { fail Problem.empty }
+  columns = copy reader.row
+  layout = read_layout(columns, headings)
+
+  var items = List<Item>()
+  while reader.next() {
+    if reader.row.all(cell => is_blank(cell)) { continue }
+    if reader.row.size != columns.size {
+      fail Problem.wrong_cell_count(reader.row_number, reader.row.size, columns.size)
+    }
+
+    items.push(Frozen.of(Row { number: reader.row_number, cells: reader.row }))
+  }
+
+  refuse_bad_skus(items, layout.sku)
+  Sheet { columns, layout, items, separator }
+}

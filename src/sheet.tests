@@ -1,0 +1,37 @@
+const header = "sku,style,price,quantity\n"
+
+test "columns are found in any order and case, and cells are kept as written" {
+  sheet = read("\u{feff}Price, SKU ,Color,Quantity,Style\r\n9.50,007,\"Red, dark\",-2,Tee\r\n")
+  expect sheet.layout == Layout { sku: 1, style: 4, price: 0, quantity: 3 }
+  expect sheet.items.size == 1
+  expect sheet.items[0].cells == ["9.50", "007", "Red, dark", "-2", "Tee"]
+}
+
+test "columns can have other names, and be separated by semicolons" {
+  headings = Headings { sku: "Nr", style: "Modell", price: "Preis", quantity: "Menge" }
+  sheet = read("Nr;Modell;Preis;Menge\n1;Hemd;9,50;3\n", headings)
+  expect sheet.separator == ';'
+  expect sheet.items[0].cells[2] == "9,50"
+}
+
+test "empty rows and nameless columns are allowed" {
+  sheet = read("sku,style,price,quantity,,\n\n,, ,,,\nA,Tee,1,1,,x\n")
+  expect sheet.items.map(item => item.number) == [4]
+}
+
+test "a bad header is refused" {
+  expect read("") fails Problem.empty
+  expect read("sku,style,price\n") fails Problem.missing_column("quantity")
+  expect read("sku,style,price,quantity,Size,size\n") fails Problem.repeated_column("size")
+  expect read(header, Headings { style: "sku" }) fails Problem.shared_column
+}
+
+test "a bad row is refused" {
+  expect read("{header}A,Tee,1\n") fails Problem.wrong_cell_count(2, 3, 4)
+  expect read("{header}A,Tee,1,000,1\n") fails Problem.wrong_cell_count(2, 5, 4)
+  expect read("{header} ,Tee,1,1\n") fails Problem.blank_sku(2)
+  expect read("{header}A,Tee,1,1\nA ,Cap,2,2\n") fails Problem.repeated_sku(3, "A", 2)
+  expect read("{header}A,\"Tee,1,1\n") fails csv.ParseError { .. }
+}
+
+expect read("{header}a,Tee,1,1\nA,Tee,1,1\n").items.size == 2
