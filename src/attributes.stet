@@ -1,0 +1,94 @@
+// Decides which columns may become options, and which of them a shopper would rather choose by.
+import unicode
+import ./partition { Partition }
+import ./sheet { Item, Sheet }
+
+// Columns are named here as `plain_name` gives them. The first list is in order of preference.
+const familiar_names: List<Text> = [
+  "color", "colour", "size", "material", "flavor", "flavour", "scent", "finish", "pattern", "fit",
+  "length", "width",
+]
+
+// These describe an item, but nobody picks from a menu of them.
+const detail_names: List<Text> = [
+  "title", "name", "description", "notes", "id", "barcode", "upc", "ean", "gtin", "isbn", "mpn",
+  "image", "image url", "url", "cost", "msrp", "sale price", "compare at price",
+]
+
+// The columns that the user named.
+pub data Wishes { prefer: List<Text> = [], carry: List<Text> = [] }
+
+pub data Attribute { column: Size, name: Text, rank: Rank }
+
+// A lower rank makes a better option. Attributes of equal rank go by their order in the file.
+pub data Rank { tier: Tier, place: Size = 0 }
+
+pub type Tier = preferred | familiar | ordinary | last_resort
+
+pub fn Rank.key(self) -> (Int, Int) { (Int(@tier), @place) }
+
+pub type Conflict = required(Text) | carried(Text)
+
+Conflict is Shown {
+  fn text(self) -> Text {
+    match self {
+      :required(name) => "\"{name}\" is the stock code, style, price or quantity, not an attribute"
+      :carried(name) => "\"{name}\" can't be both preferred and carried"
+    }
+  }
+}
+
+// Items are alike if their cells differ only in case or in the spaces around them.
+pub fn values_in(items: [Item], column: Size) -> Partition {
+  Partition.by(items.size, at => unicode.name_key(items[at].cells[column]))
+}
+
+fn plain_name(column: Str) -> Text { unicode.name_key(column).replace("_", " ").replace("-", " ") }
+
+// A column that never repeats a value is probably some kind of serial number.
+fn never_repeats(items: [Item], column: Size) -> Bool {
+  var seen = Set<Text>()
+  for item in items {
+    value = unicode.name_key(item.cells[column])
+    if not value.is_empty() and not seen.add(value) { return false }
+  }
+
+  true
+}
+
+// Returns none for a column that isn't an attribute unless the user says so.
+fn usual_rank(list: Sheet, column: Size) -> Rank? {
+  name = plain_name(list.columns[column])
+  if name.is_empty() or detail_names.has(name) { return none }
+  if familiar_names.find(name) is some(place) { return Rank { tier: :familiar, place } }
+
+  // A weight is usually there for shipping, though it's how one picks a dumbbell.
+  is_weight = name.words().any(word => word == "weight" or word == "grams")
+  Rank {
+    tier: if is_weight or never_repeats(list.items, column) { :last_resort } else { :ordinary },
+  }
+}
+
+// Returns the sheet's attributes, with the best options first.
+pub fn ranked(list: Sheet, wishes: Wishes) -> List<Attribute> {
+  required = list.layout.positions()
+  carried = wishes.carry.map(name => sheet.required_column(list.columns, name))
+  preferred = wishes.prefer.map(name => sheet.required_column(list.columns, name))
+  for column in preferred {
+    if required.has(column) { fail Conflict.required(list.columns[column]) }
+    if carried.has(column) { fail Conflict.carried(list.columns[column]) }
+  }
+
+  var attributes = List<Attribute>()
+  for column, name in list.columns {
+    if required.has(column) or carried.has(column) { continue }
+    rank = match preferred.find(column) {
+      some(place) => Rank { tier: :preferred, place }
+      none => usual_rank(list, column) else continue
+    }
+
+    attributes.push(Attribute { column, name: unicode.trim(name), rank })
+  }
+
+  attributes.sorted_by(attribute => attribute.rank.key())
+}

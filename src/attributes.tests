@@ -1,0 +1,24 @@
+const text = """
+  sku,style,price,quantity,Serial,Weight (g),Plug,Title,Image_URL,Size,,Color,Volts
+  A,Lamp,1,1,x1,200,EU,Lamp,a.png,S,,Red,230
+  B,Lamp,1,1,x2,200,EU,Lamp,b.png,M,,Red,230
+  """
+
+fn names(wishes: Wishes) -> List<Text> {
+  ranked(sheet.read(text), wishes).map(attribute => attribute.name)
+}
+
+test "familiar attributes come first, and details aren't attributes" {
+  expect names(Wishes {}) == ["Color", "Size", "Plug", "Volts", "Serial", "Weight (g)"]
+}
+
+test "the user's wishes override that" {
+  expect names(Wishes { prefer: ["volts", "title"], carry: ["color", "serial"] })
+    == ["Volts", "Title", "Size", "Plug", "Weight (g)"]
+}
+
+test "wishes that can't be met are refused" {
+  expect names(Wishes { carry: ["Hue"] }) fails sheet.Problem.missing_column("Hue")
+  expect names(Wishes { prefer: ["price"] }) fails Conflict.required("price")
+  expect names(Wishes { prefer: ["plug"], carry: ["PLUG"] }) fails Conflict.carried("Plug")
+}
