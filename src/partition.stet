@@ -46,6 +46,16 @@ pub fn Partition.follows_from(self, other: Partition) -> Bool {
   true
 }
 
+// Returns the position of each class's first item.
+pub fn Partition.first_members(self) -> List<Size> {
+  var firsts = List<Size>()
+  for at, class in @classes {
+    if class == firsts.size { firsts.push(at) }
+  }
+
+  firsts
+}
+
 // Returns the items of each class, in their order.
 pub fn Partition.groups<T: Copy>(self, items: [T]) -> List<List<T>> {
   require items.size == @classes.size

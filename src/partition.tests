@@ -4,6 +4,7 @@ fn of(keys: [Int]) -> Partition { Partition.by(keys.size, at => keys[at]) }
 
 expect of([7, 3, 7, 9]).classes == [0, 1, 0, 2]
 expect of([7, 3, 7, 9]).groups([1, 2, 3, 4]) == [[1, 3], [2], [4]]
+expect of([7, 3, 7, 9]).first_members() == [0, 1, 3]
 expect Partition.whole(0).count == 0
 
 test "partitions agree with comparing every pair" (rows: List<(Few, Few)>) {

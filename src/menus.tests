@@ -1,0 +1,40 @@
+import ./attributes
+import ./samples { grid, one_style }
+
+// Returns a line for each option.
+fn shown(columns: Str, rows: [Text], limits: Limits = Limits {}) -> List<Text> {
+  list = one_style(columns, rows)
+  choice = varying.choose(list.items, attributes.ranked(list, attributes.Wishes {}))
+  var renamed = List<Renamed>()
+  options(arrange(choice.kept, limits), list.items, edit renamed)
+    .map(option => "{option.name}: {option.labels.join(", ")}")
+}
+
+test "menus and their values keep the file's order and its first spelling" {
+  expect shown("Size,Color", ["S, Red", "M,red", "s,Blue", ",Blue"])
+    == ["Size: S, M, Not specified", "Color: Red, Blue"]
+}
+
+test "the shortest menus are combined, and in a tie the less familiar ones" {
+  rows = grid([["Red", "Blue"], ["S", "M", "L"], ["Slim", "Wide"], ["Zip", "Tie"]])
+  expect shown("Color,Size,Fit,Closure", rows) == [
+    "Color: Red, Blue",
+    "Size: S, M, L",
+    "Fit / Closure: Slim / Zip, Slim / Tie, Wide / Zip, Wide / Tie",
+  ]
+}
+
+test "a combined menu has only what was sold" {
+  expect shown("Color,Size", ["Red,S", "Red,M", "Blue,S"], Limits { max_options: 1 })
+    == ["Color / Size: Red / S, Red / M, Blue / S"]
+}
+
+test "labels and names that would look the same are numbered" {
+  expect shown("X,Y", ["a / b,c", "a,B / c", "a,c"], Limits { max_options: 1 })
+    == ["X / Y: a / b / c, a / B / c (2), a / c"]
+  expect shown("Size", ["not specified", ""]) == ["Size: not specified, Not specified (2)"]
+
+  rows = grid([["1", "2"], ["1", "2"], ["1", "2"]])
+  expect shown("X / Y,X,Y", rows, Limits { max_options: 2 }).map(line => line.cut(':').0)
+    == ["X / Y", "X / Y (2)"]
+}

@@ -1,0 +1,34 @@
+// Hands out names that a storefront can tell apart, even if it ignores case.
+import unicode
+
+pub type Names { taken: Set<Text>, last_numbers: Map<Text, Int> }
+
+pub fn Names.new() -> Names { Names { taken: Set(), last_numbers: Map() } }
+
+pub spec fn Names.is_taken(self, name: Text) -> Bool { @taken.has(unicode.name_key(name)) }
+
+// Returns `wanted` if it's free, and otherwise the first free name that `numbered` makes from 2 on.
+pub fn Names.reserve(edit self, wanted: Str, numbered: fn(Int) -> Text) -> Text {
+  // No name is handed out twice.
+  claim not (old self).is_taken(result) and @is_taken(result)
+  claim every name: Text {
+    if (old self).is_taken(name) { @is_taken(name) }
+  }
+
+  var name: Text = wanted
+  while @taken.has(unicode.name_key(name)) {
+    edit number = @last_numbers.get_or_insert(unicode.name_key(wanted), 1)
+    number += 1
+    name = numbered(number)
+  }
+
+  @taken.add(unicode.name_key(name))
+  name
+}
+
+test "a name that's taken gets the next free number" {
+  var names = Names()
+  wanted: List<Text> = ["a", "a 3", "A", "a", "a 2"]
+  expect wanted.map(name => names.reserve(name, n => "{name} {n}"))
+    == ["a", "a 3", "A 2", "a 4", "a 2 2"]
+}
