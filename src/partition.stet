@@ -60,6 +60,11 @@ pub fn Partition.first_members(self) -> List<Size> {
 pub fn Partition.groups<T: Copy>(self, items: [T]) -> List<List<T>> {
   require items.size == @classes.size
 
+  // No item is lost or repeated.
+  claim every item: T {
+    result.sum(group => group.count_of(item)) == items.count_of(item)
+  }
+
   var groups = List.filled(@count, List<T>())
   for at, item in items { groups[@classes[at]].push(item) }
   groups

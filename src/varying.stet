@@ -61,14 +61,19 @@ fn explain(dropped: Varying, kept: [Varying]) -> Dropped {
   Dropped { name: dropped.attribute.name, follows_from }
 }
 
-// `ranked` has the best options first, and so has the result.
-pub fn choose(items: [Item], ranked: [Attribute]) -> Choice {
+pub fn find(items: [Item], ranked: [Attribute]) -> List<Varying> {
   var all = List<Varying>()
   for attribute in ranked {
     values = attributes.values_in(items, attribute.column)
     if values.count > 1 { all.push(Varying { attribute, values }) }
   }
 
+  all
+}
+
+// `ranked` has the best options first, and so has the result.
+pub fn choose(items: [Item], ranked: [Attribute]) -> Choice {
+  all = find(items, ranked)
   candidates = without_echoes(all)
   kept = needed_for(combination(candidates, items.size), candidates)
   dropped = all

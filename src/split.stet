@@ -1,0 +1,117 @@
+// Splits a style whose items can't all be variants of one product.
+import ./attributes { Attribute }
+import ./limits { Limits, VariantLimit }
+import ./menus
+import ./partition { Partition }
+import ./sheet { Item }
+import ./varying { Varying }
+
+pub type Split =
+  | lookalikes(items: List<Item>)
+  | too_many(size: Size, attribute: Text, shares: List<Text>)
+
+// The items of one product. Its shares say which part of the style it has, as in "Red, Blue".
+pub data Piece { items: List<Item>, shares: List<Text> }
+
+pub spec fn copies_in(pieces: [Piece], item: Item) -> Int {
+  pieces.sum(piece => piece.items.count_of(item))
+}
+
+// Items that agree on every attribute are lookalikes. The first of each goes in the first group,
+// the second in the second, and so on, which makes as few groups as there can be.
+pub fn separate_lookalikes(
+  items: [Item],
+  ranked: [Attribute],
+  edit splits: List<Split>,
+) -> List<List<Item>> {
+  claim every item: Item {
+    result.sum(group => group.count_of(item)) == items.count_of(item)
+  }
+
+  looks = varying.combination(varying.find(items, ranked), items.size)
+  for group in looks.groups(items) {
+    if group.size > 1 { splits.push(:lookalikes(group)) }
+  }
+
+  var seen = List.filled(looks.count, 0)
+  layers = Partition.by(items.size, at => {
+    seen[looks.classes[at]] += 1
+    seen[looks.classes[at]]
+  })
+
+  layers.groups(items)
+}
+
+// A way to divide items by one attribute. Each share has a run of its values.
+data Division { by: Varying, share_of_value: List<Size>, share_sizes: List<Int> }
+
+// Fills each share with as many values as fit. A value with too many items gets a share to itself.
+fn divide(by: Varying, max_variants: VariantLimit) -> Division {
+  var value_sizes = List.filled(by.values.count, 0)
+  for value in by.values.classes { value_sizes[value] += 1 }
+
+  var share_of_value = List<Size>(), share_sizes = List<Int>()
+  for size in value_sizes {
+    if not (share_sizes.last() is some(filled) and size <= max_variants - filled) {
+      share_sizes.push(0)
+    }
+
+    share_sizes[share_sizes.size - 1] += size
+    share_of_value.push(share_sizes.size - 1)
+  }
+
+  Division { by, share_of_value, share_sizes }
+}
+
+// Lower is better: the fewest products that this could lead to, and then whether it needs more
+// splits.
+fn Division.cost(self, max_variants: VariantLimit) -> (Int, Bool) {
+  fewest_products = @share_sizes.sum(size => size.ceil_div(max_variants))
+  (fewest_products, fewest_products > @share_sizes.size)
+}
+
+fn Division.share_names(self, items: [Item]) -> List<Text> {
+  labels = menus.labels_of(@by, items)
+  Partition
+    .by(labels.size, value => @share_of_value[value])
+    .groups(labels)
+    .map(run => if run.size <= 3 { run.join(", ") } else { "{run[0]} to {run[run.size - 1]}" })
+}
+
+// Splits items into pieces that are small enough. There mustn't be any lookalikes among them.
+pub fn fit(
+  items: [Item],
+  ranked: [Attribute],
+  limits: Limits,
+  shares: [Text],
+  edit splits: List<Split>,
+) -> List<Piece> {
+  claim every piece in result { piece.items.size <= limits.max_variants }
+  claim every item: Item { copies_in(result, item) == items.count_of(item) }
+
+  // What fits isn't split.
+  claim if items.size <= limits.max_variants { result.size == 1 }
+
+  if items.size <= limits.max_variants { return [Piece { items, shares }] }
+
+  divisions = varying.choose(items, ranked).kept.map(by => divide(by, limits.max_variants))
+  best = divisions.min_by(division => division.cost(limits.max_variants))
+    else panic("items that aren't lookalikes differ in some attribute")
+  names = best.share_names(items)
+  splits.push(:too_many(items.size, best.by.attribute.name, names))
+
+  // A share that's still too large has just one value of that attribute, so the recursion goes no
+  // deeper than the number of attributes.
+  groups =
+    Partition.by(items.size, at => best.share_of_value[best.by.values.classes[at]]).groups(items)
+  var pieces = List<Piece>()
+  for at, group in groups {
+    invariant every item: Item {
+      copies_in(pieces, item) == groups[..at].sum(done => done.count_of(item))
+    }
+
+    pieces.append(fit(group, ranked, limits, shares + [names[at]], edit splits))
+  }
+
+  pieces
+}
