@@ -59,7 +59,7 @@ fn never_repeats(items: [Item], column: Size) -> Bool {
 // Returns none for a column that isn't an attribute unless the user says so.
 fn usual_rank(list: Sheet, column: Size) -> Rank? {
   name = plain_name(list.columns[column])
-  if name.is_empty() or detail_names.has(name) { return none }
+  if name.is_empty() or list.layout.title == column or detail_names.has(name) { return none }
   if familiar_names.find(name) is some(place) { return Rank { tier: :familiar, place } }
 
   // A weight is usually there for shipping, though it's how one picks a dumbbell.
@@ -71,7 +71,7 @@ fn usual_rank(list: Sheet, column: Size) -> Rank? {
 
 // Returns the sheet's attributes, with the best options first.
 pub fn ranked(list: Sheet, wishes: Wishes) -> List<Attribute> {
-  required = list.layout.positions()
+  required = list.layout.required_columns()
   carried = wishes.carry.map(name => sheet.required_column(list.columns, name))
   preferred = wishes.prefer.map(name => sheet.required_column(list.columns, name))
   for column in preferred {

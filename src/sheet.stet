@@ -8,16 +8,17 @@ pub data Row { number: Size, cells: List<Text> }  // The number is the one a spr
 // Items are shared, since they're regrouped several times and never changed.
 pub type Item = Frozen<Row>
 
-// The names of the columns that every list needs.
+// The names of the columns that every list needs, and of its titles if they have an unusual one.
 pub data Headings {
   sku: Text = "sku",
   style: Text = "style",
   price: Text = "price",
   quantity: Text = "quantity",
+  title: Text? = none,
 }
 
 // The positions of those columns.
-pub data Layout { sku: Size, style: Size, price: Size, quantity: Size }
+pub data Layout { sku: Size, style: Size, price: Size, quantity: Size, title: Size? }
 
 pub data Sheet { columns: List<Text>, layout: Layout, items: List<Item>, separator: csv.Separator }
 
@@ -57,7 +58,7 @@ pub fn required_column(columns: [Text], name: Str) -> Size {
   find_column(columns, name) else fail Problem.missing_column(name)
 }
 
-pub fn Layout.positions(self) -> List<Size> { [@sku, @style, @price, @quantity] }
+pub fn Layout.required_columns(self) -> List<Size> { [@sku, @style, @price, @quantity] }
 
 fn read_layout(columns: [Text], headings: Headings) -> Layout {
   var seen = Set<Text>()
@@ -71,9 +72,13 @@ fn read_layout(columns: [Text], headings: Headings) -> Layout {
     style: required_column(columns, headings.style),
     price: required_column(columns, headings.price),
     quantity: required_column(columns, headings.quantity),
+    title: match headings.title {
+      some(name) => required_column(columns, name)
+      none => find_column(columns, "title") else find_column(columns, "name")
+    },
   }
 
-  if Set.of(layout.positions()).size < 4 { fail Problem.shared_column }
+  if Set.of(layout.required_columns()).size < 4 { fail Problem.shared_column }
   layout
 }
 

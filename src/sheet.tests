@@ -2,7 +2,7 @@ const header = "sku,style,price,quantity\n"
 
 test "columns are found in any order and case, and cells are kept as written" {
   sheet = read("\u{feff}Price, SKU ,Color,Quantity,Style\r\n9.50,007,\"Red, dark\",-2,Tee\r\n")
-  expect sheet.layout == Layout { sku: 1, style: 4, price: 0, quantity: 3 }
+  expect sheet.layout == Layout { sku: 1, style: 4, price: 0, quantity: 3, title: none }
   expect sheet.items.size == 1
   expect sheet.items[0].cells == ["9.50", "007", "Red, dark", "-2", "Tee"]
 }
@@ -12,6 +12,14 @@ test "columns can have other names, and be separated by semicolons" {
   sheet = read("Nr;Modell;Preis;Menge\n1;Hemd;9,50;3\n", headings)
   expect sheet.separator == ';'
   expect sheet.items[0].cells[2] == "9,50"
+}
+
+test "titles are in the column that's named, or else in title or name" {
+  text = "sku,style,price,quantity,Name,Title,Label\n"
+  expect read(text).layout.title == 5
+  expect read(text, Headings { title: "label" }).layout.title == 6
+  expect read("sku,style,price,quantity,Name\n").layout.title == 4
+  expect read(header, Headings { title: "label" }) fails Problem.missing_column("label")
 }
 
 test "empty rows and nameless columns are allowed" {
