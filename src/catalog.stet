@@ -1,0 +1,119 @@
+// Regroups a whole flat list into parent products.
+import unicode
+import ./attributes { Attribute }
+import ./limits { Limits }
+import ./names { Names }
+import ./partition { Partition }
+import ./product { Product }
+import ./sheet { Item, Layout, Sheet }
+import ./split { Split }
+import ./titles
+
+// A style became the catalog's products from `start` up to `end`.
+pub data Style { name: Text, splits: List<Split>, start: Size, end: Size }
+
+pub type Catalog {
+  pub readonly limits: Limits,
+  pub readonly products: List<Product> = [],
+  pub readonly styles: List<Style> = [],
+  handles: Names,
+}
+  // Every product fits the storefront's limits.
+  claim every each in @products {
+    each.options.size <= @limits.max_options and each.variants.size <= @limits.max_variants
+  }
+  // No two products share a handle, or the storefront would merge them.
+  claim @products.all_distinct(each => each.handle)
+  claim every each in @products { @handles.is_taken(each.handle) }
+
+// Returns how many of the catalog's variants are this item.
+pub spec fn Catalog.copies_of(self, item: Item) -> Int {
+  @products.sum(each => each.items().count_of(item))
+}
+
+// An item with no style is a style by itself.
+fn group_by_style(items: [Item], column: Size) -> List<List<Item>> {
+  claim every item: Item {
+    result.sum(group => group.count_of(item)) == items.count_of(item)
+  }
+
+  styles = Partition.by(items.size, at => {
+    style = unicode.name_key(items[at].cells[column])
+    (style, if style.is_empty() { at } else { 0 })
+  })
+
+  styles.groups(items)
+}
+
+fn style_name(first: Item, layout: Layout) -> Text {
+  style = first.cells[layout.style]
+  unicode.trim(if sheet.is_blank(style) { first.cells[layout.sku] } else { style })
+}
+
+fn title_of(items: [Item], layout: Layout) -> Text? {
+  column = try layout.title
+  titles.shared_title(items.map(item => item.cells[column][..]))
+}
+
+fn Catalog.add_product(edit self, style: Str, title: Str, piece: split.Piece, ranked: [Attribute]) {
+  proved require piece.items.size <= @limits.max_variants
+  claim @limits == old @limits
+  claim every item: Item {
+    @copies_of(item) == (old self).copies_of(item) + piece.items.count_of(item)
+  }
+
+  shares = piece.shares.join("; ")
+  full_title: Text = if piece.shares.is_empty() { title } else { "{title} ({shares})" }
+  wanted = titles.handle("{style} {shares}")
+  handle = @handles.reserve(wanted, number => "{wanted}-{number}")
+  @products.push(product.build(handle, full_title, piece.items, ranked, @limits))
+}
+
+fn Catalog.add_style(edit self, items: [Item], layout: Layout, ranked: [Attribute]) {
+  claim @limits == old @limits
+  claim every item: Item {
+    @copies_of(item) == (old self).copies_of(item) + items.count_of(item)
+  }
+
+  name = style_name(items[0], layout)
+  start = @products.size
+  var splits = List<Split>()
+  groups = split.separate_lookalikes(items, ranked, edit splits)
+  for at, group in groups {
+    invariant every item: Item {
+      @copies_of(item) == (old self).copies_of(item) + groups[..at].sum(done => done.count_of(item))
+    }
+
+    title = title_of(group, layout) else name
+    pieces = split.fit(group, ranked, @limits, [], edit splits)
+    spec before = self
+    for index, piece in pieces {
+      invariant every item: Item {
+        @copies_of(item) == before.copies_of(item) + split.copies_in(pieces[..index], item)
+      }
+
+      @add_product(name, title, piece, ranked)
+    }
+  }
+
+  @styles.push(Style { name, splits, start, end: @products.size })
+}
+
+pub fn regroup(list: Sheet, ranked: [Attribute], limits: Limits) -> Catalog {
+  claim result.limits == limits
+
+  // Each item of the list is a variant exactly once, and nothing else is.
+  claim every item: Item { result.copies_of(item) == list.items.count_of(item) }
+
+  var catalog = Catalog { limits, handles: Names() }
+  styles = group_by_style(list.items, list.layout.style)
+  for at, items in styles {
+    invariant every item: Item {
+      catalog.copies_of(item) == styles[..at].sum(done => done.count_of(item))
+    }
+
+    catalog.add_style(items, list.layout, ranked)
+  }
+
+  catalog
+}

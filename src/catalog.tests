@@ -1,0 +1,32 @@
+// Returns a line for each product.
+fn products(rows: [Text], limits: Limits = Limits {}) -> List<Text> {
+  list = sheet.read("sku,style,title,Color,Size,price,quantity\n{rows.join(",1,1\n")},1,1\n")
+  regroup(list, attributes.ranked(list, attributes.Wishes {}), limits).products.map(each => {
+    skus = each.variants.map(variant => variant.item.cells[0]).join(" ")
+    "{each.handle} | {each.title} | {each.options.map(option => option.name).join(" ")} | {skus}"
+  })
+}
+
+test "items are grouped by style, wherever they are in the list" {
+  expect products(["1,TEE,Tee S,Red,S", "2,Cap,,Red,", "3, tee,Tee M,Red,M", "4,Cap,,Blue,"])
+    == ["tee | Tee | Size | 1 3", "cap | Cap | Color | 2 4"]
+}
+
+test "items with no style stay apart" {
+  expect products(["A1,,,Red,S", "A2, ,Pin,Red,M"]) == ["a1 | A1 |  | A1", "a2 | Pin |  | A2"]
+}
+
+test "each part of a split style has its own title and options" {
+  rows: List<Text> = ["1,T,Tee,Red,S", "2,T,Tee,Red,M", "3,T,Tee,Blue,S"]
+  expect products(rows, Limits { max_variants: 2 })
+    == ["t-red | Tee (Red) | Size | 1 2", "t-blue | Tee (Blue) |  | 3"]
+}
+
+test "lookalikes keep their own titles" {
+  expect products(["1,Mug,Cat mug,Red,", "2,Mug,Dog mug,Red,"])
+    == ["mug | Cat mug |  | 1", "mug-2 | Dog mug |  | 2"]
+}
+
+test "styles whose handles would be the same stay apart" {
+  expect products(["1,A B,,,", "2,A-B,,,"]) == ["a-b | A B |  | 1", "a-b-2 | A-B |  | 2"]
+}
