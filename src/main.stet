@@ -8,12 +8,13 @@ import ./attributes { Wishes }
 import ./catalog
 import ./export
 import ./limits { Limits, OptionLimit, VariantLimit }
+import ./report
 import ./sheet { Headings }
 
 // Regroups a flat product list (CSV) into parent products with option menus.
 data Options {
   items: cli.File,
-  out: cli.File,                       // the folder for catalog.csv
+  out: cli.File,                       // the folder for catalog.csv and report.txt
   max_options: OptionLimit = 3,        // the most options that a product may have
   max_variants: VariantLimit = 100,    // the most variants that a product may have
   prefer: List<Text>,                  // pick this column as an option ahead of others
@@ -37,7 +38,7 @@ Options is cli.Cli {
   title_column as "--title-column NAME"
 }
 
-data Results { catalog: Text }
+data Results { catalog: Text, report: Text, summary: Text }
 
 type Failure = bad_list(Text) | bad_command(Text) | not_saved(Text)
 
@@ -55,17 +56,26 @@ fn convert(text: Str, options: Options) -> Results {
   ranked = attributes.ranked(list, Wishes { prefer: options.prefer, carry: options.carry })
   limits = Limits { max_options: options.max_options, max_variants: options.max_variants }
   regrouped = catalog.regroup(list, ranked, limits)
-  Results { catalog: export.to_csv(regrouped, list) }
+  Results {
+    catalog: export.to_csv(regrouped, list),
+    report: report.write(regrouped, list, ranked),
+    summary: report.summary(regrouped),
+  }
 }
 
 fn save(results: Results, folder: Path, source: Path) {
   catalog_path: Path = "{folder}/catalog.csv"
+  report_path: Path = "{folder}/report.txt"
   io.make_folders(folder)
-  if io.is_same_file(source, catalog_path) {
+  _lock = io.lock("{folder}/")
+  if io.is_same_file(source, catalog_path) or io.is_same_file(source, report_path) {
     fail Failure.bad_command("the results would overwrite the list, so choose another --out")
   }
 
+  // In this order, a run that's cut short can't leave a report beside another run's catalog.
+  io.remove(report_path)
   io.save(catalog_path, results.catalog)
+  io.save(report_path, results.report)
 }
 
 fn run(options: Options) {
@@ -75,6 +85,8 @@ fn run(options: Options) {
   save(results, options.out.path(), options.items.path()) catch io.Error(e) {
     fail Failure.not_saved("{e}")
   }
+
+  Console.print(results.summary)
 }
 
 // Prints the message on standard error, with any control characters escaped, and returns the code.

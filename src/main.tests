@@ -1,5 +1,5 @@
 // These tests run the real main on a simulated machine.
-import server/scenarios { CommandResult, read_file, run_command, write_file }
+import server/scenarios { CommandResult, check_concurrent, read_file, run_command, write_file }
 
 const tees = """
   sku,style,title,Color,Size,Hex,price,quantity
@@ -15,13 +15,17 @@ fn with_tool(scene: fn()) {
   scenarios.run(main, autostart: false, files: [("in", tees)], scene)
 }
 
+fn saved_files() -> (Text?, Text?) { (read_file("new/catalog.csv"), read_file("new/report.txt")) }
+
 fn refusal(exit_code: u8, message: Str) -> CommandResult {
   CommandResult { exit_code, stderr: "variants: {message}\n" }
 }
 
 test "the catalog has a row for each item, with its cells unchanged" with scenarios {
   with_tool(() => {
-    expect run_command("in --out new").exit_code == 0
+    summary = "4 items in 2 styles became 2 products, with 2 compromises.\n"
+    expect run_command("in --out new") == CommandResult { stdout: summary }
+    expect read_file("new/report.txt") is some(saved) and saved.starts_with(summary)
     expect read_file("new/catalog.csv") == """
       {added},sku,style,title,Color,Size,Hex,price,quantity
       tee,Tee,Color,Red,Size,S,,,001,TEE,Tee Red S,Red,S,f00,9.50,3
@@ -54,7 +58,7 @@ test "the options name the columns and set the limits" with scenarios {
 test "a list that's refused changes no file" with scenarios {
   with_tool(() => {
     _ = run_command("in -o new")
-    before = read_file("new/catalog.csv")
+    before = saved_files()
     write_file("twice", "sku,style,price,quantity\nA,T,1,1\nA,T,2,1\n")
     write_file("latin", [0xe9])
     expect run_command("twice -o new")
@@ -62,13 +66,13 @@ test "a list that's refused changes no file" with scenarios {
     expect run_command("latin -o new") == refusal(1, "latin: the file isn't UTF-8")
     expect run_command("in -o new --carry x") == refusal(1, "in: there's no column called \"x\"")
     expect run_command("new/catalog.csv -o other").stderr.contains("its own \"product_handle\"")
-    expect read_file("new/catalog.csv") == before
+    expect saved_files() == before
   })
 }
 
 test "the list is never overwritten" with scenarios {
   with_tool(() => {
-    name = "catalog.csv"
+    name = each("catalog.csv", "report.txt")
     write_file(name, tees)
     expect run_command("{name} -o .")
       == refusal(2, "the results would overwrite the list, so choose another --out")
@@ -89,5 +93,23 @@ test "a bad command exits with 2, and a failed save with 3" with scenarios {
     }
 
     expect run_command("in -o in").exit_code == 3
+  })
+}
+
+test "two runs at once act as if one ran after the other" with scenarios {
+  with_tool(() => check_concurrent("in -o new", "in -o new --max-variants 1"))
+}
+
+test "whatever fails, the catalog is whole and a report belongs to it" with scenarios {
+  with_tool(() => {
+    _ = run_command("in -o new --max-variants 1")
+    later = saved_files()
+    _ = run_command("in -o new")
+    earlier = saved_files()
+
+    result = simulate(() => run_command("in -o new --max-variants 1"))
+    now = saved_files()
+    if result.exit_code == 0 { expect now == later }
+    expect now == earlier or now == (earlier.0, none) or now == (later.0, none) or now == later
   })
 }

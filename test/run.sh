@@ -21,6 +21,7 @@ expect_text() {
 printf 'sku,style,price,quantity,Size\nA,Tee,9.50,1,S\nB,Tee,9.50,0,M\n' > in
 expect_exit 0 "$PROGRAM" in --out new/shop
 expect_text new/shop/catalog.csv 'tee,Tee,Size,M,,,,,B,Tee,9.50,0,M'
+expect_text new/shop/report.txt '2 items in 1 style became 1 product'
 
 # The list isn't overwritten, even through a link.
 mkdir linked

@@ -1,0 +1,54 @@
+import ./limits { Limits }
+
+fn report_on(text: Str, limits: Limits = Limits {}) -> Text {
+  list = sheet.read(text)
+  ranked = attributes.ranked(list, attributes.Wishes {})
+  write(catalog.regroup(list, ranked, limits), list, ranked)
+}
+
+test "the report has each compromise, and leaves out the styles that needed none" {
+  text = """
+    sku,style,price,quantity,Color,Size,Hex,Barcode,
+    T1,Tee,1,1,Red,S,f00,1,
+    T2,Tee,1,1,RED,,f00,2,
+    T3,Tee,1,1,Blue,S,00f,3,
+    T4,Tee,1,1,Blue,S,00f,4,
+    T5,Tee,1,1,Green,S,0f0,5,
+    C1,Cap,1,1,Red,S,f00,6,
+    """
+  expect report_on(text, Limits { max_options: 1, max_variants: 3 }) == """
+    6 items in 2 styles became 4 products, with 6 compromises.
+    A product may have 1 option and 3 variants.
+    Copied, but never an option: Barcode, column 9.
+
+    Style Tee
+      Separated T3, T4, since no attribute tells them apart.
+      Split 4 items by Color into "Red, Blue", "Green", since they're too many.
+      Product tee-red-blue: 3 variants by Color / Size (3)
+        Dropped Hex, which follows from Color.
+        Combined Color and Size into one option.
+        Showed the Color "RED" as "Red".
+        Showed a blank Size as "Not specified" for 1 item.
+      Product tee-green: 1 variant
+      Product tee: 1 variant
+
+    """
+}
+
+test "gaps and clashing labels are reported, and a cell can't break a line" {
+  text = """
+    sku,style,price,quantity,Color,Size
+    1,"A\nB",1,1,Red,Not specified
+    2,"A\nB",1,1,Red,
+    3,"A\nB",1,1,Blue,
+    """
+  expect report_on(text).lines()[3..] == [
+    "Style A\u{fffd}B",
+    "  Product a-b: 3 variants by Color (2), Size (2)",
+    "    Showed a blank Size as \"Not specified\" for 2 items.",
+    "    Listed only 3 of the menus' 4 combinations, since the rest aren't in the list.",
+    "    Renamed \"Not specified\" to \"Not specified (2)\", since it was taken.",
+  ]
+}
+
+expect report_on("sku,style,price,quantity").starts_with("0 items in 0 styles became 0 products")
