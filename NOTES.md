@@ -3,7 +3,8 @@
 ## Open questions
 - **When is a combination "offered"?** A style may come in Red S, Red M and Blue S, but not Blue M.
   We take it that the storefront offers just the variants that the catalog lists, so that style
-  keeps a Color menu and a Size menu.
+  keeps a Color menu and a Size menu. For a storefront that would offer Blue M too, `--no-gaps`
+  combines the menus.
 - **Which storefront is it?** The spec names no file format and no number of variants. Both files
   are CSV, and the limit is 100 unless the user gives another.
 - **Can an attribute follow from another by chance?** If a style has only Red S, Red M and Blue L,

@@ -14,16 +14,17 @@ import ./sheet { Headings }
 // Regroups a flat product list (CSV) into parent products with option menus.
 data Options {
   items: cli.File,
-  out: cli.File,                       // the folder for catalog.csv and report.txt
-  max_options: OptionLimit = 3,        // the most options that a product may have
-  max_variants: VariantLimit = 100,    // the most variants that a product may have
-  prefer: List<Text>,                  // pick this column as an option ahead of others
-  carry: List<Text>,                   // copy this column, but never make it an option
-  sku_column: Text = "sku",            // the column of stock codes
-  style_column: Text = "style",        // the column to group by
-  price_column: Text = "price",        // the column of prices
+  out: cli.File,  // the folder for catalog.csv and report.txt
+  max_options: OptionLimit = 3,  // the most options that a product may have
+  max_variants: VariantLimit = 100,  // the most variants that a product may have
+  no_gaps: Bool,  // combine options until every combination of the menus was sold
+  prefer: List<Text>,  // pick this column as an option ahead of others
+  carry: List<Text>,  // copy this column, but never make it an option
+  sku_column: Text = "sku",  // the column of stock codes
+  style_column: Text = "style",  // the column to group by
+  price_column: Text = "price",  // the column of prices
   quantity_column: Text = "quantity",  // the column of quantities
-  title_column: Text?,                 // the column of titles, if it isn't "title" or "name"
+  title_column: Text?,  // the column of titles, if it isn't "title" or "name"
 }
 
 Options is cli.Cli {
@@ -54,7 +55,12 @@ fn convert(text: Str, options: Options) -> Results {
   list = sheet.read(text, headings)
   export.refuse_reserved_columns(list.columns)
   ranked = attributes.ranked(list, Wishes { prefer: options.prefer, carry: options.carry })
-  limits = Limits { max_options: options.max_options, max_variants: options.max_variants }
+  limits = Limits {
+    max_options: options.max_options,
+    max_variants: options.max_variants,
+    no_gaps: options.no_gaps,
+  }
+
   regrouped = catalog.regroup(list, ranked, limits)
   Results {
     catalog: export.to_csv(regrouped, list),

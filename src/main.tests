@@ -55,6 +55,14 @@ test "the options name the columns and set the limits" with scenarios {
   })
 }
 
+test "--no-gaps combines the menus that would offer something unsold" with scenarios {
+  with_tool(() => {
+    expect run_command("in -o new --no-gaps").exit_code == 0
+    expect read_file("new/catalog.csv") is some(saved)
+      and saved.contains(",Color / Size,Blue / S,,")
+  })
+}
+
 test "a list that's refused changes no file" with scenarios {
   with_tool(() => {
     _ = run_command("in -o new")

@@ -1,6 +1,6 @@
 // Turns attributes into option menus, and combines them if there are too many.
 import unicode
-import ./limits { Limits }
+import ./limits { Limits, most_options }
 import ./names { Names }
 import ./partition { Partition }
 import ./sheet { Item }
@@ -36,16 +36,51 @@ fn take_shortest(edit menus: List<Menu>) -> Menu {
   menus.remove(menus.size - 1 - from_end)
 }
 
+// Returns how many ways there are to pick one value from each menu.
+pub fn combinations(menus: [Menu]) -> i128 {
+  require menus.size <= most_options
+
+  var count: i128 = 1
+  for menu in menus { count *= menu.values.count }
+  count
+}
+
+// True if no item has some combination of these menus' values.
+fn have_gaps(menus: [Menu]) -> Bool {
+  if menus.size < 2 { return false }
+  var sold = copy menus[0].values
+  for menu in menus[1..] { sold = sold.along_with(menu.values) }
+  sold.count < combinations(menus)
+}
+
+// Returns the positions of two menus that have gaps between them, the lower one first.
+fn pair_with_gaps(menus: [Menu]) -> (Size, Size)? {
+  for second in reverse 0..menus.size {
+    for first in reverse 0..second {
+      if have_gaps([menus[first], menus[second]]) { return (first, second) }
+    }
+  }
+
+  none
+}
+
 // Returns the menus in the file's order. `kept` has the best options first, so those are the last
 // to be combined in a tie.
 pub fn arrange(kept: [Varying], limits: Limits) -> List<Menu> {
   claim result.size <= limits.max_options
 
   var menus = kept.map(each => Menu { parts: [each], values: each.values })
-  while menus.size > limits.max_options {
-    shortest = take_shortest(edit menus)
-    next_shortest = take_shortest(edit menus)
-    menus.push(shortest.combined_with(next_shortest))
+  loop {
+    if limits.no_gaps and pair_with_gaps(menus) is some((first, second)) {
+      other = menus.remove(second)
+      menus[first] = menus[first].combined_with(other)
+    } else if menus.size > limits.max_options or (limits.no_gaps and have_gaps(menus)) {
+      shortest = take_shortest(edit menus)
+      next_shortest = take_shortest(edit menus)
+      menus.push(shortest.combined_with(next_shortest))
+    } else {
+      break
+    }
   }
 
   menus.sorted_by(menu => menu.column())

@@ -38,3 +38,15 @@ test "labels and names that would look the same are numbered" {
   expect shown("X / Y,X,Y", rows, Limits { max_options: 2 }).map(line => line.cut(':').0)
     == ["X / Y", "X / Y (2)"]
 }
+
+test "without gaps, only the menus that have them are combined" {
+  rows = grid([["Red,S", "Red,M", "Blue,S"], ["Slim", "Wide"]])
+  expect shown("Color,Size,Fit", rows, Limits { no_gaps: true })
+    == ["Color / Size: Red / S, Red / M, Blue / S", "Fit: Slim, Wide"]
+}
+
+test "a gap that takes three menus to see is closed too" {
+  rows = grid([["1", "2"], ["1", "2"], ["1", "2"]])
+  expect shown("X,Y,Z", rows, Limits { no_gaps: true }).size == 3
+  expect shown("X,Y,Z", rows[1..], Limits { no_gaps: true }).size == 1
+}

@@ -60,13 +60,13 @@ fn spelling_changes(part: Varying, items: [Item]) -> List<Compromise> {
 }
 
 fn menu_compromises(arranged: [Menu], items: [Item]) -> List<Compromise> {
-  var compromises = List<Compromise>(), possible: i128 = 1
+  var compromises = List<Compromise>()
   for menu in arranged {
     if menu.parts.size > 1 { compromises.push(:combined(menu.attribute_names())) }
     for part in menu.parts { compromises.append(spelling_changes(part, items)) }
-    possible *= menu.values.count
   }
 
+  possible = menus.combinations(arranged)
   if possible > items.size { compromises.push(:gaps(items.size, possible)) }
   compromises
 }

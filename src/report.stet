@@ -68,6 +68,10 @@ pub fn write(regrouped: Catalog, list: Sheet, ranked: [Attribute]) -> Text {
   options = regrouped.limits.max_options.with_noun("option", "options")
   variants = regrouped.limits.max_variants.with_noun("variant", "variants")
   var lines: List<Text> = [summary(regrouped), "A product may have {options} and {variants}."]
+  if regrouped.limits.no_gaps {
+    lines.push("Every combination of its menus has to be in the list.")
+  }
+
   carried = carried_columns(list, ranked)
   if not carried.is_empty() {
     lines.push("Copied, but never an option: {carried.join(", ")}.")
