@@ -15,8 +15,11 @@ fn describe_split(reason: Split, layout: Layout) -> Text {
       skus = items.map(item => item.cells[layout.sku]).join(", ")
       "Separated {skus}, since no attribute tells them apart."
     }
-    :too_many(size, attribute, shares) =>
-      "Split {size} items by {attribute} into {quoted(shares).join(", ")}, since they're too many."
+    :too_many(within, size, attribute, shares) => {
+      whole: Text = if within.is_empty() { "" } else { " in \"{within.join("; ")}\"" }
+      parts = quoted(shares).join(", ")
+      "Split {size} items{whole} by {attribute} into {parts}, since they're too many."
+    }
   }
 }
 

@@ -35,6 +35,14 @@ test "the report has each compromise, and leaves out the styles that needed none
     """
 }
 
+test "a second split says which share it divides" {
+  text = "sku,style,price,quantity,Color,Size\n1,T,1,1,Red,S\n2,T,1,1,Red,M\n3,T,1,1,Blue,S\n"
+  expect report_on(text, Limits { max_variants: 1 }).lines()[4..6] == [
+    `  Split 3 items by Color into "Red", "Blue", since they're too many.`,
+    `  Split 2 items in "Red" by Size into "S", "M", since they're too many.`,
+  ]
+}
+
 test "gaps and clashing labels are reported, and a cell can't break a line" {
   text = """
     sku,style,price,quantity,Color,Size

@@ -8,7 +8,7 @@ import ./varying { Varying }
 
 pub type Split =
   | lookalikes(items: List<Item>)
-  | too_many(size: Size, attribute: Text, shares: List<Text>)
+  | too_many(within: List<Text>, size: Size, attribute: Text, shares: List<Text>)
 
 // The items of one product. Its shares say which part of the style it has, as in "Red, Blue".
 pub data Piece { items: List<Item>, shares: List<Text> }
@@ -98,7 +98,7 @@ pub fn fit(
   best = divisions.min_by(division => division.cost(limits.max_variants))
     else panic("items that aren't lookalikes differ in some attribute")
   names = best.share_names(items)
-  splits.push(:too_many(items.size, best.by.attribute.name, names))
+  splits.push(:too_many(shares, items.size, best.by.attribute.name, names))
 
   // A share that's still too large has just one value of that attribute, so the recursion goes no
   // deeper than the number of attributes.
