@@ -20,3 +20,40 @@
 5. No menu asks the shopper for something that's already settled by the other menus.
 6. Every compromise is in the report.
 7. My own list is never overwritten, and a list that's refused changes no file.
+
+## Other rules
+**The list**
+- Its separator may be a comma, a semicolon, a tab or a bar, and the catalog uses the same one.
+- Column names, styles and attribute values match whatever their case and the spaces around them. A
+  menu shows a value as its product's first item spells it. Stock codes that differ in case are different.
+- Prices and quantities are copied as text, and aren't checked.
+- Empty rows are skipped. A blank or repeated stock code, a row of the wrong length, a repeated column
+  name or one that the catalog adds refuses the whole list.
+- An item with a blank style is a product by itself.
+
+**Options**
+- Unless they're preferred, the title column and these are never options: title, name, description,
+  notes, id, barcode, upc, ean, gtin, isbn, mpn, image, image url, url, cost, msrp, sale price,
+  compare at price, and any nameless column. A `_` or a `-` counts as a space.
+- Attributes rank in four tiers: preferred ones; then color, size, material, flavor, scent, finish,
+  pattern, fit, length and width; then the rest in the file's order; and last, weights and columns
+  that never repeat a value.
+- An attribute is dropped if it follows from one other of as good a tier. Then, from the lowest rank
+  up, so is each that follows from the rest together. A dropped attribute's column is still copied.
+- So if a serial number is all that tells two items apart, it becomes their style's only option.
+  `--carry` prevents that.
+- While there are too many options, the two shortest menus are combined, as in "Slim / Zip". With
+  `--no-gaps`, two menus that have gaps between them go first. Menus and their values keep the file's order.
+- A blank value is shown as "Not specified". A label or an option's name that would look like another
+  gets a number, as in "Not specified (2)".
+
+**Products**
+- A style with too many items is split by the option that promises the fewest products, with as many
+  of its values in each as fit. That isn't always the fewest possible. Each part gets its own options.
+- A title is the words that the items' titles share, or else the style. A part of a split style adds
+  its values, as in "Tee (Red, Blue)".
+- A handle is the style and those values, in lower case with hyphens, and a number if it's taken.
+
+**Saving**
+- An earlier catalog and report in the folder are replaced. A run that's cut short may leave a whole
+  catalog with no report, but never with another run's.
