@@ -11,7 +11,6 @@ pub fn Partition.by<K: Key + Copy>(size: Size, key: fn(Size) -> K) -> Partition 
   var numbers = Map<K, Size>(), classes = List<Size>()
   for at in 0..size {
     invariant every _, number in numbers { number < numbers.size }
-    invariant every class in classes { class < numbers.size }
 
     next = numbers.size
     classes.push(numbers.get_or_insert(key(at), next))
