@@ -82,13 +82,14 @@ fn read_layout(columns: [Text], headings: Headings) -> Layout {
   layout
 }
 
-fn refuse_bad_skus(items: [Item], column: Size) {
-  // A list is only accepted if no two of its items have the same stock code.
-  claim if succeeds {
-    every i in 0..items.size {
-      every j in 0..i { items[j].cells[column] != items[i].cells[column] }
-    }
+pub spec fn all_differ_in(items: [Item], column: Size) -> Bool {
+  every i in 0..items.size {
+    every j in 0..i { items[j].cells.get(column) != items[i].cells.get(column) }
   }
+}
+
+fn refuse_bad_skus(items: [Item], column: Size) {
+  claim if succeeds { all_differ_in(items, column) }
 
   var first_rows = Map<Text, Size>()
   for item in items {
@@ -100,6 +101,9 @@ fn refuse_bad_skus(items: [Item], column: Size) {
 }
 
 pub fn read(text: Str, headings: Headings = Headings {}) -> Sheet {
+  // A list is only accepted if no two of its items have the same stock code.
+  claim if succeeds { all_differ_in(result.items, result.layout.sku) }
+
   separator = csv.guess_separator(text.trim_start().cut('\n').0)
   var reader = csv.reader(text, separator)
   if not reader.next() { fail Problem.empty }
