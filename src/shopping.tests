@@ -1,0 +1,96 @@
+// Runs the whole command, and checks what a shopper would see: each product's title and menus.
+import csv
+import server/scenarios { CommandResult, read_file, run_command }
+import ./main
+import ./samples { grid }
+
+// Returns the summary, and then a line for each product.
+fn storefront(list: Str, flags: Str = "") -> List<Text> {
+  var lines = List<Text>()
+  scenarios.run(main.main, autostart: false, files: [("items.csv", list)], () => {
+    outcome = run_command("items.csv --out new {flags}")
+    expect outcome == CommandResult { stdout: outcome.stdout }
+    lines.push(outcome.stdout.trim_suffix("\n"))
+
+    rows = csv.rows(read_file("new/catalog.csv") else panic("it was saved"), ',')
+    expect rows.map(row => copy row[8..]).sorted() == csv.rows(list, ',').sorted()
+    for _, variants in rows[1..].group_by(row => row[0]) {
+      first = variants[0]
+      menus = [first[2], first[4], first[6]].filter(name => not name.is_empty())
+      lines.push("{first[1]}: {menus.join(", ")}")
+    }
+  })
+
+  lines
+}
+
+// Lists jeans with a waist of 30, 32 and 34 in each color and inseam, coded V1, V2 and so on.
+fn jeans(colors: List<Text>, inseams: List<Text>) -> Text {
+  var list = "sku,style,Vendor SKU,Color,Waist,Inseam,price,quantity\n"
+  for at, row in grid([colors, ["30", "32", "34"], inseams]) {
+    list.add("J{at + 1},JEAN,V{at + 1},{row},59.00,4\n")
+  }
+
+  list
+}
+
+const twelve_jeans = jeans(["Black", "Indigo"], ["30", "32"])
+const caps = "C1,CAP,N/A,Red,,,14.00,9\nC2,CAP,N/A,Blue,,,14.00,9\n"
+
+test "supplier codes aren't the menu, though another style has none" with scenarios {
+  expect storefront(twelve_jeans + caps) == [
+    "14 items in 2 styles became 2 products, with 1 compromise.",
+    "JEAN: Color, Waist, Inseam",
+    "CAP: Color",
+  ]
+}
+
+test "a style isn't split by its supplier codes" with scenarios {
+  expect storefront(twelve_jeans + caps, "--max-variants 8") == [
+    "14 items in 2 styles became 3 products, with 3 compromises.",
+    "JEAN (Black): Waist, Inseam",
+    "JEAN (Indigo): Waist, Inseam",
+    "CAP: Color",
+  ]
+}
+
+test "supplier codes aren't the menu, though some of the style's own are missing" with scenarios {
+  expect storefront(twelve_jeans.replace("V11", "N/A").replace("V12", " n/a"))
+    == ["12 items in 1 style became 1 product, with 1 compromise.", "JEAN: Color, Waist, Inseam"]
+}
+
+test "nine codes in ten are enough, and blanks don't count" with scenarios {
+  socks = "S1,SOCK,,Red,,,5.00,9\nS2,SOCK,,Blue,,,5.00,9\n"
+  expect storefront(jeans(["Black"], ["30", "32", "34"]) + caps + socks) == [
+    "13 items in 3 styles became 3 products, with 1 compromise.",
+    "JEAN: Waist, Inseam",
+    "CAP: Color",
+    "SOCK: Color",
+  ]
+}
+
+test "eight shades in nine aren't serial numbers" with scenarios {
+  list = """
+    sku,style,Shade,Family,Depth,Pack,price,quantity
+    L1,LIP,Poppy,Red,Light,,12.00,5
+    L2,LIP,Garnet,Red,Deep,,12.00,5
+    L3,LIP,Petal,Pink,Light,,12.00,5
+    L4,LIP,Berry,Pink,Deep,,12.00,5
+    L5,LIP,Sand,Brown,Light,,12.00,5
+    L6,LIP,Cocoa,Brown,Deep,,12.00,5
+    L7,LIP,Peach,Orange,Light,,12.00,5
+    L8,LIP,Rust,Orange,Deep,,12.00,5
+    B1,BALM,Clear,,,Single,4.00,5
+    B2,BALM,Clear,,,Twin,7.00,5
+    """
+  expect storefront(list)
+    == ["10 items in 2 styles became 2 products, with 2 compromises.", "LIP: Shade", "BALM: Pack"]
+}
+
+test "supplier codes are the menu if they're preferred" with scenarios {
+  expect storefront(twelve_jeans + caps, `--prefer "Vendor SKU"`) == [
+    "14 items in 2 styles became 2 products, with 3 compromises.",
+    "JEAN: Vendor SKU",
+    "CAP: Color",
+  ]
+}
