@@ -1,3 +1,5 @@
+import ./samples { one_style }
+
 const text = """
   sku,style,price,quantity,Serial,Weight (g),Plug,Title,Image_URL,Size,,Color,Volts
   A,Lamp,1,1,x1,200,EU,Lamp,a.png,S,,Red,230
@@ -21,4 +23,18 @@ test "wishes that can't be met are refused" {
   expect names(Wishes { carry: ["Hue"] }) fails sheet.Problem.missing_column("Hue")
   expect names(Wishes { prefer: ["price"] }) fails Conflict.required("price")
   expect names(Wishes { prefer: ["plug"], carry: ["PLUG"] }) fails Conflict.carried("Plug")
+}
+
+test "a column ranks last just when nine in ten of its values are on one item" {
+  single = each(0..32)
+  repeated = each(1..4)
+  var cells: List<Text> = List.filled_by(single, n => "V{n}")
+  for n in 0..repeated { cells.append(["é{n}", " É{n} "]) }
+  cells.grow_by(each(0, 50), "é0")
+  cells.grow_by(each(0, 1, 2), " ")
+
+  list = one_style("Code,Finish,Wanted", cells.map(cell => "{cell},{cell},{cell}"))
+  tiers = ranked(list, Wishes { prefer: ["Wanted"] }).map(attribute => attribute.rank.tier)
+  expect tiers
+    == [:preferred, :familiar, if single >= 9 * repeated { :last_resort } else { :ordinary }]
 }

@@ -1,5 +1,6 @@
 // Runs the whole command, and checks what a shopper would see: each product's title and menus.
 import csv
+import random
 import server/scenarios { CommandResult, read_file, run_command }
 import ./main
 import ./samples { grid }
@@ -93,4 +94,32 @@ test "supplier codes are the menu if they're preferred" with scenarios {
     "JEAN: Vendor SKU",
     "CAP: Color",
   ]
+}
+
+type VariantLimit = Int where 1 <= it <= 30
+
+test "codes change no title or menu where the other attributes are enough" (
+  seed: u64,
+  max_variants: VariantLimit,
+) with scenarios {
+  var rng = random.new(seed)
+  var names: List<Text> = ["Code", "Color", "Waist", "Inseam"]
+  rng.shuffle(edit names)
+
+  // At least 18 items get a code of their own, and the rest may share two placeholders.
+  var rows = grid([["A", "B"], ["1", "2", "3"], ["4", "5", "6"], ["7", "8"]])
+  rng.shuffle(edit rows)
+  rows.truncate(18 + rng.below(19))
+  placeholders: List<Text> = ["N/A", " n/a", "TBD", ""]
+  var list = "sku,price,quantity,style,{names.join(",")}\n"
+  for at, row in rows {
+    var cells = row.split(',').map(cell => "{cell}")
+    code: Text = if at < 18 or rng.below(4) == 0 { "V{at}" } else { placeholders[rng.below(4)] }
+    cells.insert(1 + (names.find("Code") else panic("that's a column")), code)
+    list.add("{at},1,1,{cells.join(",")}\n")
+  }
+
+  // Only the summary differs, since it counts the dropped codes.
+  flags = "--max-variants {max_variants}"
+  expect storefront(list, flags)[1..] == storefront(list, "{flags} --carry Code")[1..]
 }
