@@ -1,6 +1,9 @@
 # Notes
 
 ## Open questions
+- **Does a weight outrank a serial number?** Both rank last, and we take neither to be better. So if
+  a style's items can't be told apart without their weight, a serial number becomes its menu.
+  `--carry` on the serial number prevents that.
 - **When is a combination "offered"?** A style may come in Red S, Red M and Blue S, but not Blue M.
   We take it that the storefront offers just the variants that the catalog lists, so that style
   keeps a Color menu and a Size menu. For a storefront that would offer Blue M too, `--no-gaps`
@@ -20,6 +23,8 @@
 5. No menu asks the shopper for something that's already settled by the other menus.
 6. Every compromise is in the report.
 7. My own list is never overwritten, and a list that's refused changes no file.
+8. Unless I prefer it, a serial number isn't a menu where better-ranked attributes tell the product's
+   items apart.
 
 ## Other rules
 **The list**
@@ -36,8 +41,8 @@
   notes, id, barcode, upc, ean, gtin, isbn, mpn, image, image url, url, cost, msrp, sale price,
   compare at price, and any nameless column. A `_` or a `-` counts as a space.
 - Attributes rank in four tiers: preferred ones; then color, size, material, flavor, scent, finish,
-  pattern, fit, length and width; then the rest in the file's order; and last, weights and columns
-  that never repeat a value.
+  pattern, fit, length and width; then the rest in the file's order; and last, weights and serial
+  numbers (README.md says which columns those are).
 - An attribute is dropped if it follows from one other of as good a tier. Then, from the lowest rank
   up, so is each that follows from the rest together. A dropped attribute's column is still copied.
 - So if a serial number is all that tells two items apart, it becomes their style's only option.

@@ -22,6 +22,11 @@ That writes `catalog.csv` and `report.txt` in tmp/new. The report is:
 `title` or `name`. Every other column is an attribute, apart from details such as a barcode
 (NOTES.md lists them).
 
+**A serial number,** such as a supplier's code, ranks last, so it isn't a menu where better attributes
+tell the items apart. A column counts as one if at least nine in ten of its different values, over
+the whole list, are on just one item. Blanks aren't values, and preferred columns and familiar ones
+such as Color keep their ranks. A column of codes that repeat more than this needs `--carry`.
+
 **The catalog** has a row for each variant: `product_handle`, `product_title`, `option1_name`,
 `option1_value` and so on up to option 3, and then all of the item's own columns.
 

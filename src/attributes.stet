@@ -45,15 +45,16 @@ pub fn values_in(items: [Item], column: Size) -> Partition {
 
 fn plain_name(column: Str) -> Text { unicode.name_key(column).replace("_", " ").replace("-", " ") }
 
-// A column that never repeats a value is probably some kind of serial number.
-fn never_repeats(items: [Item], column: Size) -> Bool {
-  var seen = Set<Text>()
+// A column is a serial number if at least nine in ten of its different values are on just one item.
+// That leaves room for a placeholder such as "N/A", however many items have it.
+fn is_serial_number(items: [Item], column: Size) -> Bool {
+  var uses = Map<Text, Int>()
   for item in items {
     value = unicode.name_key(item.cells[column])
-    if not value.is_empty() and not seen.add(value) { return false }
+    if not value.is_empty() { uses.increment(value) }
   }
 
-  true
+  10 * uses.count((_, count) => count == 1) >= 9 * uses.size
 }
 
 // Returns none for a column that isn't an attribute unless the user says so.
@@ -65,7 +66,7 @@ fn usual_rank(list: Sheet, column: Size) -> Rank? {
   // A weight is usually there for shipping, though it's how one picks a dumbbell.
   is_weight = name.words().any(word => word == "weight" or word == "grams")
   Rank {
-    tier: if is_weight or never_repeats(list.items, column) { :last_resort } else { :ordinary },
+    tier: if is_weight or is_serial_number(list.items, column) { :last_resort } else { :ordinary },
   }
 }
 
