@@ -123,3 +123,26 @@ test "codes change no title or menu where the other attributes are enough" (
   flags = "--max-variants {max_variants}"
   expect storefront(list, flags)[1..] == storefront(list, "{flags} --carry Code")[1..]
 }
+
+test "a title keeps no scrap of a size or a color" with scenarios {
+  list = """
+    sku,style,title,Color,Size,price,quantity
+    S1,SHAM,Shampoo 250 ml,,250 ml,6.00,3
+    S2,SHAM,Shampoo 500 ml,,500 ml,10.00,3
+    T1,TEE,Tee - Light Blue,Light Blue,,19.00,3
+    T2,TEE,Tee - Dark Blue,Dark Blue,,19.00,3
+    B1,BOOT,Red Rock Boot - Red,Red,,90.00,3
+    B2,BOOT,Red Rock Boot - Black,Black,,90.00,3
+    C1,CLOG,Red Rock Clog 8,Red,8,60.00,3
+    C2,CLOG,Red Rock Clog 9,Red,9,60.00,3
+    C3,CLOG,Red Rock Clog 8,Black,8,60.00,3
+    C4,CLOG,Red Rock Clog 9,Black,9,60.00,3
+    """
+  expect storefront(list) == [
+    "10 items in 4 styles became 4 products, with 0 compromises.",
+    "Shampoo: Size",
+    "Tee: Color",
+    "Red Rock Boot: Color",
+    "Red Rock Clog: Color, Size",
+  ]
+}
