@@ -1,0 +1,117 @@
+// Checks products' titles on lists whose items' titles are made from a name and their values.
+import csv
+import random
+import ./attributes { Wishes }
+import ./catalog
+import ./limits { Limits }
+import ./sheet
+
+// Returns the title of the one product that these items make. Each has a title, a color and a size.
+fn title_for(items: [List<Text>]) -> Text {
+  var writer = csv.Writer.for_programs(',')
+  writer.write_row(["sku", "style", "price", "quantity", "title", "Color", "Size"])
+  for at, cells in items {
+    fixed: List<Text> = ["{at}", "STYLE", "1", "1"]
+    writer.write_row(fixed + cells)
+  }
+
+  list = sheet.read(writer.take_text())
+  products = catalog.regroup(list, attributes.ranked(list, Wishes {}), Limits {}).products
+  expect products.size == 1
+  products[0].title
+}
+
+// The values share words with each other, and with the names.
+const product_names: List<Text> = [
+  "Tee",
+  "Men's Blue Ridge T-Shirt",
+  "Salt & Pepper (Set)",
+  "Galaxy S24+",
+  "Cola, 1,5 l",
+  "„Alm“ Mug",
+]
+
+const color_pairs: List<List<Text>> = [
+  ["Red", "Blue"],
+  ["Light Blue", "Dark Blue"],
+  ["Blue", "Navy Blue"],
+  ["Black/Écru", "Écru & Tan"],
+]
+
+const size_pairs: List<List<Text>> = [
+  ["S", "M"],
+  ["250 ml", "500 ml"],
+  ["5", "5 1/2"],
+  ["10\" wide", "12\" wide"],
+  ["25 €", "50 €"],
+]
+
+// Each has a way to write an item's title, and the title that its product should get.
+const layouts: List<(Text, Text)> = [
+  ("NAME COLOR SIZE", "NAME"),
+  ("NAME - SIZE - COLOR", "NAME"),
+  ("NAME, COLOR, SIZE.", "NAME"),
+  ("NAME (COLOR / SIZE)", "NAME"),
+  ("NAME—COLOR/SIZE", "NAME"),
+  ("NAME| COLOR [SIZE]", "NAME"),
+  ("NAME(COLOR,SIZE) Pro", "NAME Pro"),
+  ("NAME ( COLOR ) [ SIZE ] Pro", "NAME Pro"),
+  ("NAME \"COLOR\" / SIZE Pro", "NAME Pro"),
+  ("NAME - COLOR / SIZE - Pro", "NAME - Pro"),
+  ("NAME, COLOR, SIZE, Pro", "NAME, Pro"),
+  ("NAME COLOR SIZE | Pro", "NAME | Pro"),
+  ("NAME - COLOR, SIZE (Pro)", "NAME (Pro)"),
+  ("NAME (Pro, COLOR, SIZE, New)", "NAME (Pro, New)"),
+  ("NAME [COLOR / Pro / SIZE] New", "NAME Pro New"),
+  ("NAME \"Pro COLOR\" SIZE", "NAME Pro"),
+]
+
+test "a product gets back the name that its items' titles were made from" {
+  name = product_names[each(0..product_names.size)]
+  colors = color_pairs[each(0..color_pairs.size)]
+  sizes = size_pairs[each(0..size_pairs.size)]
+  for (layout, wanted) in layouts {
+    var items = List<List<Text>>()
+    for color in colors {
+      for size in sizes {
+        title = layout.replace("COLOR", color).replace("SIZE", size).replace("NAME", name)
+        items.push([title, color.upper_ascii(), " {size}"])
+      }
+    }
+
+    expect (layout, title_for(items)) == (layout, wanted.replace("NAME", name))
+  }
+}
+
+const marks = " -,/()[]\"—"
+
+fn words_in(title: Str) -> List<Text> {
+  var spaced: Text = title
+  for mark in marks.chars { spaced = spaced.replace("{mark}", " ") }
+  spaced.words().map(word => "{word}")
+}
+
+test "a title is the style, or has only words from its items' titles" (seed: u64) {
+  var rng = random.new(seed)
+  words: List<Text> = ["a", "b", "ab", "é", "1", "COLOR", "SIZE"]
+  all_marks = marks.char_list()
+  var layout = ""
+  for _ in 0..rng.below(16) {
+    for _ in 0..rng.below(3) { layout.push_char(all_marks[rng.below(all_marks.size)]) }
+    if rng.below(2) == 0 { layout.add(" ") }
+    layout.add(words[rng.below(words.size)])
+  }
+
+  values: List<Text> = ["a", "b", "a b", "1", "-", "", "(é"]
+  rows = Set.of(List.filled_by(3, _ => (rng.below(values.size), rng.below(values.size))))
+  items = rows.map(((color, size)) => {
+    title = layout.replace("COLOR", values[color]).replace("SIZE", values[size])
+    cells: List<Text> = [title, values[color], values[size]]
+    cells
+  })
+
+  title = title_for(items)
+  known = items.flat_map(cells => words_in(cells[0]))
+  expect title == "STYLE" or words_in(title).all(word => known.has(word))
+  expect not title.is_blank()
+}
