@@ -4,6 +4,9 @@
 - **Does a weight outrank a serial number?** Both rank last, and we take neither to be better. So if
   a style's items can't be told apart without their weight, a serial number becomes its menu.
   `--carry` on the serial number prevents that.
+- **Is a value a whole word if no space parts it from the next?** We say so after or before a bracket
+  or a separator, as in "Blue/S" and "Shampoo(250 ml)". A hyphen or an apostrophe joins words, so
+  that "2-Pack" and "Men's" stay whole, but then Red isn't found in "Tee-Red".
 - **When is a combination "offered"?** A style may come in Red S, Red M and Blue S, but not Blue M.
   We take it that the storefront offers just the variants that the catalog lists, so that style
   keeps a Color menu and a Size menu. For a storefront that would offer Blue M too, `--no-gaps`
@@ -25,6 +28,8 @@
 7. My own list is never overwritten, and a list that's refused changes no file.
 8. Unless I prefer it, a serial number isn't a menu where better-ranked attributes tell the product's
    items apart.
+9. A product's title, before any split's values are added, is its style or has only words from its
+   items' titles.
 
 ## Other rules
 **The list**
@@ -55,8 +60,11 @@
 **Products**
 - A style with too many items is split by the option that promises the fewest products, with as many
   of its values in each as fit. That isn't always the fewest possible. Each part gets its own options.
-- A title is the words that the items' titles share, or else the style. A part of a split style adds
-  its values, as in "Tee (Red, Blue)".
+- A part of a split style adds its values to the style's title, as in "Tee (Red, Blue)".
+- If an item's title is nothing but its values, no word is shared, and the title is the style.
+- Only attributes' values are taken out of titles, so those of a carried column or a detail aren't.
+- Where words went from the middle of a title, one separator stays, as in "Tee - Cotton". Brackets
+  go if they lost their first or last word, so "Tee (Red, S)" and "Tee (Red, M)" give "Tee Red".
 - A handle is the style and those values, in lower case with hyphens, and a number if it's taken.
 
 **Saving**

@@ -27,6 +27,14 @@ tell the items apart. A column counts as one if at least nine in ten of its diff
 the whole list, are on just one item. Blanks aren't values, and preferred columns and familiar ones
 such as Color keep their ranks. A column of codes that repeat more than this needs `--carry`.
 
+**A product's title** is its items' title, if they all have the same one. Otherwise each attribute that
+varies among them is tried, in the file's order, whether it's kept or dropped. If every title has its
+own item's value as whole words, whatever their case and the punctuation around them, the last such
+place is taken out of each. Blank titles and values are left out of that test. The title is then the
+words that they all share, or else the style. So "Shampoo 250 ml" and "Shampoo 500 ml" give "Shampoo".
+A title that spells a value differently from its column may keep a piece of it, as those would if
+their sizes were "250ml" and "500ml".
+
 **The catalog** has a row for each variant: `product_handle`, `product_title`, `option1_name`,
 `option1_value` and so on up to option 3, and then all of the item's own columns.
 

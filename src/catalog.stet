@@ -50,9 +50,8 @@ fn style_name(first: Item, layout: Layout) -> Text {
   unicode.trim(if sheet.is_blank(style) { first.cells[layout.sku] } else { style })
 }
 
-fn title_of(items: [Item], layout: Layout) -> Text? {
-  column = try layout.title
-  titles.shared_title(items.map(item => item.cells[column][..]))
+fn title_of(items: [Item], layout: Layout, ranked: [Attribute]) -> Text? {
+  titles.shared_title(items, try layout.title, ranked)
 }
 
 fn Catalog.add_product(edit self, style: Str, title: Str, piece: split.Piece, ranked: [Attribute]) {
@@ -84,7 +83,7 @@ fn Catalog.add_style(edit self, items: [Item], layout: Layout, ranked: [Attribut
       @copies_of(item) == (old self).copies_of(item) + groups[..at].sum(done => done.count_of(item))
     }
 
-    title = title_of(group, layout) else name
+    title = title_of(group, layout, ranked) else name
     pieces = split.fit(group, ranked, @limits, [], edit splits)
     spec before = self
     for index, piece in pieces {

@@ -1,30 +1,40 @@
 // Makes a product's title for shoppers, and its handle for the storefront.
 import unicode
+import ./attributes { Attribute }
+import ./phrase { Phrase }
+import ./sheet { Item }
+import ./varying
 
 fn is_mark(c: Char) -> Bool { unicode.is_punctuation_or_symbol(c) }
 
-fn word_key(word: Str) -> Text { unicode.name_key(unicode.trim_where(word, is_mark)) }
+// Takes each item's value of an attribute out of its title, provided that every title has it.
+fn take_out_values(edit phrases: List<Phrase>, items: [Item], column: Size) {
+  var shortened = copy phrases
+  for at, item in items {
+    value = item.cells[column]
+    if not sheet.is_blank(value) and not shortened[at].take_out_last(value) { return }
+  }
 
-// Returns the words of the first title that all the others have too, so that "Tee - Red" and
-// "Blue Tee" give "Tee". Blank titles don't count. Returns none if no word is shared.
-pub fn shared_title(all_titles: [Str]) -> Text? {
-  titles = all_titles.map(title => unicode.trim(title)).filter(title => not title.is_empty())
+  phrases = shortened
+}
+
+// Returns the words of the first title that all the others have too, once the values that vary are
+// out of them. So "Tee - Light Blue" and "Dark Blue Tee" give "Tee". Blank titles don't count.
+// Returns none if no word is shared.
+pub fn shared_title(items: [Item], column: Size, ranked: [Attribute]) -> Text? {
+  titled = items.filter(item => not sheet.is_blank(item.cells[column]))
+  titles = titled.map(item => unicode.trim(item.cells[column]))
   first = try titles.first()
   if titles.all(title => title == first) { return first }
 
-  var words = unicode.words(first)
-  for title in titles[1..] {
-    keys = Set.of(unicode.words(title).map(word => word_key(word)))
-    words.retain(word => keys.has(word_key(word)))
+  var phrases = titles.map(title => Phrase(title))
+  for varied in varying.find(items, ranked).map(each => each.attribute.column).sorted() {
+    take_out_values(edit phrases, titled, varied)
   }
 
-  // Remove the punctuation that led to the words that are gone.
-  start = try words.find_where(word => not word_key(word).is_empty())
-  end = try words.find_last_where(word => not word_key(word).is_empty())
-  shared = words[start..end + 1].join(" ")
-  is_balanced = shared.count("(") == shared.count(")")
-  tidied: Text = if is_balanced { shared } else { shared.replace("(", "").replace(")", "") }
-  unicode.trim_where(tidied, c => c is ',' | ';' | ':' | '-' | '/' | ' ')
+  var shared = copy phrases[0]
+  for other in phrases[1..] { shared.keep_shared_with(other) }
+  shared.tidied()
 }
 
 // Returns the text's words in lower case, joined by hyphens.
@@ -36,12 +46,5 @@ pub fn handle(text: Str) -> Text {
   if words.is_empty() { "product" } else { words.join("-") }
 }
 
-expect shared_title(["Classic Tee - Red - S", "Classic Tee - Blue - M"]) == "Classic Tee"
-expect shared_title(["Red Tee, S", "", "Blue TEE, M"]) == "Tee"
-expect shared_title(["Tee (Red, S)", "Tee (Red, M)"]) == "Tee Red"
-expect shared_title(["Salt & Pepper (Set) 1", "Salt & Pepper (Set) 2"]) == "Salt & Pepper (Set)"
-expect shared_title([" Wow - "]) == "Wow -"
-expect shared_title(["Cat - 1", "Dog - 2"]) is none
-expect shared_title([" "]) is none
 expect handle(" TEE_01 Red, Écru") == "tee-01-red-écru"
 expect handle("***") == "product"

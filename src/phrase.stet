@@ -1,0 +1,168 @@
+// A title that words are taken out of. It remembers where they were, so that the punctuation that
+// only served them can go too.
+import unicode
+
+// Each opening bracket or quote is in the same position as the one that closes it.
+const openers: List<Char> = `([{（【“«"`.char_list()
+const closers: List<Char> = `)]}）】”»"`.char_list()
+
+pub type Phrase { chars: List<Char>, is_gone: List<Bool> }
+
+// A word that's all punctuation, such as "&", has an empty key.
+data Word { start: Size, end: Size, key: Text }
+
+fn is_separator(c: Char) -> Bool {
+  c is ',' | ';' | ':' | '-' | '/' | '|' | '–' | '—' | '·' | '•'
+}
+
+fn is_bracket(c: Char) -> Bool { c != '"' and (openers.has(c) or closers.has(c)) }
+
+pub fn Phrase.new(text: Str) -> Phrase {
+  chars = text.char_list()
+  Phrase { is_gone: List.filled(chars.size, false), chars }
+}
+
+fn Phrase.written(self, start: Size, end: Size) -> Text {
+  var text = ""
+  for c in @chars[start..end] { text.push_char(c) }
+  text
+}
+
+fn Phrase.has_gap(self, start: Size, end: Size) -> Bool { @is_gone[start..end].has(true) }
+
+fn Phrase.erase(edit self, start: Size, end: Size) {
+  for at in start..end { @is_gone[at] = true }
+}
+
+fn Phrase.is_space(self, at: Size) -> Bool { @chars[at].is_space() }
+
+// True for punctuation that parts two words even with no space, as in "Blue/S" or "Tee(Red)". It
+// doesn't in "2-Pack", "Men's" or "1/2".
+fn Phrase.parts_words(self, at: Size) -> Bool {
+  c = @chars[at]
+  is_in_number =
+    0 < at < @chars.size - 1 and @chars[at - 1].is_digit() and @chars[at + 1].is_digit()
+  is_bracket(c) or (is_separator(c) and c != '-' and not is_in_number)
+}
+
+// Returns the words that remain from `from` up to `to`, without the separators that follow them.
+fn Phrase.words_in(self, from: Size, to: Size, is_break: fn(Size) -> Bool) -> List<Word> {
+  var words = List<Word>(), start = from
+  for at in from..=to {
+    if at < to and not @is_gone[at] and not is_break(at) { continue }
+    if start < at {
+      var end = at
+      while end > start + 1 and is_separator(@chars[end - 1]) { end -= 1 }
+      bare = @written(start, end)
+      key = unicode.name_key(unicode.trim_where(bare, unicode.is_punctuation_or_symbol))
+      words.push(Word { start, end, key })
+    }
+
+    start = at + 1
+  }
+
+  words
+}
+
+fn Phrase.words(self) -> List<Word> { @words_in(0, @chars.size, at => @is_space(at)) }
+
+// A value is found by these, since any punctuation may be around it.
+fn Phrase.smallest_words(self) -> List<Word> {
+  @words_in(0, @chars.size, at => @is_space(at) or @parts_words(at))
+    .filter(word => not word.key.is_empty())
+}
+
+// Takes out the words from `first` to `last`, with their own brackets and the separators that touch
+// them.
+fn Phrase.take_out(edit self, first: Word, last: Word) {
+  var start = first.start, end = last.end
+  while start > 0 and (is_separator(@chars[start - 1]) or openers.has(@chars[start - 1])) {
+    start -= 1
+  }
+
+  while end < @chars.size and (is_separator(@chars[end]) or closers.has(@chars[end])) { end += 1 }
+  @erase(start, end)
+}
+
+// Takes out the last place that has `value` as whole words. Returns false if there's none.
+pub fn Phrase.take_out_last(edit self, value: Str) -> Bool {
+  wanted = Phrase(value).smallest_words().map(word => word.key)
+  words = @smallest_words()
+  keys = words.map(word => word.key)
+  if wanted.is_empty() { return false }
+  for end in reverse wanted.size..keys.size + 1 {
+    if keys[end - wanted.size..end] == wanted {
+      @take_out(words[end - wanted.size], words[end - 1])
+      return true
+    }
+  }
+
+  false
+}
+
+pub fn Phrase.keep_shared_with(edit self, other: Phrase) {
+  keys = Set.of(other.words().map(word => word.key))
+  words = @words()
+  for word in words {
+    if not keys.has(word.key) { @take_out(word, word) }
+  }
+}
+
+// Erases a pair of brackets that has no words left, or has lost something at either end.
+fn Phrase.tidy_pair(edit self, open: Size, close: Size) {
+  words = @words_in(open + 1, close, at => @is_space(at)).filter(word => not word.key.is_empty())
+  (some(first), some(last)) = (words.first(), words.last()) else return @erase(open, close + 1)
+  if @has_gap(open, first.start) or @has_gap(last.end, close + 1) {
+    @erase(open, first.start)
+    @erase(last.end, close + 1)
+  }
+}
+
+// Of the marks that never had a partner, only round brackets go, since a quote may mean inches.
+fn Phrase.tidy_brackets(edit self) {
+  var unclosed = List<Size>()
+  for at in 0..@chars.size {
+    c = @chars[at]
+    if unclosed.find_last_where(open => openers.find(@chars[open]) == closers.find(c)) is some(n) {
+      @tidy_pair(unclosed.remove(n), at)
+    } else if openers.has(c) and (c != '"' or at == 0 or @is_space(at - 1)) {
+      unclosed.push(at)
+    } else if c == ')' {
+      @erase(at, at + 1)
+    }
+  }
+
+  for at in unclosed {
+    if @chars[at] == '(' { @erase(at, at + 1) }
+  }
+}
+
+// Returns what goes between two words that remain. Of the marks around a gap, one at most is kept.
+fn Phrase.joint(self, before: Word, after: Word) -> Text {
+  var start = before.end, end = after.start
+  if not @has_gap(start, end) { return @written(start, end) }
+  if openers.has(@chars[after.start]) { return " " }
+
+  while not @is_gone[start] { start += 1 }
+  while not @is_gone[end - 1] { end -= 1 }
+  marks = @chars[before.end..start] + @chars[end..after.start]
+  match marks.first_where(c => is_separator(c) or c is '&' | '+') {
+    some(mark) => if mark is ',' | ';' | ':' { "{mark} " } else { " {mark} " }
+    none => " "
+  }
+}
+
+// Returns what remains, or none if that has no word.
+pub fn Phrase.tidied(take self) -> Text? {
+  @tidy_brackets()
+  words = @words().filter(word => not word.key.is_empty() or is_bracket(@chars[word.start]))
+  if words.all(word => word.key.is_empty()) { return none }
+
+  var text = ""
+  for at, word in words {
+    if at > 0 { text.add(@joint(words[at - 1], word)) }
+    text.add(@written(word.start, word.end))
+  }
+
+  unicode.words(unicode.trim_where(text, is_separator)).join(" ")
+}

@@ -1,0 +1,73 @@
+import ./samples { one_style }
+
+// The first column has the titles.
+fn title_in(columns: Str, rows: [Text], carry: List<Text> = []) -> Text? {
+  list = one_style(columns, rows)
+  shared_title(list.items, 4, attributes.ranked(list, attributes.Wishes { carry }))
+}
+
+// The items have no attributes.
+fn title_from(titles: [Str]) -> Text? {
+  title_in("title", titles.map(title => "\"{title.replace("\"", "\"\"")}\""))
+}
+
+expect title_from(["Classic Tee - Red - S", "Classic Tee - Blue - M"]) == "Classic Tee"
+expect title_from(["Red Tee, S", "", "Blue TEE, M"]) == "Tee"
+expect title_from(["Tee (Red, S)", "Tee (Red, M)"]) == "Tee Red"
+expect title_from(["Salt & Pepper (Set) 1", "Salt & Pepper (Set) 2"]) == "Salt & Pepper (Set)"
+expect title_from([" Wow - "]) == "Wow -"
+expect title_from(["Cat - 1", "Dog - 2"]) is none
+expect title_from([" "]) is none
+
+test "words that aren't shared leave no stray punctuation" {
+  expect title_from(["Tee - Red - Cotton", "Tee - Blue - Cotton"]) == "Tee - Cotton"
+  expect title_from(["Tee ( Red ) Cotton", "Tee ( Blue ) Cotton"]) == "Tee Cotton"
+  expect title_from(["Tee [Red, S]", "Tee [Red, M]"]) == "Tee Red"
+  expect title_from(["Tee(Red, S)", "Tee(Red, M)"]) == "Tee Red"
+  expect title_from(["Tee S (cotton", "Tee M (cotton"]) == "Tee cotton"
+}
+
+test "punctuation that served the shared words stays" {
+  expect title_from(["Tee ( Big ) S", "Tee ( Big ) M"]) == "Tee ( Big )"
+  expect title_from([`Board 10" x 2" Oak`, `Board 12" x 2" Oak`]) == `Board x 2" Oak`
+  expect title_from(["Bag S -5°C", "Bag M -5°C"]) == "Bag -5°C"
+  expect title_from(["Soap S & Dish", "Soap M & Dish"]) == "Soap & Dish"
+}
+
+test "titles that are all the same keep their values" {
+  expect title_in("title,Color", ["Red or Blue Tee,Red", "Red or Blue Tee ,Blue", ",Green"])
+    == "Red or Blue Tee"
+}
+
+test "only an attribute that varies is taken out, whether it's kept or dropped" {
+  rows: List<Text> = ["Red Tea 1 kg,Red,S,1 kg", "Red Tea 2 kg,Red,M,2 kg"]
+  expect title_in("title,Color,Size,Weight", rows) == "Red Tea"
+  expect title_in("title,Color,Size,Weight", rows, ["Weight"]) == "Red Tea kg"
+}
+
+test "attributes are taken out in the file's order, and not by rank" {
+  expect title_in("title,Shade,Color", ["Tee Sky Blue,Sky Blue,Blue", "Tee Sky Red,Sky Red,Red"])
+    == "Tee"
+  expect title_in("title,Color,Shade", ["Tee Sky Blue,Blue,Sky Blue", "Tee Sky Red,Red,Sky Red"])
+    == "Tee Sky"
+}
+
+test "a blank title or value is left out of the test, but any other miss keeps every value" {
+  rows: List<Text> = ["Gel 1 ml,1 ml", "Gel 2 ml,2 ml"]
+  expect title_in("title,Size", rows + [" ,3 ml"]) == "Gel"
+  expect title_in("title,Size", rows + ["Gel 3 ml, "]) == "Gel"
+  expect title_in("title,Size", rows + ["Gel 3 ml,3ml"]) == "Gel ml"
+  expect title_in("title,Size", rows + ["Gel - 3 ml,-"]) == "Gel ml"
+}
+
+test "a value is only found as whole words" {
+  expect title_in("title,Size", ["S Men's Shirts,S", "M Men's Shirts,M"]) == "Men's Shirts"
+  expect title_in("title,Pack", ["Socks 2-Pack,2", "Socks 3-Pack,3"]) == "Socks"
+  expect title_in("title,Size", ["Pipe 2 m 1/2 in,2 m", "Pipe 1 m 1/2 in,1 m"]) == "Pipe 1/2 in"
+  expect title_in("title,Size", ["No 2 Pipe 1/2 in,2", "No 1 Pipe 1/2 in,1"]) == "No Pipe 1/2 in"
+}
+
+test "a title that's nothing but its values shares no word" {
+  expect title_in("title,Size", ["250 ml,250 ml", "(500 ml),500 ml"]) is none
+  expect title_in("title,Size", ["Gel 250 ml,250 ml", "500 ml,500 ml"]) is none
+}
