@@ -23,12 +23,16 @@ def styles():
 items = {}
 with open("in.csv", "w", newline="") as file:
     writer = csv.writer(file)
-    writer.writerow(["sku", "style", "price", "quantity"] + ATTRIBUTES)
+    writer.writerow(["sku", "style", "price", "quantity"] + ATTRIBUTES + ["Code", "title"])
     for style, rows in styles():
         for values in rows:
             sku = f"{len(items):07}"
             items[sku] = [sku, style, f"{len(items) % 97}.50", str(len(items) % 13)]
             items[sku] += map(str, values)
+            # A code would tell the lookalikes apart.
+            code = "N/A" if style == "lookalikes" or len(items) % 500 == 0 else f"V{sku}"
+            title = f"Harbor Shirt - {values[4]} / {values[0]}" if values[4] else "Harbor Shirt"
+            items[sku] += [code, title]
             writer.writerow(items[sku])
 
 subprocess.run([os.environ["PROGRAM"], "in.csv", "--out", "new"], check=True, timeout=120)
@@ -37,6 +41,8 @@ products = collections.defaultdict(list)
 with open("new/catalog.csv", newline="") as file:
     for row in itertools.islice(csv.reader(file), 1, None):
         assert items.pop(row[8]) == row[8:], row
+        assert row[1].split(" (")[0] == "Harbor Shirt", row
+        assert "Code" not in "".join(row[2:8:2]), row
         cells = dict(zip(ATTRIBUTES, row[12:]))
         for name, value in zip(row[2:8:2], row[3:8:2]):
             assert value == " / ".join(cells[part] for part in name.split(" / ") if part), row
