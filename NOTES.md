@@ -7,16 +7,6 @@
 - **Is a value a whole word if no space parts it from the next?** We say so after or before a bracket
   or a separator, as in "Blue/S" and "Shampoo(250 ml)". A hyphen or an apostrophe joins words, so
   that "2-Pack" and "Men's" stay whole, but then Red isn't found in "Tee-Red".
-- **When is a combination "offered"?** A style may come in Red S, Red M and Blue S, but not Blue M.
-  We take it that the storefront offers just the variants that the catalog lists, so that style
-  keeps a Color menu and a Size menu. For a storefront that would offer Blue M too, `--no-gaps`
-  combines the menus.
-- **Which storefront is it?** The spec names no file format and no number of variants. Both files
-  are CSV, and the limit is 100 unless the user gives another.
-- **Can an attribute follow from another by chance?** If a style has only Red S, Red M and Blue L,
-  its color follows from its size. We drop it, as the spec says, and report that.
-- **What about two items that no attribute tells apart?** They can't be variants of one product, and
-  we don't invent an option for them, so they go in separate products.
 
 ## Rules that must always hold
 1. Every stock code appears exactly once, with its price and quantity unchanged.
@@ -42,6 +32,8 @@
 - An item with a blank style is a product by itself.
 
 **Options**
+- The storefront offers only the variants that the catalog lists, unless `--no-gaps` is given. So a
+  style in Red S, Red M and Blue S keeps a Color menu and a Size menu.
 - Unless they're preferred, the title column and these are never options: title, name, description,
   notes, id, barcode, upc, ean, gtin, isbn, mpn, image, image url, url, cost, msrp, sale price,
   compare at price, and any nameless column. A `_` or a `-` counts as a space.
@@ -52,12 +44,15 @@
   up, so is each that follows from the rest together. A dropped attribute's column is still copied.
 - So if a serial number is all that tells two items apart, it becomes their style's only option.
   `--carry` prevents that.
+- An attribute that follows only by chance is dropped and reported too, as the color is in a style
+  with just Red S, Red M and Blue L.
 - While there are too many options, the two shortest menus are combined, as in "Slim / Zip". With
   `--no-gaps`, two menus that have gaps between them go first. Menus and their values keep the file's order.
 - A blank value is shown as "Not specified". A label or an option's name that would look like another
   gets a number, as in "Not specified (2)".
 
 **Products**
+- Items that no attribute tells apart go in separate products.
 - A style with too many items is split by the option that promises the fewest products, with as many
   of its values in each as fit. That isn't always the fewest possible. Each part gets its own options.
 - A part of a split style adds its values to the style's title, as in "Tee (Red, Blue)".
