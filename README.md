@@ -62,5 +62,6 @@ the results couldn't be saved.
 option values. If two did, the program would stop before it saved anything.
 
 **Only tested:** reading and writing the CSV text, and passing on the command's options; that each
-option value describes its item; that `--no-gaps` leaves no gaps; which attributes are dropped,
-combined or split by; the titles; the report; and saving, with failures and with two runs at once.
+option value describes its item; that `--no-gaps` leaves no gaps; which columns are serial
+numbers; which attributes are dropped, combined or split by; the titles; the report; and saving, with
+failures and with two runs at once.
