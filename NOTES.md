@@ -37,6 +37,7 @@
 - Unless they're preferred, the title column and these are never options: title, name, description,
   notes, id, barcode, upc, ean, gtin, isbn, mpn, image, image url, url, cost, msrp, sale price,
   compare at price, and any nameless column. A `_` or a `-` counts as a space.
+- A nameless column goes by its number, as in "column 9", in the report and if it's preferred.
 - Attributes rank in four tiers: preferred ones; then color, size, material, flavor, scent, finish,
   pattern, fit, length and width; then the rest in the file's order; and last, weights and serial
   numbers (README.md says which columns those are).

@@ -81,14 +81,14 @@ pub fn ranked(list: Sheet, wishes: Wishes) -> List<Attribute> {
   }
 
   var attributes = List<Attribute>()
-  for column, name in list.columns {
+  for column in 0..list.columns.size {
     if required.has(column) or carried.has(column) { continue }
     rank = match preferred.find(column) {
       some(place) => Rank { tier: :preferred, place }
       none => usual_rank(list, column) else continue
     }
 
-    attributes.push(Attribute { column, name: unicode.trim(name), rank })
+    attributes.push(Attribute { column, name: unicode.trim(list.column_name(column)), rank })
   }
 
   attributes.sorted_by(attribute => attribute.rank.key())

@@ -58,10 +58,8 @@ pub fn summary(regrouped: Catalog) -> Text {
 fn carried_columns(list: Sheet, ranked: [Attribute]) -> List<Text> {
   others = Set.of(list.layout.required_columns() + ranked.map(attribute => attribute.column))
   var names = List<Text>()
-  for column, name in list.columns {
-    if not others.has(column) {
-      names.push(if sheet.is_blank(name) { "column {column + 1}" } else { name })
-    }
+  for column in 0..list.columns.size {
+    if not others.has(column) { names.push(list.column_name(column)) }
   }
 
   names

@@ -58,6 +58,11 @@ pub fn required_column(columns: [Text], name: Str) -> Size {
   find_column(columns, name) else fail Problem.missing_column(name)
 }
 
+// A nameless column goes by its number.
+pub fn Sheet.column_name(self, column: Size) -> Text {
+  if is_blank(@columns[column]) { "column {column + 1}" } else { @columns[column] }
+}
+
 pub fn Layout.required_columns(self) -> List<Size> { [@sku, @style, @price, @quantity] }
 
 fn read_layout(columns: [Text], headings: Headings) -> Layout {

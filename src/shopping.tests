@@ -96,6 +96,11 @@ test "supplier codes are the menu if they're preferred" with scenarios {
   ]
 }
 
+test "a nameless column that's preferred makes a menu with a name" with scenarios {
+  expect storefront("sku,style,price,quantity,\nA,TEE,1,1,S\nB,TEE,1,1,M\n", `--prefer ""`)
+    == ["2 items in 1 style became 1 product, with 0 compromises.", "TEE: column 5"]
+}
+
 type VariantLimit = Int where 1 <= it <= 30
 
 test "codes change no title or menu where the other attributes are enough" (
