@@ -55,8 +55,10 @@
 **Products**
 - Items that no attribute tells apart go in separate products.
 - A style with too many items is split by the option that promises the fewest products, with as many
-  of its values in each as fit. That isn't always the fewest possible. Each part gets its own options.
-- A part of a split style adds its values to the style's title, as in "Tee (Red, Blue)".
+  of its values in each as fit. In a tie, one that needs no second split goes first, and then the
+  better-ranked. That isn't always the fewest possible. Each part gets its own options.
+- A part of a split style adds its values to the style's title, as in "Tee (Red, Blue)". The
+  style's title is found before the split, so a part whose items have no titles gets it too.
 - If an item's title is nothing but its values, no word is shared, and the title is the style.
 - Only attributes' values are taken out of titles, so those of a carried column or a detail aren't.
 - Where words went from the middle of a title, one separator stays, as in "Tee - Cotton". Brackets
