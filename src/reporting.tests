@@ -1,7 +1,9 @@
-// Works out from NOTES.md how each generated list should be split, and checks that the report says
-// so and that the catalog does it.
+// Works out from NOTES.md what compromises each generated list needs, and checks that the report
+// has just those and that the catalog makes them.
 import server/scenarios
-import ./trials { Item, OptionLimit, Trial, VariantLimit, agree, follows, plain }
+import ./trials {
+  Item, OptionLimit, Row, Trial, VariantLimit, agree, attributes_in, follows, plain,
+}
 
 // The items of one product, and the values that it was split off by.
 data Part { items: List<Item>, shares: List<Text> }
@@ -158,7 +160,7 @@ test "the report tells of each split, and the catalog has just those parts" (
         rows = products[next]
         next += 1
         expect skus(rows.map(row => row.item)) == skus(part.items)
-        expect rows[0].names.flat_map(option => trials.attributes_in(option)).sorted()
+        expect rows[0].names.flat_map(option => attributes_in(option)).sorted()
           == options_for(trial, part.items).sorted()
         check_title(rows[0].title, part, layer, style)
       }
@@ -168,4 +170,117 @@ test "the report tells of each split, and the catalog has just those parts" (
   }
 
   expect next == products.size
+}
+
+fn shown(items: [Item], item: Item, column: Text) -> Text {
+  spelling(
+    items.first_where(other => agree(item, other, [column])) else panic("it's there"),
+    column,
+  )
+}
+
+// Returns the lines about the cells of a column that aren't shown as they were written.
+fn respellings(items: [Item], column: Text) -> List<Text> {
+  var lines = List<Text>()
+  for item in items {
+    written = spelling(item, column)
+    label = shown(items, item, column)
+    if not item.value(column).is_empty() and written != label {
+      lines.push_unique("Showed the {column} \"{written}\" as \"{label}\".")
+    }
+  }
+
+  blanks = items.count(item => item.value(column).is_empty())
+  if blanks > 0 {
+    count = blanks.with_noun("item", "items")
+    lines.push("Showed a blank {column} as \"Not specified\" for {count}.")
+  }
+
+  lines
+}
+
+// Returns a product's heading, and its compromises apart from the attributes that were dropped.
+fn account_of(rows: [Row]) -> List<Text> {
+  items = rows.map(row => row.item)
+  var menus = List<Text>(), lines = List<Text>(), renamed = List<Text>(), offered = 1
+  for n, option in rows[0].names {
+    size = Set.of(rows.map(row => row.picks[n])).size
+    offered *= size
+    menus.push("{option} ({size})")
+    parts = attributes_in(option)
+    if parts.size > 1 {
+      lines.push("Combined {parts.join(" and ")} into one option.")
+    }
+
+    for column in parts { lines.append(respellings(items, column)) }
+    for row in rows {
+      wanted = parts.map(column => shown(items, row.item, column)).join(" / ")
+      if row.picks[n] != wanted {
+        renamed.push_unique("Renamed \"{wanted}\" to \"{row.picks[n]}\", since it was taken.")
+      }
+    }
+  }
+
+  if offered > rows.size {
+    listed = "{rows.size} of the menus' {offered} combinations"
+    lines.push("Listed only {listed}, since the rest aren't in the list.")
+  }
+
+  by: Text = if menus.is_empty() { "" } else { " by {menus.join(", ")}" }
+  heading = "Product {rows[0].handle}: {rows.size.with_noun("variant", "variants")}{by}"
+  ([heading] + lines + renamed).map(line => printed(line))
+}
+
+// What a dropped attribute is said to follow from is in the menus, is enough, and is all needed.
+fn check_dropped(line: Str, rows: [Row]) {
+  words = line.trim_suffix(".").replace(",", "").words().map(word => "{word}")
+  sources = words[5..].filter(word => word != "and")
+  expect line == "Dropped {words[1]}, which follows from {sources.join(" and ")}."
+
+  items = rows.map(row => row.item)
+  expect follows(items, words[1], sources)
+  for source in sources {
+    expect rows[0].names.any(option => attributes_in(option).has(source))
+    expect not follows(items, words[1], sources.filter(other => other != source))
+  }
+}
+
+test "the report gives each product's compromises, and counts them all" (
+  seed: u64,
+  max_options: OptionLimit,
+  max_variants: VariantLimit,
+  no_gaps: Bool,
+) with scenarios {
+  trial = trials.run(seed, max_options, max_variants, no_gaps)
+  products = trial.rows.group_by(row => row.handle)
+  for handle, rows in products {
+    lines = trial.lines_about(handle)
+    account = account_of(rows)
+    if lines.is_empty() and account.size == 1 { continue }  // Its style may have no compromises.
+    expect lines.filter(line => not line.starts_with("Dropped")) == account
+    for line in lines.filter(line => line.starts_with("Dropped")) { check_dropped(line, rows) }
+  }
+
+  report = trial.report.lines()
+  found = report.count(line => line.starts_with("  ") and not line.starts_with("  Product "))
+  items = trial.items.size.with_noun("item", "items")
+  styles = styles_of(trial.items).size.with_noun("style", "styles")
+  made = products.size.with_noun("product", "products")
+  compromises = found.with_noun("compromise", "compromises")
+  options = max_options.with_noun("option", "options")
+  var top: List<Text> = [
+    "{items} in {styles} became {made}, with {compromises}.",
+    "A product may have {options} and {max_variants.with_noun("variant", "variants")}.",
+  ]
+
+  if no_gaps {
+    top.push("Every combination of its menus has to be in the list.")
+  }
+
+  carried = trials.optional_columns.filter(name => not trial.attributes().has(name))
+  if not carried.is_empty() {
+    top.push("Copied, but never an option: {carried.join(", ")}.")
+  }
+
+  expect report[..report.find("") else report.size].join("\n") == top.join("\n")
 }
