@@ -1,30 +1,69 @@
 // A partition says which items of a list are alike in some respect, such as their color. Items that
 // are alike are in the same class, and classes are numbered in the order that they first appear.
 
-pub type Partition { pub readonly classes: List<Size>, pub readonly count: Size }
+pub type Partition {
+  pub readonly classes: List<Size>,
+  pub readonly count: Size,
+  pub readonly firsts: ProofOnly<List<Size>>,  // The position of each class's first item.
+}
   claim every class in @classes { class < @count }
+  claim @firsts.size == @count
+  claim every class, first in @firsts { first < @classes.size and @classes[first] == class }
+  claim are_first(@firsts, @classes)
+
+// No item comes before the first of its own class, or of an earlier one.
+spec fn are_first(firsts: [Size], classes: [Size]) -> Bool {
+  every at, class in classes {
+    every earlier, first in firsts { earlier > class or first <= at }
+  }
+}
+
+pub spec fn Partition.alike(self, i: Int, j: Int) -> Bool { @classes.get(i) == @classes.get(j) }
 
 // Items are alike if they have the same key.
 pub fn Partition.by<K: Key + Copy>(size: Size, key: fn(Size) -> K) -> Partition {
   claim result.classes.size == size
+  claim every i in 0..size {
+    every j in 0..size { result.alike(i, j) == (key(i) == key(j)) }
+  }
 
   var numbers = Map<K, Size>(), classes = List<Size>()
+  spec var firsts = List<Size>()
   for at in 0..size {
-    invariant every _, number in numbers { number < numbers.size }
+    invariant classes.size == at and firsts.size == numbers.size
+    invariant every known, number in numbers {
+      number < numbers.size and key(firsts[number]) == known
+    }
+
+    invariant every i, class in classes { numbers.get(key(i)) == class }
+    invariant every class, first in firsts { first < at and classes[first] == class }
+    invariant are_first(firsts, classes)
 
     next = numbers.size
     classes.push(numbers.get_or_insert(key(at), next))
+    spec firsts = if numbers.size > next { firsts + [at] } else { firsts }
   }
 
-  Partition { classes, count: numbers.size }
+  Partition { classes, count: numbers.size, firsts: proof_only(firsts) }
 }
 
 // All the items are alike.
-pub fn Partition.whole(size: Size) -> Partition { Partition.by(size, _ => 0) }
+pub fn Partition.whole(size: Size) -> Partition {
+  claim result.classes.size == size
+  claim every i in 0..size {
+    every j in 0..size { result.alike(i, j) }
+  }
+
+  Partition.by(size, _ => 0)
+}
 
 // Items are alike if they're alike in both respects.
 pub fn Partition.along_with(self, other: Partition) -> Partition {
   require other.classes.size == @classes.size
+  claim result.classes.size == @classes.size
+  claim every i in 0..@classes.size {
+    every j in 0..@classes.size { result.alike(i, j) == (@alike(i, j) and other.alike(i, j)) }
+  }
 
   Partition.by(@classes.size, at => (@classes[at], other.classes[at]))
 }
@@ -32,11 +71,28 @@ pub fn Partition.along_with(self, other: Partition) -> Partition {
 // True if knowing an item's class in `other` is enough to know its class here.
 pub fn Partition.follows_from(self, other: Partition) -> Bool {
   require other.classes.size == @classes.size
+  claim result == every i in 0..@classes.size {
+    every j in 0..@classes.size { @alike(i, j) or not other.alike(i, j) }
+  }
 
-  if @count > other.count { return false }
+  if @count > other.count {
+    prove not @firsts.all_distinct(first => other.classes[first]) by {
+      if @firsts.all_distinct(first => other.classes[first]) {
+        pigeonhole_in_range(@firsts, first => other.classes[first], 0, other.count)
+      }
+    }
+
+    return false
+  }
 
   var implied = List<Size?>.filled(other.count, none)
   for at, class in @classes {
+    invariant implied.size == other.count
+    invariant every i in 0..at { implied[other.classes[i]] == @classes[i] }
+    invariant every source, known in implied {
+      if known is some(earlier) { earlier == @classes[other.firsts[source]] }
+    }
+
     edit known = implied[other.classes[at]]
     if known is some(earlier) and earlier != class { return false }
     known = class
@@ -47,8 +103,15 @@ pub fn Partition.follows_from(self, other: Partition) -> Bool {
 
 // Returns the position of each class's first item.
 pub fn Partition.first_members(self) -> List<Size> {
+  claim result == @firsts
+
   var firsts = List<Size>()
   for at, class in @classes {
+    invariant firsts.size <= @count and firsts == @firsts[..firsts.size]
+    invariant every i in 0..at { @classes[i] < firsts.size }
+
+    prove if firsts.size < @count { @classes[@firsts[firsts.size]] == firsts.size }
+    prove class <= firsts.size
     if class == firsts.size { firsts.push(at) }
   }
 
