@@ -38,9 +38,29 @@ Conflict is Shown {
   }
 }
 
-// Items are alike if their cells differ only in case or in the spaces around them.
+// Items agree in a column if their cells differ only in case or in the spaces around them.
+pub spec fn agree(a: Item, b: Item, column: Size) -> Bool {
+  opaque
+  unicode.name_key(a.cells.get(column) else "") == unicode.name_key(b.cells.get(column) else "")
+}
+
+pub spec fn look_alike(a: Item, b: Item, among: [Attribute]) -> Bool {
+  every attribute in among { agree(a, b, attribute.column) }
+}
+
+// True if the items that are alike in `values` are just those that agree in the column.
+pub spec fn are_values_in(values: Partition, items: [Item], column: Size) -> Bool {
+  values.classes.size == items.size and every i, a in items {
+    every j, b in items { values.alike(i, j) == agree(a, b, column) }
+  }
+}
+
 pub fn values_in(items: [Item], column: Size) -> Partition {
-  Partition.by(items.size, at => unicode.name_key(items[at].cells[column]))
+  claim are_values_in(result, items, column)
+
+  values = Partition.by(items.size, at => unicode.name_key(items[at].cells[column]))
+  prove every i in 0..items.size { unicode.name_key(items[i].cells[column]) returns _ }
+  values
 }
 
 fn plain_name(column: Str) -> Text { unicode.name_key(column).replace("_", " ").replace("-", " ") }

@@ -1,5 +1,5 @@
 // Finds the attributes that tell a group of items apart, and drops those that follow from others.
-import ./attributes { Attribute }
+import ./attributes { Attribute, are_values_in, look_alike }
 import ./partition { Partition }
 import ./sheet { Item }
 
@@ -11,18 +11,62 @@ pub data Dropped { name: Text, follows_from: List<Text> }
 // `kept` tells apart every two items that any attribute does, and wouldn't without one of them.
 pub data Choice { kept: List<Varying>, dropped: List<Dropped> }
 
+pub spec fn Varying.describes(self, items: [Item]) -> Bool {
+  are_values_in(@values, items, @attribute.column)
+}
+
+// True if the items at i and j agree on all of these attributes.
+pub spec fn all_alike(all: [Varying], i: Int, j: Int) -> Bool {
+  every each in all { each.values.alike(i, j) }
+}
+
+// True if items are alike in `together` just when they agree on all of these attributes.
+pub spec fn combines(together: Partition, all: [Varying], size: Int) -> Bool {
+  together.classes.size == size and every i in 0..size {
+    every j in 0..size { together.alike(i, j) == all_alike(all, i, j) }
+  }
+}
+
+// True if these attributes tell apart every two items that any of `ranked` does.
+pub spec fn are_enough(all: [Varying], items: [Item], ranked: [Attribute]) -> Bool {
+  every i, a in items {
+    every j, b in items { look_alike(a, b, ranked) or not all_alike(all, i, j) }
+  }
+}
+
+// True if knowing all of these attributes is enough to know an item's class in `target`.
+spec fn settle(all: [Varying], target: Partition) -> Bool {
+  every i in 0..target.classes.size {
+    every j in 0..target.classes.size { target.alike(i, j) or not all_alike(all, i, j) }
+  }
+}
+
 // Items are alike if they agree on all of these attributes.
 pub fn combination(all: [Varying], size: Size) -> Partition {
+  claim combines(result, all, size)
+
   var together = Partition.whole(size)
-  for each in all { together = together.along_with(each.values) }
+  for at, each in all {
+    invariant combines(together, all[..at], size)
+
+    together = together.along_with(each.values)
+  }
+
   together
 }
 
 // Drops each attribute that follows from a single other one. That one has to be of as good a tier,
 // or size and color would both give way to a serial number.
 fn without_echoes(all: [Varying]) -> List<Varying> {
+  claim every each in result { all.has(each) }
+  claim every each in all { settle(result, each.values) }
+
   var kept = copy all
   for at, candidate in reverse all {
+    invariant at <= kept.size and kept[..at] == all[..at]
+    invariant every each in kept { all.has(each) }
+    invariant every each in all { settle(kept, each.values) }
+
     is_echo = kept.any(
       other => other.attribute.column != candidate.attribute.column
         and Int(other.attribute.rank.tier) <= Int(candidate.attribute.rank.tier)
@@ -36,12 +80,30 @@ fn without_echoes(all: [Varying]) -> List<Varying> {
 
 // Drops attributes, starting with the last, for as long as `target` follows from those that remain.
 fn needed_for(target: Partition, all: [Varying]) -> List<Varying> {
+  claim every each in result { all.has(each) }
+  claim if settle(all, target) { settle(result, target) }
+
   size = target.classes.size
   var before: List<Partition> = [Partition.whole(size)]  // before[n] combines the first n.
-  for at, each in all { before.push(before[at].along_with(each.values)) }
+  for at, each in all {
+    invariant before.size == at + 1
+    invariant every n, together in before { combines(together, all[..n], size) }
+
+    before.push(before[at].along_with(each.values))
+  }
 
   var kept = List<Varying>(), after = Partition.whole(size)
   for at, each in reverse all {
+    invariant every other in kept { all.has(other) }
+    invariant combines(after, kept, size)
+    invariant if settle(all, target) {
+      every i in 0..size {
+        every j in 0..size {
+          target.alike(i, j) or not all_alike(all[..at], i, j) or not after.alike(i, j)
+        }
+      }
+    }
+
     if target.follows_from(before[at].along_with(after)) { continue }
     kept.push(each)
     after = after.along_with(each.values)
@@ -62,8 +124,14 @@ fn explain(dropped: Varying, kept: [Varying]) -> Dropped {
 }
 
 pub fn find(items: [Item], ranked: [Attribute]) -> List<Varying> {
+  claim every each in result { each.describes(items) and ranked.has(each.attribute) }
+  claim are_enough(result, items, ranked)
+
   var all = List<Varying>()
-  for attribute in ranked {
+  for at, attribute in ranked {
+    invariant every each in all { each.describes(items) and ranked.has(each.attribute) }
+    invariant are_enough(all, items, ranked[..at])
+
     values = attributes.values_in(items, attribute.column)
     if values.count > 1 { all.push(Varying { attribute, values }) }
   }
@@ -73,6 +141,9 @@ pub fn find(items: [Item], ranked: [Attribute]) -> List<Varying> {
 
 // `ranked` has the best options first, and so has the result.
 pub fn choose(items: [Item], ranked: [Attribute]) -> Choice {
+  claim every each in result.kept { each.describes(items) and ranked.has(each.attribute) }
+  claim are_enough(result.kept, items, ranked)
+
   all = find(items, ranked)
   candidates = without_echoes(all)
   kept = needed_for(combination(candidates, items.size), candidates)
