@@ -48,6 +48,13 @@ pub spec fn look_alike(a: Item, b: Item, among: [Attribute]) -> Bool {
   every attribute in among { agree(a, b, attribute.column) }
 }
 
+// True if some attribute tells apart every two of the items.
+pub spec fn has_no_lookalikes(items: [Item], among: [Attribute]) -> Bool {
+  every i in 0..items.size {
+    every j in 0..i { not look_alike(items[i], items[j], among) }
+  }
+}
+
 // True if the items that are alike in `values` are just those that agree in the column.
 pub spec fn are_values_in(values: Partition, items: [Item], column: Size) -> Bool {
   values.classes.size == items.size and every i, a in items {

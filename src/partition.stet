@@ -118,9 +118,28 @@ pub fn Partition.first_members(self) -> List<Size> {
   firsts
 }
 
+// Returns the positions of a class's items, among the first `size`.
+pub spec fn Partition.members(self, class: Int, size: Int) -> [Int] {
+  claim every at in result { 0 <= at < size and @classes.get(at) == class }
+  claim every p in 0..result.size {
+    every q in 0..p { result[q] < result[p] }
+  }
+
+  if size <= 0 { return [] }
+  earlier = @members(class, size - 1)
+  if @classes.get(size - 1) == class { earlier + [size - 1] } else { earlier }
+}
+
+// True if `group` is the items at these positions.
+pub spec fn is_picked<T: Exact>(group: [T], items: [T], positions: [Int]) -> Bool {
+  group.size == positions.size
+    and every p, at in positions { 0 <= at < items.size and identical(group[p], items[at]) }
+}
+
 // Returns the items of each class, in their order.
 pub fn Partition.groups<T: Copy>(self, items: [T]) -> List<List<T>> {
   require items.size == @classes.size
+  claim every class, group in result { is_picked(group, items, @members(class, items.size)) }
 
   // No item is lost or repeated.
   claim every item: T {
@@ -128,6 +147,11 @@ pub fn Partition.groups<T: Copy>(self, items: [T]) -> List<List<T>> {
   }
 
   var groups = List.filled(@count, List<T>())
-  for at, item in items { groups[@classes[at]].push(item) }
+  for at, item in items {
+    invariant every class, group in groups { is_picked(group, items, @members(class, at)) }
+
+    groups[@classes[at]].push(item)
+  }
+
   groups
 }

@@ -1,5 +1,5 @@
 // Splits a style whose items can't all be variants of one product.
-import ./attributes { Attribute }
+import ./attributes { Attribute, has_no_lookalikes, look_alike }
 import ./limits { Limits, VariantLimit }
 import ./menus
 import ./partition { Partition }
@@ -28,18 +28,44 @@ pub fn separate_lookalikes(
     result.sum(group => group.count_of(item)) == items.count_of(item)
   }
 
+  claim every group in result { has_no_lookalikes(group, ranked) }
+
   looks = varying.combination(varying.find(items, ranked), items.size)
   for group in looks.groups(items) {
     if group.size > 1 { splits.push(:lookalikes(group)) }
   }
 
-  var seen = List.filled(looks.count, 0)
-  layers = Partition.by(items.size, at => {
-    seen[looks.classes[at]] += 1
-    seen[looks.classes[at]]
-  })
+  turns = turns_in(looks)
+  layers = Partition.by(items.size, at => turns[at])
+  prove every i in 0..items.size {
+    every j in 0..i {
+      not layers.alike(i, j) or not look_alike(items[i], items[j], ranked)
+    }
+  }
 
   layers.groups(items)
+}
+
+// Numbers the items of each class, from 1.
+fn turns_in(looks: Partition) -> List<Int> {
+  claim result.size == looks.classes.size
+  claim every i in 0..result.size {
+    every j in 0..i { result[j] < result[i] or not looks.alike(i, j) }
+  }
+
+  var seen = List.filled(looks.count, 0), turns = List<Int>()
+  for at, class in looks.classes {
+    invariant turns.size == at and seen.size == looks.count
+    invariant every i, turn in turns { turn <= seen[looks.classes[i]] }
+    invariant every i in 0..at {
+      every j in 0..i { turns[j] < turns[i] or not looks.alike(i, j) }
+    }
+
+    seen[class] += 1
+    turns.push(seen[class])
+  }
+
+  turns
 }
 
 // A way to divide items by one attribute. Each share has a run of its values.
@@ -78,7 +104,7 @@ fn Division.share_names(self, items: [Item]) -> List<Text> {
     .map(run => if run.size <= 3 { run.join(", ") } else { "{run[0]} to {run[run.size - 1]}" })
 }
 
-// Splits items into pieces that are small enough. There mustn't be any lookalikes among them.
+// Splits items into pieces that are small enough.
 pub fn fit(
   items: [Item],
   ranked: [Attribute],
@@ -86,7 +112,9 @@ pub fn fit(
   shares: [Text],
   edit splits: List<Split>,
 ) -> List<Piece> {
+  proved require has_no_lookalikes(items, ranked)
   claim every piece in result { piece.items.size <= limits.max_variants }
+  claim every piece in result { has_no_lookalikes(piece.items, ranked) }
   claim every item: Item { copies_in(result, item) == items.count_of(item) }
 
   // What fits isn't split.
@@ -95,8 +123,10 @@ pub fn fit(
   if items.size <= limits.max_variants { return [Piece { items, shares }] }
 
   divisions = varying.choose(items, ranked).kept.map(by => divide(by, limits.max_variants))
-  best = divisions.min_by(division => division.cost(limits.max_variants))
-    else panic("items that aren't lookalikes differ in some attribute")
+
+  // There's always something to split by, since the first two items aren't lookalikes.
+  prove not look_alike(items[1], items[0], ranked) and divisions.size > 0
+  best = divisions.min_by(division => division.cost(limits.max_variants)) else never
   names = best.share_names(items)
   splits.push(:too_many(shares, items.size, best.by.attribute.name, names))
 
@@ -106,10 +136,12 @@ pub fn fit(
     Partition.by(items.size, at => best.share_of_value[best.by.values.classes[at]]).groups(items)
   var pieces = List<Piece>()
   for at, group in groups {
+    invariant every piece in pieces { has_no_lookalikes(piece.items, ranked) }
     invariant every item: Item {
       copies_in(pieces, item) == groups[..at].sum(done => done.count_of(item))
     }
 
+    prove has_no_lookalikes(group, ranked)
     pieces.append(fit(group, ranked, limits, shares + [names[at]], edit splits))
   }
 
