@@ -1,6 +1,6 @@
 // Regroups a whole flat list into parent products.
 import unicode
-import ./attributes { Attribute }
+import ./attributes { Attribute, has_no_lookalikes }
 import ./limits { Limits }
 import ./names { Names }
 import ./partition { Partition }
@@ -55,7 +55,7 @@ fn title_of(items: [Item], layout: Layout, ranked: [Attribute]) -> Text? {
 }
 
 fn Catalog.add_product(edit self, style: Str, title: Str, piece: split.Piece, ranked: [Attribute]) {
-  proved require piece.items.size <= @limits.max_variants
+  proved require piece.items.size <= @limits.max_variants and has_no_lookalikes(piece.items, ranked)
   claim @limits == old @limits
   claim every item: Item {
     @copies_of(item) == (old self).copies_of(item) + piece.items.count_of(item)

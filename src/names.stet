@@ -7,6 +7,9 @@ pub fn Names.new() -> Names { Names { taken: Set(), last_numbers: Map() } }
 
 pub spec fn Names.is_taken(self, name: Text) -> Bool { @taken.has(unicode.name_key(name)) }
 
+// True if no two of the names are the same, even ignoring case and the spaces around them.
+pub spec fn all_differ(names: [Text]) -> Bool { names.all_distinct(name => unicode.name_key(name)) }
+
 // Returns `wanted` if it's free, and otherwise the first free name that `numbered` makes from 2 on.
 pub fn Names.reserve(edit self, wanted: Str, numbered: fn(Int) -> Text) -> Text {
   // No name is handed out twice.

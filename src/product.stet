@@ -1,8 +1,11 @@
 // Makes one parent product from items that belong together, and notes each compromise in it.
+part proofs/product
+
 import unicode
-import ./attributes { Attribute }
+import ./attributes { Attribute, has_no_lookalikes }
 import ./limits { Limits }
 import ./menus { Menu, Option, Renamed }
+import ./names
 import ./sheet { Item }
 import ./varying { Dropped, Varying }
 
@@ -27,19 +30,13 @@ pub type Product {
   // Each variant has a value for each option, and no two variants have the same values.
   claim every variant in @variants { variant.values.size == @options.size }
   claim @variants.all_distinct(variant => variant.values)
-
-pub spec fn Product.items(self) -> [Item] { @variants.map(variant => variant.item) }
-
-fn are_distinct(variants: [Variant]) -> Bool {
-  claim result == variants.all_distinct(variant => variant.values)
-
-  var seen = Set<List<Text>>()
-  for variant in variants {
-    if not seen.add(variant.values) { return false }
+  // Nor do any have values that only differ in case, since they all come from menus that have none.
+  claim every option in @options { names.all_differ(option.labels) }
+  claim every variant in @variants {
+    every n, option in @options { option.labels.has(variant.values[n]) }
   }
 
-  true
-}
+pub spec fn Product.items(self) -> [Item] { @variants.map(variant => variant.item) }
 
 // Notes the cells that aren't shown as they were written.
 fn spelling_changes(part: Varying, items: [Item]) -> List<Compromise> {
@@ -71,7 +68,18 @@ fn menu_compromises(arranged: [Menu], items: [Item]) -> List<Compromise> {
   compromises
 }
 
-// Panics if two of the items agree on every attribute.
+fn variants_of(items: [Item], arranged: [Menu], options: [Option]) -> List<Variant> {
+  proved require options.size == arranged.size
+  proved require every n, option in options { option.shows(arranged[n]) }
+  claim result.map(variant => variant.item) == items
+  claim are_labeled(result, arranged, options)
+
+  List.filled_by(items.size, at => Variant {
+    item: items[at],
+    values: List.filled_by(options.size, n => options[n].labels[arranged[n].values.classes[at]]),
+  })
+}
+
 pub fn build(
   handle: Str,
   title: Str,
@@ -79,20 +87,27 @@ pub fn build(
   ranked: [Attribute],
   limits: Limits,
 ) -> Product {
+  proved require has_no_lookalikes(items, ranked)
   claim result.handle == handle
   claim result.items() == items
   claim result.options.size <= limits.max_options
 
   choice = varying.choose(items, ranked)
   arranged = menus.arrange(choice.kept, limits)
+  prove every menu in arranged { menu.values.classes.size == items.size } by {
+    prove menu.parts[0].describes(items)
+  }
+
   var renamed = List<Renamed>()
   options = menus.options(arranged, items, edit renamed)
-  variants = List.filled_by(items.size, at => Variant {
-    item: items[at],
-    values: List.filled_by(options.size, n => options[n].labels[arranged[n].values.classes[at]]),
-  })
-
-  if not are_distinct(variants) { panic("two variants have the same option values") }
+  variants = variants_of(items, arranged, options)
+  prove every i in 0..items.size {
+    every j in 0..i { variants[i].values != variants[j].values }
+  } by {
+    prove not varying.all_alike(choice.kept, i, j)
+    some_menu_differs(arranged, items.size, i, j)
+    picks_follow_classes(variants, arranged, options, i, j)
+  }
 
   var compromises: List<Compromise> = choice.dropped.map(each => Compromise.dropped(each))
   compromises.append(menu_compromises(arranged, items))

@@ -20,6 +20,13 @@ pub spec fn all_alike(all: [Varying], i: Int, j: Int) -> Bool {
   every each in all { each.values.alike(i, j) }
 }
 
+// Returns how many of these attributes the items at i and j differ in.
+pub spec fn differences(all: [Varying], i: Int, j: Int) -> Int {
+  claim result >= 0 and (result == 0) == all_alike(all, i, j)
+
+  all.count(each => not each.values.alike(i, j))
+}
+
 // True if items are alike in `together` just when they agree on all of these attributes.
 pub spec fn combines(together: Partition, all: [Varying], size: Int) -> Bool {
   together.classes.size == size and every i in 0..size {
