@@ -1,5 +1,6 @@
 // Turns attributes into option menus, and combines them if there are too many.
 import unicode
+import ./attributes { Attribute, agree }
 import ./limits { Limits, most_options }
 import ./names { Names }
 import ./partition { Partition }
@@ -16,7 +17,7 @@ pub type Menu { pub readonly parts: List<Varying>, pub readonly values: Partitio
   claim every part in @parts { part.values.classes.size == @values.classes.size }
 
 // A menu as the shopper sees it. It has a label for each class of the menu's values.
-pub data Option { name: Text, labels: List<Text> }
+pub data Option { name: Text, labels: List<Text>, attributes: ProofOnly<List<Attribute>> }
 
 // A name or label that needed a number, since another one looked the same.
 pub data Renamed { wanted: Text, given: Text }
@@ -125,8 +126,52 @@ pub fn arrange(kept: [Varying], limits: Limits) -> List<Menu> {
   menus.sorted_by(menu => menu.column())
 }
 
+pub spec fn shows_cell(word: Text, cell: Text) -> Bool {
+  word == if unicode.trim(cell).is_empty() { "Not specified" } else { unicode.trim(cell) }
+}
+
+// True if `word` is the item's value in this column, as it or another of the items spells it.
+pub spec fn is_value_of(word: Text, item: Item, column: Size, items: [Item]) -> Bool {
+  any other in items {
+    agree(other, item, column) and other.cells.get(column) is some(cell) and shows_cell(word, cell)
+  }
+}
+
+// True if `given` is `wanted`, perhaps with a number after it.
+pub spec fn is_form_of(given: Text, wanted: [u8]) -> Bool {
+  given == wanted or any number: Int { given == wanted + " ({number})" }
+}
+
+pub spec fn are_values_of(words: [Text], item: Item, among: [Attribute], items: [Item]) -> Bool {
+  words.size == among.size
+    and every k, word in words { is_value_of(word, item, among[k].column, items) }
+}
+
+// True if the label gives the item's own value of each of the option's attributes.
+pub spec fn Option.describes(self, label: Text, item: Item, items: [Item]) -> Bool {
+  opaque
+  any words: List<Text> {
+    are_values_of(words, item, @attributes, items) and is_form_of(label, words.join(" / "))
+  }
+}
+
+// True if the option has attributes, all of which are among these, and it's named after them.
+pub spec fn Option.is_named_from(self, ranked: [Attribute]) -> Bool {
+  opaque
+  @attributes.size > 0
+    and every attribute in @attributes { ranked.has(attribute) }
+    and is_form_of(@name, @attributes.map(attribute => attribute.name).join(" / "))
+}
+
 // Returns a label for each of an attribute's values, spelled as in the first item that has it.
 pub fn labels_of(part: Varying, items: [Item]) -> List<Text> {
+  claim result.size == part.values.count
+  claim every class, first in part.values.firsts {
+    first < items.size
+      and items[first].cells.get(part.attribute.column) is some(cell)
+      and shows_cell(result[class], cell)
+  }
+
   part.values.first_members().map(at => {
     cell: Text = unicode.trim(items[at].cells[part.attribute.column])
     if cell.is_empty() { blank_label } else { cell }
@@ -137,11 +182,14 @@ pub fn labels_of(part: Varying, items: [Item]) -> List<Text> {
 fn told_apart(wanted_names: [Text], edit renamed: List<Renamed>) -> List<Text> {
   claim result.size == wanted_names.size
   claim names.all_differ(result)
+  claim every at, given in result { is_form_of(given, wanted_names[at]) }
 
   var used = Names(), given_names = List<Text>()
   for at, wanted in wanted_names {
     invariant given_names.size == at and names.all_differ(given_names)
-    invariant every given in given_names { used.is_taken(given) }
+    invariant every n, given in given_names {
+      used.is_taken(given) and is_form_of(given, wanted_names[n])
+    }
 
     given = used.reserve(wanted, number => "{wanted} ({number})")
     if given != wanted { renamed.push(Renamed { wanted, given }) }
@@ -151,35 +199,84 @@ fn told_apart(wanted_names: [Text], edit renamed: List<Renamed>) -> List<Text> {
   given_names
 }
 
-// A combined menu lists only the combinations that some item has.
-fn Menu.labels(self, items: [Item]) -> List<Text> {
+spec fn Menu.attributes(self) -> [Attribute] { @parts.map(part => part.attribute) }
+
+pub spec fn Menu.describes(self, items: [Item]) -> Bool {
+  @values.classes.size == items.size and every part in @parts { part.describes(items) }
+}
+
+// Returns each of the menu's values as a word for each of its attributes. So a combined menu lists
+// only the combinations that some item has.
+fn Menu.words(self, items: [Item]) -> List<List<Text>> {
+  proved require @describes(items)
   claim result.size == @values.count
+  claim every at, item in items {
+    are_values_of(result[@values.classes[at]], item, @attributes(), items)
+  }
 
   part_labels = @parts.map(part => labels_of(part, items))
-  @values.first_members().map(at => {
-    var words = List<Text>()
-    for index, part in @parts { words.push(part_labels[index][part.values.classes[at]]) }
-    words.join(" / ")
+  words = @values.first_members().map(at => {
+    List.filled_by(@parts.size, index => part_labels[index][@parts[index].values.classes[at]])
   })
+
+  prove every at, item in items {
+    every k, part in @parts {
+      is_value_of(words[@values.classes[at]][k], item, part.attribute.column, items)
+    }
+  } by {
+    first = @values.firsts[@values.classes[at]]
+    prove @values.alike(first, at) and part.values.alike(first, at)
+    prove words[@values.classes[at]][k] == part_labels[k][part.values.classes[at]]
+    source = part.values.firsts[part.values.classes[at]]
+    prove part.values.alike(source, at) and agree(items[source], item, part.attribute.column)
+  }
+
+  words
 }
 
 pub fn Menu.attribute_names(self) -> List<Text> { @parts.map(part => part.attribute.name) }
 
-pub spec fn Option.shows(self, menu: Menu) -> Bool {
-  @labels.size == menu.values.count and names.all_differ(@labels)
+// True if the option has a different label for each of the menu's values, which describes the items
+// that have that value.
+pub spec fn Option.shows(self, menu: Menu, items: [Item]) -> Bool {
+  @attributes == menu.attributes()
+    and is_form_of(@name, @attributes.map(attribute => attribute.name).join(" / "))
+    and @labels.size == menu.values.count
+    and names.all_differ(@labels)
+    and menu.values.classes.size == items.size
+    and every at, item in items { @describes(@labels[menu.values.classes[at]], item, items) }
+}
+
+fn Menu.option(self, name: Text, items: [Item], edit renamed: List<Renamed>) -> Option {
+  proved require @describes(items)
+  proved require is_form_of(name, @attributes().map(attribute => attribute.name).join(" / "))
+  claim result.shows(self, items)
+
+  words = @words(items)
+  labels = told_apart(words.map(each => each.join(" / ")), edit renamed)
+  option = Option { name, labels, attributes: proof_only(@attributes()) }
+  prove every at, item in items {
+    option.describes(option.labels[@values.classes[at]], item, items)
+  } by {
+    prove is_form_of(option.labels[@values.classes[at]], words[@values.classes[at]].join(" / "))
+    prove are_values_of(words[@values.classes[at]], item, option.attributes, items)
+  }
+
+  option
 }
 
 pub fn options(menus: [Menu], items: [Item], edit renamed: List<Renamed>) -> List<Option> {
+  proved require every menu in menus { menu.describes(items) }
   claim result.size == menus.size
-  claim every n, option in result { option.shows(menus[n]) }
+  claim every n, option in result { option.shows(menus[n], items) }
 
   option_names = told_apart(menus.map(menu => menu.attribute_names().join(" / ")), edit renamed)
   var shown = List<Option>()
   for at, menu in menus {
-    invariant shown.size == at and every n, option in shown { option.shows(menus[n]) }
+    invariant shown.size == at and every n, option in shown { option.shows(menus[n], items) }
 
-    labels = told_apart(menu.labels(items), edit renamed)
-    shown.push(Option { name: option_names[at], labels })
+    prove menu.attribute_names() == menu.attributes().map(attribute => attribute.name)
+    shown.push(menu.option(option_names[at], items, edit renamed))
   }
 
   shown

@@ -12,6 +12,8 @@ pub spec fn all_differ(names: [Text]) -> Bool { names.all_distinct(name => unico
 
 // Returns `wanted` if it's free, and otherwise the first free name that `numbered` makes from 2 on.
 pub fn Names.reserve(edit self, wanted: Str, numbered: fn(Int) -> Text) -> Text {
+  claim result == wanted or any number: Int { result == numbered(number) }
+
   // No name is handed out twice.
   claim not (old self).is_taken(result) and @is_taken(result)
   claim every name: Text {
@@ -19,10 +21,14 @@ pub fn Names.reserve(edit self, wanted: Str, numbered: fn(Int) -> Text) -> Text 
   }
 
   var name: Text = wanted
+  spec var latest: Int? = none
   while @taken.has(unicode.name_key(name)) {
+    invariant if latest is some(earlier) { name == numbered(earlier) } else { name == wanted }
+
     edit number = @last_numbers.get_or_insert(unicode.name_key(wanted), 1)
     number += 1
     name = numbered(number)
+    spec latest = number
   }
 
   @taken.add(unicode.name_key(name))

@@ -35,6 +35,18 @@ pub type Product {
   claim every variant in @variants {
     every n, option in @options { option.labels.has(variant.values[n]) }
   }
+  // Each of a variant's values describes its own item.
+  claim are_described(@variants, @options)
+
+spec fn are_described(variants: [Variant], options: [Option]) -> Bool {
+  opaque
+  every variant in variants {
+    every n, option in options {
+      variant.values.get(n) is some(value)
+        and option.describes(value, variant.item, variants.map(each => each.item))
+    }
+  }
+}
 
 pub spec fn Product.items(self) -> [Item] { @variants.map(variant => variant.item) }
 
@@ -70,9 +82,10 @@ fn menu_compromises(arranged: [Menu], items: [Item]) -> List<Compromise> {
 
 fn variants_of(items: [Item], arranged: [Menu], options: [Option]) -> List<Variant> {
   proved require options.size == arranged.size
-  proved require every n, option in options { option.shows(arranged[n]) }
+  proved require every n, option in options { option.shows(arranged[n], items) }
   claim result.map(variant => variant.item) == items
   claim are_labeled(result, arranged, options)
+  claim are_described(result, options)
 
   List.filled_by(items.size, at => Variant {
     item: items[at],
@@ -91,12 +104,11 @@ pub fn build(
   claim result.handle == handle
   claim result.items() == items
   claim result.options.size <= limits.max_options
+  claim every option in result.options { option.is_named_from(ranked) }
 
   choice = varying.choose(items, ranked)
   arranged = menus.arrange(choice.kept, limits)
-  prove every menu in arranged { menu.values.classes.size == items.size } by {
-    prove menu.parts[0].describes(items)
-  }
+  prove every menu in arranged { menu.describes(items) } by { prove menu.parts[0].describes(items) }
 
   var renamed = List<Renamed>()
   options = menus.options(arranged, items, edit renamed)

@@ -4,7 +4,9 @@ part of product
 // True if the options show these menus, and each variant has the labels of its item's classes.
 spec fn are_labeled(variants: [Variant], arranged: [Menu], options: [Option]) -> Bool {
   options.size == arranged.size
-    and every n, option in options { option.shows(arranged[n]) }
+    and every n, option in options {
+      option.labels.size == arranged[n].values.count and names.all_differ(option.labels)
+    }
     and every at, variant in variants {
       variant.values.size == options.size and every n, menu in arranged {
         at < menu.values.classes.size
