@@ -37,6 +37,18 @@ pub type Product {
   }
   // Each of a variant's values describes its own item.
   claim are_described(@variants, @options)
+  // No menu is settled by the others.
+  claim every n in 0..@options.size { is_a_choice(n, @variants) }
+
+// True if two of the variants differ in their nth value, and in no other.
+spec fn is_a_choice(n: Int, variants: [Variant]) -> Bool {
+  opaque
+  any a in variants {
+    any b in variants {
+      every m in 0..a.values.size { (a.values.get(m) != b.values.get(m)) == (m == n) }
+    }
+  }
+}
 
 spec fn are_described(variants: [Variant], options: [Option]) -> Bool {
   opaque
@@ -119,6 +131,10 @@ pub fn build(
     prove not varying.all_alike(choice.kept, i, j)
     some_menu_differs(arranged, items.size, i, j)
     picks_follow_classes(variants, arranged, options, i, j)
+  }
+
+  prove every n in 0..options.size { is_a_choice(n, variants) } by {
+    needed_menu_is_a_choice(variants, arranged, options, choice.kept, n)
   }
 
   var compromises: List<Compromise> = choice.dropped.map(each => Compromise.dropped(each))

@@ -27,6 +27,16 @@ pub spec fn differences(all: [Varying], i: Int, j: Int) -> Int {
   all.count(each => not each.values.alike(i, j))
 }
 
+// True if two of the first `size` items differ in `one` of `all`, and in none of the rest or
+// `more`.
+pub spec fn is_needed(one: Varying, all: [Varying], more: [Varying], size: Int) -> Bool {
+  any i in 0..size {
+    any j in 0..size {
+      not one.values.alike(i, j) and differences(all, i, j) == 1 and all_alike(more, i, j)
+    }
+  }
+}
+
 // True if items are alike in `together` just when they agree on all of these attributes.
 pub spec fn combines(together: Partition, all: [Varying], size: Int) -> Bool {
   together.classes.size == size and every i in 0..size {
@@ -89,6 +99,9 @@ fn without_echoes(all: [Varying]) -> List<Varying> {
 fn needed_for(target: Partition, all: [Varying]) -> List<Varying> {
   claim every each in result { all.has(each) }
   claim if settle(all, target) { settle(result, target) }
+  claim if settle(all, target) {
+    every each in result { is_needed(each, result, [], target.classes.size) }
+  }
 
   size = target.classes.size
   var before: List<Partition> = [Partition.whole(size)]  // before[n] combines the first n.
@@ -103,6 +116,10 @@ fn needed_for(target: Partition, all: [Varying]) -> List<Varying> {
   for at, each in reverse all {
     invariant every other in kept { all.has(other) }
     invariant combines(after, kept, size)
+    invariant if settle(all, target) {
+      every other in kept { is_needed(other, kept, all[..at], size) }
+    }
+
     invariant if settle(all, target) {
       every i in 0..size {
         every j in 0..size {
@@ -150,6 +167,7 @@ pub fn find(items: [Item], ranked: [Attribute]) -> List<Varying> {
 pub fn choose(items: [Item], ranked: [Attribute]) -> Choice {
   claim every each in result.kept { each.describes(items) and ranked.has(each.attribute) }
   claim are_enough(result.kept, items, ranked)
+  claim every each in result.kept { is_needed(each, result.kept, [], items.size) }
 
   all = find(items, ranked)
   candidates = without_echoes(all)

@@ -35,3 +35,48 @@ proof fn some_menu_differs(arranged: [Menu], size: Int, i: Int, j: Int) {
 
   prove any menu in arranged { varying.differences(menu.parts, i, j) > 0 }
 }
+
+// Items that differ in just one attribute of one menu are alike in the other menus.
+proof fn just_one_menu_differs(arranged: [Menu], size: Int, n: Int, i: Int, j: Int) {
+  require every menu in arranged { menu.values.classes.size == size }, 0 <= i < size, 0 <= j < size
+  require 0 <= n < arranged.size, not arranged[n].parts[0].values.alike(i, j)
+  require menus.differences_in(arranged, i, j) == 1
+  claim every m, menu in arranged { menu.values.alike(i, j) == (m != n) }
+
+  prove varying.differences(arranged[n].parts, i, j) >= 1
+  prove menus.differences_in(arranged.without(n), i, j) == 0
+  prove every m, menu in arranged { m == n or varying.differences(menu.parts, i, j) == 0 }
+}
+
+proof fn needed_menu_is_a_choice(
+  variants: [Variant],
+  arranged: [Menu],
+  options: [Option],
+  kept: [Varying],
+  n: Int,
+) {
+  require are_labeled(variants, arranged, options), 0 <= n < arranged.size
+  require every menu in arranged { menu.values.classes.size == variants.size }
+  require varying.is_needed(arranged[n].parts[0], kept, [], variants.size)
+  require every i: Int {
+    every j: Int {
+      menus.differences_in(arranged, i, j) == varying.differences(kept, i, j)
+    }
+  }
+
+  claim is_a_choice(n, variants)
+
+  prove every i in 0..variants.size {
+    every j in 0..variants.size {
+      if not arranged[n].parts[0].values.alike(i, j) and varying.differences(kept, i, j) == 1 {
+        is_a_choice(n, variants)
+      }
+    }
+  } by {
+    just_one_menu_differs(arranged, variants.size, n, i, j)
+    picks_follow_classes(variants, arranged, options, i, j)
+    prove every m in 0..variants[i].values.size {
+      (variants[i].values.get(m) != variants[j].values.get(m)) == (m == n)
+    }
+  }
+}
