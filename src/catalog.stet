@@ -22,6 +22,10 @@ pub type Catalog {
   claim every each in @products {
     each.options.size <= @limits.max_options and each.variants.size <= @limits.max_variants
   }
+  // If the storefront offers every combination of a product's menus, each of them was sold.
+  claim every each in @products {
+    if @limits.no_gaps { product.has_no_gaps(each.variants, each.options) }
+  }
   // No two products share a handle, or the storefront would merge them.
   claim @products.all_distinct(each => each.handle)
   claim every each in @products { @handles.is_taken(each.handle) }
@@ -55,7 +59,8 @@ fn title_of(items: [Item], layout: Layout, ranked: [Attribute]) -> Text? {
 }
 
 fn Catalog.add_product(edit self, style: Str, title: Str, piece: split.Piece, ranked: [Attribute]) {
-  proved require piece.items.size <= @limits.max_variants and has_no_lookalikes(piece.items, ranked)
+  proved require 0 < piece.items.size <= @limits.max_variants
+    and has_no_lookalikes(piece.items, ranked)
   claim @limits == old @limits
   claim every item: Item {
     @copies_of(item) == (old self).copies_of(item) + piece.items.count_of(item)

@@ -1,4 +1,6 @@
 // Turns attributes into option menus, and combines them if there are too many.
+part proofs/menus
+
 import unicode
 import ./attributes { Attribute, agree }
 import ./limits { Limits, most_options }
@@ -63,20 +65,45 @@ fn take_shortest(edit menus: List<Menu>) -> Menu {
   menus.remove(menus.size - 1 - from_end)
 }
 
+pub spec fn product_of(counts: [Int]) -> Int {
+  last = counts.last() else return 1
+  product_of(counts[..counts.size - 1]) * last
+}
+
+pub spec fn sizes_of(menus: [Menu]) -> [Int] { menus.map(menu => menu.values.count) }
+
+// True if the menus have no more combinations than there are items.
+pub spec fn are_filled(menus: [Menu]) -> Bool {
+  every menu in menus { product_of(sizes_of(menus)) <= menu.values.classes.size }
+}
+
 // Returns how many ways there are to pick one value from each menu.
 pub fn combinations(menus: [Menu]) -> i128 {
   require menus.size <= most_options
+  claim result == product_of(sizes_of(menus))
 
   var count: i128 = 1
-  for menu in menus { count *= menu.values.count }
+  for at, menu in menus {
+    invariant count == product_of(sizes_of(menus)[..at])
+
+    count *= menu.values.count
+  }
+
   count
 }
 
 // True if no item has some combination of these menus' values.
 fn have_gaps(menus: [Menu]) -> Bool {
+  claim result or are_filled(menus)
+
   if menus.size < 2 { return false }
   var sold = copy menus[0].values
-  for menu in menus[1..] { sold = sold.along_with(menu.values) }
+  for at, menu in menus[1..] {
+    invariant every done in menus[..at + 1] { done.values.classes.size == sold.classes.size }
+
+    sold = sold.along_with(menu.values)
+  }
+
   sold.count < combinations(menus)
 }
 
@@ -97,6 +124,7 @@ fn pair_with_gaps(menus: [Menu]) -> (Size, Size)? {
 // to be combined in a tie.
 pub fn arrange(kept: [Varying], limits: Limits) -> List<Menu> {
   claim result.size <= limits.max_options
+  claim if limits.no_gaps { are_filled(result) }
 
   // The menus have the attributes that were kept, and each of them just once.
   claim every menu in result { menu.is_made_from(kept) }
@@ -123,7 +151,14 @@ pub fn arrange(kept: [Varying], limits: Limits) -> List<Menu> {
     }
   }
 
-  menus.sorted_by(menu => menu.column())
+  spec unsorted = menus
+  in_order = menus.sorted_by(menu => menu.column())
+  prove product_of(sizes_of(in_order)) == product_of(sizes_of(unsorted)) by {
+    permutation_map(in_order, unsorted, menu => Int(menu.values.count))
+    product_ignores_order(sizes_of(in_order), sizes_of(unsorted))
+  }
+
+  in_order
 }
 
 pub spec fn shows_cell(word: Text, cell: Text) -> Bool {

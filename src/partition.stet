@@ -7,7 +7,7 @@ pub type Partition {
   pub readonly firsts: ProofOnly<List<Size>>,  // The position of each class's first item.
 }
   claim every class in @classes { class < @count }
-  claim @firsts.size == @count
+  claim @firsts.size == @count <= @classes.size
   claim every class, first in @firsts { first < @classes.size and @classes[first] == class }
   claim are_first(@firsts, @classes)
 
@@ -30,7 +30,7 @@ pub fn Partition.by<K: Key + Copy>(size: Size, key: fn(Size) -> K) -> Partition 
   var numbers = Map<K, Size>(), classes = List<Size>()
   spec var firsts = List<Size>()
   for at in 0..size {
-    invariant classes.size == at and firsts.size == numbers.size
+    invariant classes.size == at and firsts.size == numbers.size <= at
     invariant every known, number in numbers {
       number < numbers.size and key(firsts[number]) == known
     }
@@ -121,6 +121,7 @@ pub fn Partition.first_members(self) -> List<Size> {
 // Returns the positions of a class's items, among the first `size`.
 pub spec fn Partition.members(self, class: Int, size: Int) -> [Int] {
   claim every at in result { 0 <= at < size and @classes.get(at) == class }
+  claim every at in 0..size { @classes.get(at) != class or result.has(at) }
   claim every p in 0..result.size {
     every q in 0..p { result[q] < result[p] }
   }
@@ -140,6 +141,7 @@ pub spec fn is_picked<T: Exact>(group: [T], items: [T], positions: [Int]) -> Boo
 pub fn Partition.groups<T: Copy>(self, items: [T]) -> List<List<T>> {
   require items.size == @classes.size
   claim every class, group in result { is_picked(group, items, @members(class, items.size)) }
+  claim every group in result { group.size > 0 }
 
   // No item is lost or repeated.
   claim every item: T {
@@ -153,5 +155,6 @@ pub fn Partition.groups<T: Copy>(self, items: [T]) -> List<List<T>> {
     groups[@classes[at]].push(item)
   }
 
+  prove every class, first in @firsts { @members(class, items.size).has(first) }
   groups
 }

@@ -32,13 +32,37 @@ pub type Product {
   claim @variants.all_distinct(variant => variant.values)
   // Nor do any have values that only differ in case, since they all come from menus that have none.
   claim every option in @options { names.all_differ(option.labels) }
-  claim every variant in @variants {
-    every n, option in @options { option.labels.has(variant.values[n]) }
-  }
+  claim every variant in @variants { is_offered(variant.values, @options) }
+  // Every value in a menu is some variant's.
+  claim are_all_used(@options, @variants)
   // Each of a variant's values describes its own item.
   claim are_described(@variants, @options)
   // No menu is settled by the others.
   claim every n in 0..@options.size { is_a_choice(n, @variants) }
+
+// True if these are a label from each option.
+spec fn is_offered(picks: [Text], options: [Option]) -> Bool {
+  picks.size == options.size and every n, option in options { option.labels.has(picks[n]) }
+}
+
+spec fn are_all_used(options: [Option], variants: [Variant]) -> Bool {
+  opaque
+  every n, option in options {
+    every label in option.labels {
+      any variant in variants { variant.values.get(n) == label }
+    }
+  }
+}
+
+// True if whatever a shopper picks from the menus, it's a variant.
+pub spec fn has_no_gaps(variants: [Variant], options: [Option]) -> Bool {
+  opaque
+  every picks: List<Text> {
+    if is_offered(picks, options) {
+      any variant in variants { variant.values == picks }
+    }
+  }
+}
 
 // True if two of the variants differ in their nth value, and in no other.
 spec fn is_a_choice(n: Int, variants: [Variant]) -> Bool {
@@ -112,7 +136,8 @@ pub fn build(
   ranked: [Attribute],
   limits: Limits,
 ) -> Product {
-  proved require has_no_lookalikes(items, ranked)
+  proved require items.size > 0 and has_no_lookalikes(items, ranked)
+  claim if limits.no_gaps { has_no_gaps(result.variants, result.options) }
   claim result.handle == handle
   claim result.items() == items
   claim result.options.size <= limits.max_options
@@ -135,6 +160,13 @@ pub fn build(
 
   prove every n in 0..options.size { is_a_choice(n, variants) } by {
     needed_menu_is_a_choice(variants, arranged, options, choice.kept, n)
+  }
+
+  proof labels_are_used(variants, arranged, options)
+  prove if limits.no_gaps { has_no_gaps(variants, options) } by {
+    prove options.map(option => option.labels.size) == menus.sizes_of(arranged)
+    prove arranged.size == 0 or arranged[0].values.classes.size == items.size
+    enough_variants_leave_no_gaps(variants, options)
   }
 
   var compromises: List<Compromise> = choice.dropped.map(each => Compromise.dropped(each))

@@ -28,7 +28,7 @@ pub fn separate_lookalikes(
     result.sum(group => group.count_of(item)) == items.count_of(item)
   }
 
-  claim every group in result { has_no_lookalikes(group, ranked) }
+  claim every group in result { group.size > 0 and has_no_lookalikes(group, ranked) }
 
   looks = varying.combination(varying.find(items, ranked), items.size)
   for group in looks.groups(items) {
@@ -112,9 +112,12 @@ pub fn fit(
   shares: [Text],
   edit splits: List<Split>,
 ) -> List<Piece> {
-  proved require has_no_lookalikes(items, ranked)
+  proved require items.size > 0 and has_no_lookalikes(items, ranked)
   claim every piece in result { piece.items.size <= limits.max_variants }
-  claim every piece in result { has_no_lookalikes(piece.items, ranked) }
+  claim every piece in result {
+    piece.items.size > 0 and has_no_lookalikes(piece.items, ranked)
+  }
+
   claim every item: Item { copies_in(result, item) == items.count_of(item) }
 
   // What fits isn't split.
@@ -136,7 +139,10 @@ pub fn fit(
     Partition.by(items.size, at => best.share_of_value[best.by.values.classes[at]]).groups(items)
   var pieces = List<Piece>()
   for at, group in groups {
-    invariant every piece in pieces { has_no_lookalikes(piece.items, ranked) }
+    invariant every piece in pieces {
+      piece.items.size > 0 and has_no_lookalikes(piece.items, ranked)
+    }
+
     invariant every item: Item {
       copies_in(pieces, item) == groups[..at].sum(done => done.count_of(item))
     }

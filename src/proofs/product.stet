@@ -28,6 +28,18 @@ proof fn picks_follow_classes(
   }
 }
 
+proof fn labels_are_used(variants: [Variant], arranged: [Menu], options: [Option]) {
+  require are_labeled(variants, arranged, options)
+  require every menu in arranged { menu.values.classes.size == variants.size }
+  claim are_all_used(options, variants)
+
+  prove every n, option in options {
+    every class, label in option.labels {
+      variants[arranged[n].values.firsts[class]].values.get(n) == label
+    }
+  }
+}
+
 proof fn some_menu_differs(arranged: [Menu], size: Int, i: Int, j: Int) {
   require every menu in arranged { menu.values.classes.size == size }, 0 <= i < size, 0 <= j < size
   require menus.differences_in(arranged, i, j) > 0
@@ -78,5 +90,67 @@ proof fn needed_menu_is_a_choice(
     prove every m in 0..variants[i].values.size {
       (variants[i].values.get(m) != variants[j].values.get(m)) == (m == n)
     }
+  }
+}
+
+// Returns every way to pick a label from each option.
+spec fn all_picks(options: [Option]) -> [List<Text>] {
+  last = options.last() else return [[]]
+  extended(all_picks(options[..options.size - 1]), last.labels)
+}
+
+spec fn extended(starts: [List<Text>], labels: [Text]) -> [List<Text>] {
+  claim result.size == starts.size * labels.size
+  claim every start in starts {
+    every label in labels { result.has(start + [label]) }
+  }
+
+  last = starts.last() else return []
+  extended(starts[..starts.size - 1], labels) + labels.map(label => last + [label])
+}
+
+proof fn all_picks_are_counted(options: [Option]) {
+  claim all_picks(options).size == menus.product_of(options.map(option => option.labels.size))
+  decreases options.size
+
+  if options.size > 0 {
+    earlier = options[..options.size - 1]
+    all_picks_are_counted(earlier)
+    prove options.map(option => option.labels.size)[..earlier.size]
+      == earlier.map(option => option.labels.size)
+  }
+}
+
+proof fn all_picks_has(options: [Option], picks: [Text]) {
+  require is_offered(picks, options)
+  claim all_picks(options).has(picks)
+  decreases options.size
+
+  if options.size > 0 {
+    last = options.size - 1
+    all_picks_has(options[..last], picks[..last])
+    prove picks == picks[..last] + [picks[last]]
+  }
+}
+
+// The variants are all different, so if there are as many as combinations, each has one.
+proof fn enough_variants_leave_no_gaps(variants: [Variant], options: [Option]) {
+  require variants.all_distinct(variant => variant.values)
+  require every variant in variants { is_offered(variant.values, options) }
+  require variants.size >= menus.product_of(options.map(option => option.labels.size))
+  claim has_no_gaps(variants, options)
+
+  all_picks_are_counted(options)
+  prove every variant in variants { all_picks(options).has(variant.values) } by {
+    all_picks_has(options, variant.values)
+  }
+
+  pigeonhole(variants, variant => variant.values, all_picks(options))
+  prove every picks: List<Text> {
+    if is_offered(picks, options) {
+      any variant in variants { variant.values == picks }
+    }
+  } by {
+    all_picks_has(options, picks)
   }
 }
