@@ -1,6 +1,7 @@
 // Writes the catalog as CSV, with a row for each variant. A row has the product's columns, and then
 // all of the item's cells as they were in the flat list.
 import csv
+import system { no_limit }
 import ./catalog { Catalog }
 import ./limits { most_options }
 import ./product { Product, Variant }
@@ -26,12 +27,41 @@ pub fn refuse_reserved_columns(columns: [Text]) {
   }
 }
 
+pub spec fn row_of(parent: Product, variant: Variant) -> [Text] {
+  names = parent.options.map(option => option.name)
+  added: List<Text> = [
+    parent.handle,
+    parent.title,
+    names.get(0) else "",
+    variant.values.get(0) else "",
+    names.get(1) else "",
+    variant.values.get(1) else "",
+    names.get(2) else "",
+    variant.values.get(2) else "",
+  ]
+  added + variant.item.cells
+}
+
+pub spec fn rows_of(products: [Product]) -> [List<Text>] {
+  last = products.last() else return []
+  rows_of(products[..products.size - 1]) + last.variants.map(variant => row_of(last, variant))
+}
+
+// True if `text` is CSV that has the header, then a row for each variant, and nothing else.
+pub spec fn is_csv_of(text: [u8], regrouped: Catalog, list: Sheet) -> Bool {
+  opaque
+  table = [added_columns + list.columns] + rows_of(regrouped.products)
+  csv.is_table(text, list.separator, no_limit) and sheet.spells(text, list.separator, table)
+}
+
 fn row(parent: Product, variant: Variant) -> List<Text> {
   claim result.size >= added_columns.size and result[added_columns.size..] == variant.item.cells
   claim result[0] == parent.handle
   claim every n in 0..most_options {
     result[3 + 2 * n] == if n < parent.options.size { variant.values[n] } else { "" }
   }
+
+  claim if variant.values.size == parent.options.size { result == row_of(parent, variant) }
 
   var cells: List<Text> = [parent.handle, parent.title]
   for n in 0..most_options {
@@ -43,14 +73,47 @@ fn row(parent: Product, variant: Variant) -> List<Text> {
   cells + variant.item.cells
 }
 
+spec fn has_written(writer: csv.Writer, separator: u8, table: [List<Text>]) -> Bool {
+  not writer.escapes_formulas()
+    and writer.separator_byte() == separator
+    and every cells in table { cells.size > 0 }
+    and csv.is_written_table(writer.pending_text(), table, separator, false)
+}
+
+fn write_row(edit writer: csv.Writer, cells: [Text], written: ProofOnly<List<List<Text>>>) {
+  proved require cells.size > 0 and has_written(writer, writer.separator_byte(), written)
+  claim has_written(writer, (old writer).separator_byte(), written + [cells])
+
+  spec before = writer.pending_text()
+  writer.write_row(cells)
+  spec table = written + [cells]
+  prove table[..written.size] == written and table[..written.size + 1] == table
+  proof csv.written_table_grows(writer.pending_text(), before, table, written.size, writer)
+}
+
 pub fn to_csv(regrouped: Catalog, list: Sheet) -> Text {
+  claim is_csv_of(result, regrouped, list)
+
   // The other kind of writer would put a ' before a stock code such as =A1, and cells mustn't
   // change.
   var writer = csv.Writer.for_programs(list.separator, line_ending: :lf)
-  writer.write_row(added_columns + list.columns)
-  for parent in regrouped.products {
-    for variant in parent.variants { writer.write_row(row(parent, variant)) }
+  header = added_columns + list.columns
+  write_row(edit writer, header, proof_only([]))
+  spec var written: List<List<Text>> = [header]
+  for at, parent in regrouped.products {
+    invariant has_written(writer, list.separator, written)
+    invariant written == [header] + rows_of(regrouped.products[..at])
+
+    spec before = written
+    for index, variant in parent.variants {
+      invariant has_written(writer, list.separator, written)
+      invariant written == before + parent.variants[..index].map(done => row_of(parent, done))
+
+      write_row(edit writer, row(parent, variant), proof_only(written))
+      spec written = written + [row_of(parent, variant)]
+    }
   }
 
+  proof csv.written_table_reads_back(writer.pending_text(), written, list.separator, false)
   writer.take_text()
 }

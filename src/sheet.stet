@@ -87,6 +87,14 @@ fn read_layout(columns: [Text], headings: Headings) -> Layout {
   layout
 }
 
+// True if these are the rows and cells of the CSV text, by the csv package's own definition.
+pub spec fn spells(text: [u8], separator: u8, table: [List<Text>]) -> Bool {
+  found = csv.table_of(text, separator)
+  found.size == table.size and every k, cells in table {
+    found[k].size == cells.size and every j, cell in cells { found[k][j] == cell }
+  }
+}
+
 pub spec fn all_differ_in(items: [Item], column: Size) -> Bool {
   every i in 0..items.size {
     every j in 0..i { items[j].cells.get(column) != items[i].cells.get(column) }
