@@ -54,7 +54,14 @@ pub fn find_column(columns: [Text], name: Str) -> Size? {
   columns.find_where(column => unicode.name_key(column) == key)
 }
 
+// True if the column has this name, whatever its case and the spaces around it.
+pub spec fn is_called(columns: [Text], column: Size, name: Str) -> Bool {
+  column < columns.size and unicode.name_key(columns[column]) == unicode.name_key(name)
+}
+
 pub fn required_column(columns: [Text], name: Str) -> Size {
+  claim if succeeds { is_called(columns, result, name) }
+
   find_column(columns, name) else fail Problem.missing_column(name)
 }
 
@@ -65,7 +72,16 @@ pub fn Sheet.column_name(self, column: Size) -> Text {
 
 pub fn Layout.required_columns(self) -> List<Size> { [@sku, @style, @price, @quantity] }
 
+spec fn Layout.follows(self, columns: [Text], headings: Headings) -> Bool {
+  is_called(columns, @sku, headings.sku)
+    and is_called(columns, @style, headings.style)
+    and is_called(columns, @price, headings.price)
+    and is_called(columns, @quantity, headings.quantity)
+}
+
 fn read_layout(columns: [Text], headings: Headings) -> Layout {
+  claim if succeeds { result.follows(columns, headings) }
+
   var seen = Set<Text>()
   for column in columns {
     if is_blank(column) { continue }  // Spreadsheets often export a few nameless columns.
@@ -89,7 +105,10 @@ fn read_layout(columns: [Text], headings: Headings) -> Layout {
 
 // True if these are the rows and cells of the CSV text, by the csv package's own definition.
 pub spec fn spells(text: [u8], separator: u8, table: [List<Text>]) -> Bool {
-  found = csv.table_of(text, separator)
+  are_same(csv.table_of(text, separator), table)
+}
+
+spec fn are_same(found: [List<List<u8>>], table: [List<Text>]) -> Bool {
   found.size == table.size and every k, cells in table {
     found[k].size == cells.size and every j, cell in cells { found[k][j] == cell }
   }
@@ -113,9 +132,28 @@ fn refuse_bad_skus(items: [Item], column: Size) {
   }
 }
 
+spec fn cells_of(rows: [Row]) -> [List<Text>] { rows.map(row => row.cells) }
+
+spec fn without_empty_rows(rows: [Row]) -> [Row] {
+  rows.filter(row => row.cells.any(cell => not unicode.trim(cell).is_empty()))
+}
+
+// True if the columns are the text's first row, and the items are all its others that aren't empty.
+pub spec fn Sheet.is_read_from(self, text: [u8], headings: Headings) -> Bool {
+  opaque
+  @layout.follows(@columns, headings)
+    and all_differ_in(@items, @layout.sku)
+    and every item in @items { item.cells.size == @columns.size }
+    and any rows: List<Row> {
+      spells(csv.without_bom(text, true), @separator, [@columns] + cells_of(rows))
+        and @items.map(item => item.cells) == cells_of(without_empty_rows(rows))
+    }
+}
+
 pub fn read(text: Str, headings: Headings = Headings {}) -> Sheet {
   // A list is only accepted if no two of its items have the same stock code.
   claim if succeeds { all_differ_in(result.items, result.layout.sku) }
+  claim if succeeds { result.is_read_from(text, headings) }
 
   separator = csv.guess_separator(text.trim_start().cut('\n').0)
   var reader = csv.reader(text, separator)
@@ -124,7 +162,18 @@ pub fn read(text: Str, headings: Headings = Headings {}) -> Sheet {
   layout = read_layout(columns, headings)
 
   var items = List<Item>()
+  spec var rows = List<Row>()
+  spec whole = csv.table_of(csv.without_bom(text, true), separator)
   while reader.next() {
+    invariant reader.separator_byte() == separator and not reader.is_exact()
+    invariant rows.size + reader.remaining().size <= text.size
+    invariant rows.size < whole.size
+    invariant whole[rows.size + 1..] == csv.table_of(reader.remaining(), separator)
+    invariant are_same(whole[..rows.size + 1], [columns] + cells_of(rows))
+    invariant items.map(item => item.cells) == cells_of(without_empty_rows(rows))
+    invariant every item in items { item.cells.size == columns.size }
+
+    spec rows = rows + [Row { number: reader.row_number, cells: reader.row }]
     if reader.row.all(cell => is_blank(cell)) { continue }
     if reader.row.size != columns.size {
       fail Problem.wrong_cell_count(reader.row_number, reader.row.size, columns.size)
@@ -133,6 +182,8 @@ pub fn read(text: Str, headings: Headings = Headings {}) -> Sheet {
     items.push(Frozen.of(Row { number: reader.row_number, cells: reader.row }))
   }
 
+  prove whole.size == rows.size + 1
+  prove spells(csv.without_bom(text, true), separator, [columns] + cells_of(rows))
   refuse_bad_skus(items, layout.sku)
   Sheet { columns, layout, items, separator }
 }
