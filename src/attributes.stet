@@ -97,8 +97,23 @@ fn usual_rank(list: Sheet, column: Size) -> Rank? {
   }
 }
 
+// True if the attribute is named after its column, which isn't a required one or one that's
+// carried.
+pub spec fn Attribute.is_allowed(self, list: Sheet, carry: [Text]) -> Bool {
+  @column < list.columns.size
+    and (sheet.is_blank(list.columns[@column]) or @name == unicode.trim(list.columns[@column]))
+    and not [list.layout.sku, list.layout.style, list.layout.price, list.layout.quantity].has(
+      @column
+    )
+    and every name in carry { sheet.find_column(list.columns, name) != @column }
+}
+
 // Returns the sheet's attributes, with the best options first.
 pub fn ranked(list: Sheet, wishes: Wishes) -> List<Attribute> {
+  claim if succeeds {
+    every attribute in result { attribute.is_allowed(list, wishes.carry) }
+  }
+
   required = list.layout.required_columns()
   carried = wishes.carry.map(name => sheet.required_column(list.columns, name))
   preferred = wishes.prefer.map(name => sheet.required_column(list.columns, name))
@@ -109,6 +124,8 @@ pub fn ranked(list: Sheet, wishes: Wishes) -> List<Attribute> {
 
   var attributes = List<Attribute>()
   for column in 0..list.columns.size {
+    invariant every attribute in attributes { attribute.is_allowed(list, wishes.carry) }
+
     if required.has(column) or carried.has(column) { continue }
     rank = match preferred.find(column) {
       some(place) => Rank { tier: :preferred, place }

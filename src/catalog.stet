@@ -35,6 +35,13 @@ pub spec fn Catalog.copies_of(self, item: Item) -> Int {
   @products.sum(each => each.items().count_of(item))
 }
 
+// True if each option is made from some of these attributes, and is named after them.
+pub spec fn Catalog.chooses_from(self, ranked: [Attribute]) -> Bool {
+  every each in @products {
+    every option in each.options { option.is_named_from(ranked) }
+  }
+}
+
 // An item with no style is a style by itself.
 fn group_by_style(items: [Item], column: Size) -> List<List<Item>> {
   claim every item: Item {
@@ -62,6 +69,7 @@ fn Catalog.add_product(edit self, style: Str, title: Str, piece: split.Piece, ra
   proved require 0 < piece.items.size <= @limits.max_variants
     and has_no_lookalikes(piece.items, ranked)
   claim @limits == old @limits
+  claim if (old self).chooses_from(ranked) { @chooses_from(ranked) }
   claim every item: Item {
     @copies_of(item) == (old self).copies_of(item) + piece.items.count_of(item)
   }
@@ -75,6 +83,7 @@ fn Catalog.add_product(edit self, style: Str, title: Str, piece: split.Piece, ra
 
 fn Catalog.add_style(edit self, items: [Item], layout: Layout, ranked: [Attribute]) {
   claim @limits == old @limits
+  claim if (old self).chooses_from(ranked) { @chooses_from(ranked) }
   claim every item: Item {
     @copies_of(item) == (old self).copies_of(item) + items.count_of(item)
   }
@@ -84,6 +93,7 @@ fn Catalog.add_style(edit self, items: [Item], layout: Layout, ranked: [Attribut
   var splits = List<Split>()
   groups = split.separate_lookalikes(items, ranked, edit splits)
   for at, group in groups {
+    invariant if (old self).chooses_from(ranked) { @chooses_from(ranked) }
     invariant every item: Item {
       @copies_of(item) == (old self).copies_of(item) + groups[..at].sum(done => done.count_of(item))
     }
@@ -92,6 +102,7 @@ fn Catalog.add_style(edit self, items: [Item], layout: Layout, ranked: [Attribut
     pieces = split.fit(group, ranked, @limits, [], edit splits)
     spec before = self
     for index, piece in pieces {
+      invariant if (old self).chooses_from(ranked) { @chooses_from(ranked) }
       invariant every item: Item {
         @copies_of(item) == before.copies_of(item) + split.copies_in(pieces[..index], item)
       }
@@ -104,7 +115,7 @@ fn Catalog.add_style(edit self, items: [Item], layout: Layout, ranked: [Attribut
 }
 
 pub fn regroup(list: Sheet, ranked: [Attribute], limits: Limits) -> Catalog {
-  claim result.limits == limits
+  claim result.limits == limits and result.chooses_from(ranked)
 
   // Each item of the list is a variant exactly once, and nothing else is.
   claim every item: Item { result.copies_of(item) == list.items.count_of(item) }
@@ -112,6 +123,7 @@ pub fn regroup(list: Sheet, ranked: [Attribute], limits: Limits) -> Catalog {
   var catalog = Catalog { limits, handles: Names() }
   styles = group_by_style(list.items, list.layout.style)
   for at, items in styles {
+    invariant catalog.chooses_from(ranked)
     invariant every item: Item {
       catalog.copies_of(item) == styles[..at].sum(done => done.count_of(item))
     }

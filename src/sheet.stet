@@ -60,7 +60,9 @@ pub spec fn is_called(columns: [Text], column: Size, name: Str) -> Bool {
 }
 
 pub fn required_column(columns: [Text], name: Str) -> Size {
-  claim if succeeds { is_called(columns, result, name) }
+  claim if succeeds {
+    is_called(columns, result, name) and find_column(columns, name) == result
+  }
 
   find_column(columns, name) else fail Problem.missing_column(name)
 }
