@@ -4,12 +4,12 @@
 import cli
 import io
 import system
-import ./attributes { Wishes }
-import ./catalog
+import ./attributes { Attribute, Wishes }
+import ./catalog { Catalog }
 import ./export
 import ./limits { Limits, OptionLimit, VariantLimit }
 import ./report
-import ./sheet { Headings }
+import ./sheet { Headings, Item, Sheet }
 
 // Regroups a flat product list (CSV) into parent products with option menus.
 data Options {
@@ -43,7 +43,39 @@ data Results { catalog: Text, report: Text, summary: Text }
 
 type Failure = bad_list(Text) | bad_command(Text) | not_saved(Text)
 
+// True if `saved` is the CSV of a catalog that has just the items in `text`, and keeps to the
+// options. The claims on Catalog and Product say what else is true of every catalog.
+spec fn is_catalog_for(saved: [u8], text: [u8], options: Options) -> Bool {
+  opaque
+  any list: Sheet {
+    any regrouped: Catalog {
+      is_list_in(list, text, options)
+        and export.is_csv_of(saved, regrouped, list)
+        and every item: Item { regrouped.copies_of(item) == list.items.count_of(item) }
+        and regrouped.limits.max_options == options.max_options
+        and regrouped.limits.max_variants == options.max_variants
+        and regrouped.limits.no_gaps == options.no_gaps
+        and any ranked: List<Attribute> {
+          regrouped.chooses_from(ranked)
+            and every attribute in ranked { attribute.is_allowed(list, options.carry) }
+        }
+    }
+  }
+}
+
+spec fn is_list_in(list: Sheet, text: [u8], options: Options) -> Bool {
+  list.is_read_from(text, Headings {
+    sku: options.sku_column,
+    style: options.style_column,
+    price: options.price_column,
+    quantity: options.quantity_column,
+    title: options.title_column,
+  })
+}
+
 fn convert(text: Str, options: Options) -> Results {
+  claim if succeeds { is_catalog_for(result.catalog, text, options) }
+
   headings = Headings {
     sku: options.sku_column,
     style: options.style_column,
@@ -69,9 +101,13 @@ fn convert(text: Str, options: Options) -> Results {
   }
 }
 
+fn catalog_in(folder: Path) -> Path { "{folder}/catalog.csv" }
+
+fn report_in(folder: Path) -> Path { "{folder}/report.txt" }
+
 fn save(results: Results, folder: Path, source: Path) {
-  catalog_path: Path = "{folder}/catalog.csv"
-  report_path: Path = "{folder}/report.txt"
+  catalog_path = catalog_in(folder)
+  report_path = report_in(folder)
   io.make_folders(folder)
   _lock = io.lock("{folder}/")
   if io.is_same_file(source, catalog_path) or io.is_same_file(source, report_path) {
@@ -101,6 +137,26 @@ fn report_error(exit_code: u8, message: Str) -> u8 {
 }
 
 fn main() -> u8 {
+  // Apart from the report, all that's saved is a catalog for the list and the options that were
+  // given.
+  claim before io.save(path, saved, _) {
+    any cli.read<Options>(_, _, _, _, _) returned options {
+      path == report_in(options.out.path())
+        or path == catalog_in(options.out.path()) and any io.read(from, _) returned text {
+          from == options.items.path() and is_catalog_for(saved, text, options)
+        }
+    }
+  }
+
+  claim if result == 0 {
+    any cli.read<Options>(_, _, _, _, _) returned options {
+      any io.save(path, _, _) returned _ { path == catalog_in(options.out.path()) }
+        and any io.save(path, _, _) returned _ { path == report_in(options.out.path()) }
+    }
+  }
+
+  claim never uses files except [files.read, io.make_folders, io.lock, io.remove, io.save]
+
   options = cli.read<Options>("variants") catch e { return cli.report(e) }
   run(options) catch failure {
     return match failure {
