@@ -136,6 +136,12 @@ fn report_error(exit_code: u8, message: Str) -> u8 {
   io.report(exit_code, "variants: {system.unquoted_line(message)}")
 }
 
+spec fn is_not_the_list(path: Path) -> Bool {
+  any cli.read<Options>(_, _, _, _, _) returned options {
+    io.is_same_file(first: options.items.path(), second: path) returned false
+  }
+}
+
 fn main() -> u8 {
   // Apart from the report, all that's saved is a catalog for the list and the options that were
   // given.
@@ -156,6 +162,17 @@ fn main() -> u8 {
   }
 
   claim never uses files except [files.read, io.make_folders, io.lock, io.remove, io.save]
+
+  // The list is never replaced or removed.
+  claim before io.save(path, _, _) { is_not_the_list(path) }
+  claim before io.remove(path, _) { is_not_the_list(path) }
+
+  // No file changes until the list has been accepted.
+  claim before io.make_folders(_, _) { convert returned _ }
+  claim before io.lock(_, _, _) { convert returned _ }
+  claim before io.remove(_, _) { convert returned _ }
+  claim before io.save(_, _, _) { convert returned _ }
+  claim if result == 1 { save never called }
 
   options = cli.read<Options>("variants") catch e { return cli.report(e) }
   run(options) catch failure {
