@@ -1,11 +1,13 @@
 // Writes the catalog as CSV, with a row for each variant. A row has the product's columns, and then
 // all of the item's cells as they were in the flat list.
+part proofs/export
+
 import csv
 import system { no_limit }
 import ./catalog { Catalog }
-import ./limits { most_options }
+import ./limits { Limits, most_options }
 import ./product { Product, Variant }
-import ./sheet { Sheet }
+import ./sheet { Item, Sheet }
 
 const added_columns: List<Text> = [
   "product_handle", "product_title",
@@ -52,6 +54,49 @@ pub spec fn is_csv_of(text: [u8], regrouped: Catalog, list: Sheet) -> Bool {
   opaque
   table = [added_columns + list.columns] + rows_of(regrouped.products)
   csv.is_table(text, list.separator, no_limit) and sheet.spells(text, list.separator, table)
+}
+
+spec fn own_cells(cells: [Text]) -> [Text] { cells[min(added_columns.size, cells.size)..] }
+
+spec fn picks_in(cells: [Text]) -> (Text?, Text?, Text?) {
+  (cells.get(3), cells.get(5), cells.get(7))
+}
+
+spec fn rows_with(handle: Text, rows: [List<Text>]) -> [List<Text>] {
+  rows.filter(cells => cells.get(0) == handle)
+}
+
+// True if a storefront with these limits can make the rows into one product's variants.
+spec fn make_a_product(rows: [List<Text>], limits: Limits) -> Bool {
+  rows.size <= limits.max_variants
+    and rows.all_distinct(cells => picks_in(cells))
+    and every cells in rows {
+      every at in 2 + 2 * limits.max_options..added_columns.size { cells.get(at) == "" }
+    }
+}
+
+// These two say what the spec promises in terms of the rows, since those are all that the
+// storefront sees. First, they have the list's items, each just once and with its cells unchanged.
+pub proof fn rows_have_the_list(regrouped: Catalog, list: Sheet) {
+  require every item: Item { regrouped.copies_of(item) == list.items.count_of(item) }
+  claim is_permutation(
+    rows_of(regrouped.products).map(cells => own_cells(cells)),
+    list.items.map(item => item.cells),
+  )
+
+  rows_end_with_cells(regrouped.products)
+  prove is_permutation(items_of(regrouped.products), list.items)
+  permutation_map(items_of(regrouped.products), list.items, item => item.cells)
+}
+
+// Second, the rows that share a handle fit the limits, and no two have the same option values.
+pub proof fn rows_fit_the_storefront(regrouped: Catalog, handle: Text) {
+  claim make_a_product(rows_with(handle, rows_of(regrouped.products)), regrouped.limits)
+
+  rows_go_by_handle(regrouped.products, handle)
+  if regrouped.products.find_where(each => each.handle == handle) is some(at) {
+    product_rows_fit(regrouped.products[at], regrouped.limits)
+  }
 }
 
 fn row(parent: Product, variant: Variant) -> List<Text> {

@@ -1,0 +1,59 @@
+// Lemmas that take what's known of a catalog's products to its rows.
+part of export
+
+spec fn items_of(products: [Product]) -> [Item] {
+  claim every item: Item {
+    result.count_of(item) == products.sum(each => each.items().count_of(item))
+  }
+
+  last = products.last() else return []
+  items_of(products[..products.size - 1]) + last.items()
+}
+
+proof fn rows_end_with_cells(products: [Product]) {
+  claim rows_of(products).map(row => own_cells(row)) == items_of(products).map(item => item.cells)
+  decreases products.size
+
+  if products.last() is some(last) {
+    rows_end_with_cells(products[..products.size - 1])
+    prove last.variants.map(variant => row_of(last, variant)).map(row => own_cells(row))
+      == last.items().map(item => item.cells)
+  }
+}
+
+// The rows with a handle are those of the one product that has it.
+proof fn rows_go_by_handle(products: [Product], handle: Text) {
+  require products.all_distinct(each => each.handle)
+  claim every each in products {
+    if each.handle == handle {
+      rows_with(handle, rows_of(products)) == each.variants.map(variant => row_of(each, variant))
+    }
+  }
+
+  claim products.any(each => each.handle == handle)
+    or rows_with(handle, rows_of(products)).size == 0
+  decreases products.size
+
+  if products.last() is some(last) {
+    rows_go_by_handle(products[..products.size - 1], handle)
+    own = last.variants.map(variant => row_of(last, variant))
+    prove every cells in own { cells.get(0) == last.handle }
+    prove if last.handle == handle {
+      rows_with(handle, own) == own
+    } else {
+      rows_with(handle, own).size == 0
+    }
+  }
+}
+
+proof fn product_rows_fit(parent: Product, limits: Limits) {
+  require parent.options.size <= limits.max_options, parent.variants.size <= limits.max_variants
+  claim make_a_product(parent.variants.map(variant => row_of(parent, variant)), limits)
+
+  prove every i, a in parent.variants {
+    every b in parent.variants[..i] { picks_in(row_of(parent, a)) != picks_in(row_of(parent, b)) }
+  } by {
+    prove a.values != b.values
+    prove any n in 0..parent.options.size { a.values[n] != b.values[n] }
+  }
+}
