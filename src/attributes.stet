@@ -66,6 +66,8 @@ pub fn values_in(items: [Item], column: Size) -> Partition {
   claim are_values_in(result, items, column)
 
   values = Partition.by(items.size, at => unicode.name_key(items[at].cells[column]))
+
+  // `by` found the key of every item, so `agree` is defined for them all.
   prove every i in 0..items.size { unicode.name_key(items[i].cells[column]) returns _ }
   values
 }

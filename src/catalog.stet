@@ -102,7 +102,6 @@ fn Catalog.add_style(edit self, items: [Item], layout: Layout, ranked: [Attribut
     pieces = split.fit(group, ranked, @limits, [], edit splits)
     spec before = self
     for index, piece in pieces {
-      invariant if (old self).chooses_from(ranked) { @chooses_from(ranked) }
       invariant every item: Item {
         @copies_of(item) == before.copies_of(item) + split.copies_in(pieces[..index], item)
       }
@@ -123,7 +122,6 @@ pub fn regroup(list: Sheet, ranked: [Attribute], limits: Limits) -> Catalog {
   var catalog = Catalog { limits, handles: Names() }
   styles = group_by_style(list.items, list.layout.style)
   for at, items in styles {
-    invariant catalog.chooses_from(ranked)
     invariant every item: Item {
       catalog.copies_of(item) == styles[..at].sum(done => done.count_of(item))
     }

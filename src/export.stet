@@ -85,7 +85,6 @@ pub proof fn rows_have_the_list(regrouped: Catalog, list: Sheet) {
   )
 
   rows_end_with_cells(regrouped.products)
-  prove is_permutation(items_of(regrouped.products), list.items)
   permutation_map(items_of(regrouped.products), list.items, item => item.cells)
 }
 
@@ -132,7 +131,6 @@ fn write_row(edit writer: csv.Writer, cells: [Text], written: ProofOnly<List<Lis
   spec before = writer.pending_text()
   writer.write_row(cells)
   spec table = written + [cells]
-  prove table[..written.size] == written and table[..written.size + 1] == table
   proof csv.written_table_grows(writer.pending_text(), before, table, written.size, writer)
 }
 

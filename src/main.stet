@@ -154,6 +154,7 @@ fn main() -> u8 {
     }
   }
 
+  // A run that succeeds has saved both files.
   claim if result == 0 {
     any cli.read<Options>(_, _, _, _, _) returned options {
       any io.save(path, _, _) returned _ { path == catalog_in(options.out.path()) }

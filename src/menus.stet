@@ -83,12 +83,7 @@ pub fn combinations(menus: [Menu]) -> i128 {
   claim result == product_of(sizes_of(menus))
 
   var count: i128 = 1
-  for at, menu in menus {
-    invariant count == product_of(sizes_of(menus)[..at])
-
-    count *= menu.values.count
-  }
-
+  for menu in menus { count *= menu.values.count }
   count
 }
 
@@ -154,7 +149,6 @@ pub fn arrange(kept: [Varying], limits: Limits) -> List<Menu> {
   spec unsorted = menus
   in_order = menus.sorted_by(menu => menu.column())
   prove product_of(sizes_of(in_order)) == product_of(sizes_of(unsorted)) by {
-    permutation_map(in_order, unsorted, menu => Int(menu.values.count))
     product_ignores_order(sizes_of(in_order), sizes_of(unsorted))
   }
 
@@ -250,23 +244,9 @@ fn Menu.words(self, items: [Item]) -> List<List<Text>> {
   }
 
   part_labels = @parts.map(part => labels_of(part, items))
-  words = @values.first_members().map(at => {
+  @values.first_members().map(at => {
     List.filled_by(@parts.size, index => part_labels[index][@parts[index].values.classes[at]])
   })
-
-  prove every at, item in items {
-    every k, part in @parts {
-      is_value_of(words[@values.classes[at]][k], item, part.attribute.column, items)
-    }
-  } by {
-    first = @values.firsts[@values.classes[at]]
-    prove @values.alike(first, at) and part.values.alike(first, at)
-    prove words[@values.classes[at]][k] == part_labels[k][part.values.classes[at]]
-    source = part.values.firsts[part.values.classes[at]]
-    prove part.values.alike(source, at) and agree(items[source], item, part.attribute.column)
-  }
-
-  words
 }
 
 pub fn Menu.attribute_names(self) -> List<Text> { @parts.map(part => part.attribute.name) }
@@ -289,15 +269,7 @@ fn Menu.option(self, name: Text, items: [Item], edit renamed: List<Renamed>) -> 
 
   words = @words(items)
   labels = told_apart(words.map(each => each.join(" / ")), edit renamed)
-  option = Option { name, labels, attributes: proof_only(@attributes()) }
-  prove every at, item in items {
-    option.describes(option.labels[@values.classes[at]], item, items)
-  } by {
-    prove is_form_of(option.labels[@values.classes[at]], words[@values.classes[at]].join(" / "))
-    prove are_values_of(words[@values.classes[at]], item, option.attributes, items)
-  }
-
-  option
+  Option { name, labels, attributes: proof_only(@attributes()) }
 }
 
 pub fn options(menus: [Menu], items: [Item], edit renamed: List<Renamed>) -> List<Option> {

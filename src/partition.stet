@@ -75,6 +75,7 @@ pub fn Partition.follows_from(self, other: Partition) -> Bool {
     every j in 0..@classes.size { @alike(i, j) or not other.alike(i, j) }
   }
 
+  // With more classes here than there, two of them must share one there.
   if @count > other.count {
     prove not @firsts.all_distinct(first => other.classes[first]) by {
       if @firsts.all_distinct(first => other.classes[first]) {
@@ -87,12 +88,6 @@ pub fn Partition.follows_from(self, other: Partition) -> Bool {
 
   var implied = List<Size?>.filled(other.count, none)
   for at, class in @classes {
-    invariant implied.size == other.count
-    invariant every i in 0..at { implied[other.classes[i]] == @classes[i] }
-    invariant every source, known in implied {
-      if known is some(earlier) { earlier == @classes[other.firsts[source]] }
-    }
-
     edit known = implied[other.classes[at]]
     if known is some(earlier) and earlier != class { return false }
     known = class
@@ -108,10 +103,8 @@ pub fn Partition.first_members(self) -> List<Size> {
   var firsts = List<Size>()
   for at, class in @classes {
     invariant firsts.size <= @count and firsts == @firsts[..firsts.size]
-    invariant every i in 0..at { @classes[i] < firsts.size }
 
     prove if firsts.size < @count { @classes[@firsts[firsts.size]] == firsts.size }
-    prove class <= firsts.size
     if class == firsts.size { firsts.push(at) }
   }
 
@@ -149,11 +142,7 @@ pub fn Partition.groups<T: Copy>(self, items: [T]) -> List<List<T>> {
   }
 
   var groups = List.filled(@count, List<T>())
-  for at, item in items {
-    invariant every class, group in groups { is_picked(group, items, @members(class, at)) }
-
-    groups[@classes[at]].push(item)
-  }
+  for at, item in items { groups[@classes[at]].push(item) }
 
   prove every class, first in @firsts { @members(class, items.size).has(first) }
   groups

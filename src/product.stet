@@ -150,6 +150,8 @@ pub fn build(
   var renamed = List<Renamed>()
   options = menus.options(arranged, items, edit renamed)
   variants = variants_of(items, arranged, options)
+
+  // Any two items differ in an attribute that was kept, so in its menu, and so in their labels.
   prove every i in 0..items.size {
     every j in 0..i { variants[i].values != variants[j].values }
   } by {
@@ -158,11 +160,14 @@ pub fn build(
     picks_follow_classes(variants, arranged, options, i, j)
   }
 
+  // Each menu has an attribute that alone tells two items apart.
   prove every n in 0..options.size { is_a_choice(n, variants) } by {
     needed_menu_is_a_choice(variants, arranged, options, choice.kept, n)
   }
 
   proof labels_are_used(variants, arranged, options)
+
+  // The menus were combined until there were as many items as combinations.
   prove if limits.no_gaps { has_no_gaps(variants, options) } by {
     prove options.map(option => option.labels.size) == menus.sizes_of(arranged)
     prove arranged.size == 0 or arranged[0].values.classes.size == items.size

@@ -54,12 +54,8 @@ fn turns_in(looks: Partition) -> List<Int> {
   }
 
   var seen = List.filled(looks.count, 0), turns = List<Int>()
-  for at, class in looks.classes {
-    invariant turns.size == at and seen.size == looks.count
+  for class in looks.classes {
     invariant every i, turn in turns { turn <= seen[looks.classes[i]] }
-    invariant every i in 0..at {
-      every j in 0..i { turns[j] < turns[i] or not looks.alike(i, j) }
-    }
 
     seen[class] += 1
     turns.push(seen[class])
@@ -139,10 +135,6 @@ pub fn fit(
     Partition.by(items.size, at => best.share_of_value[best.by.values.classes[at]]).groups(items)
   var pieces = List<Piece>()
   for at, group in groups {
-    invariant every piece in pieces {
-      piece.items.size > 0 and has_no_lookalikes(piece.items, ranked)
-    }
-
     invariant every item: Item {
       copies_in(pieces, item) == groups[..at].sum(done => done.count_of(item))
     }

@@ -63,12 +63,7 @@ pub fn combination(all: [Varying], size: Size) -> Partition {
   claim combines(result, all, size)
 
   var together = Partition.whole(size)
-  for at, each in all {
-    invariant combines(together, all[..at], size)
-
-    together = together.along_with(each.values)
-  }
-
+  for each in all { together = together.along_with(each.values) }
   together
 }
 
@@ -152,10 +147,7 @@ pub fn find(items: [Item], ranked: [Attribute]) -> List<Varying> {
   claim are_enough(result, items, ranked)
 
   var all = List<Varying>()
-  for at, attribute in ranked {
-    invariant every each in all { each.describes(items) and ranked.has(each.attribute) }
-    invariant are_enough(all, items, ranked[..at])
-
+  for attribute in ranked {
     values = attributes.values_in(items, attribute.column)
     if values.count > 1 { all.push(Varying { attribute, values }) }
   }

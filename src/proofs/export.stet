@@ -14,11 +14,7 @@ proof fn rows_end_with_cells(products: [Product]) {
   claim rows_of(products).map(row => own_cells(row)) == items_of(products).map(item => item.cells)
   decreases products.size
 
-  if products.last() is some(last) {
-    rows_end_with_cells(products[..products.size - 1])
-    prove last.variants.map(variant => row_of(last, variant)).map(row => own_cells(row))
-      == last.items().map(item => item.cells)
-  }
+  if products.last() is some(last) { rows_end_with_cells(products[..products.size - 1]) }
 }
 
 // The rows with a handle are those of the one product that has it.
@@ -38,22 +34,10 @@ proof fn rows_go_by_handle(products: [Product], handle: Text) {
     rows_go_by_handle(products[..products.size - 1], handle)
     own = last.variants.map(variant => row_of(last, variant))
     prove every cells in own { cells.get(0) == last.handle }
-    prove if last.handle == handle {
-      rows_with(handle, own) == own
-    } else {
-      rows_with(handle, own).size == 0
-    }
   }
 }
 
 proof fn product_rows_fit(parent: Product, limits: Limits) {
   require parent.options.size <= limits.max_options, parent.variants.size <= limits.max_variants
   claim make_a_product(parent.variants.map(variant => row_of(parent, variant)), limits)
-
-  prove every i, a in parent.variants {
-    every b in parent.variants[..i] { picks_in(row_of(parent, a)) != picks_in(row_of(parent, b)) }
-  } by {
-    prove a.values != b.values
-    prove any n in 0..parent.options.size { a.values[n] != b.values[n] }
-  }
 }

@@ -7,12 +7,7 @@ proof fn product_without(counts: [Int], at: Int) {
   decreases counts.size
 
   last = counts.size - 1
-  if at < last {
-    product_without(counts[..last], at)
-    prove counts.without(at)[..last - 1] == counts[..last].without(at)
-  } else {
-    prove counts.without(at) == counts[..last]
-  }
+  if at < last { product_without(counts[..last], at) }
 }
 
 proof fn product_ignores_order(a: [Int], b: [Int]) {
@@ -20,11 +15,8 @@ proof fn product_ignores_order(a: [Int], b: [Int]) {
   claim product_of(a) == product_of(b)
   decreases a.size
 
-  if a.last() is some(last) {
-    prove b.has(last)
-    if b.find_where(count => count == last) is some(at) {
-      product_without(b, at)
-      product_ignores_order(a[..a.size - 1], b.without(at))
-    }
+  if a.last() is some(last) and b.find_where(count => count == last) is some(at) {
+    product_without(b, at)
+    product_ignores_order(a[..a.size - 1], b.without(at))
   }
 }

@@ -44,8 +44,6 @@ proof fn some_menu_differs(arranged: [Menu], size: Int, i: Int, j: Int) {
   require every menu in arranged { menu.values.classes.size == size }, 0 <= i < size, 0 <= j < size
   require menus.differences_in(arranged, i, j) > 0
   claim any menu in arranged { not menu.values.alike(i, j) }
-
-  prove any menu in arranged { varying.differences(menu.parts, i, j) > 0 }
 }
 
 // Items that differ in just one attribute of one menu are alike in the other menus.
@@ -54,10 +52,6 @@ proof fn just_one_menu_differs(arranged: [Menu], size: Int, n: Int, i: Int, j: I
   require 0 <= n < arranged.size, not arranged[n].parts[0].values.alike(i, j)
   require menus.differences_in(arranged, i, j) == 1
   claim every m, menu in arranged { menu.values.alike(i, j) == (m != n) }
-
-  prove varying.differences(arranged[n].parts, i, j) >= 1
-  prove menus.differences_in(arranged.without(n), i, j) == 0
-  prove every m, menu in arranged { m == n or varying.differences(menu.parts, i, j) == 0 }
 }
 
 proof fn needed_menu_is_a_choice(
@@ -116,8 +110,6 @@ proof fn all_picks_are_counted(options: [Option]) {
   if options.size > 0 {
     earlier = options[..options.size - 1]
     all_picks_are_counted(earlier)
-    prove options.map(option => option.labels.size)[..earlier.size]
-      == earlier.map(option => option.labels.size)
   }
 }
 
@@ -129,7 +121,6 @@ proof fn all_picks_has(options: [Option], picks: [Text]) {
   if options.size > 0 {
     last = options.size - 1
     all_picks_has(options[..last], picks[..last])
-    prove picks == picks[..last] + [picks[last]]
   }
 }
 
@@ -146,11 +137,4 @@ proof fn enough_variants_leave_no_gaps(variants: [Variant], options: [Option]) {
   }
 
   pigeonhole(variants, variant => variant.values, all_picks(options))
-  prove every picks: List<Text> {
-    if is_offered(picks, options) {
-      any variant in variants { variant.values == picks }
-    }
-  } by {
-    all_picks_has(options, picks)
-  }
 }
