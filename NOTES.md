@@ -7,6 +7,9 @@
 - **Is a value a whole word if no space parts it from the next?** We say so after or before a bracket
   or a separator, as in "Blue/S" and "Shampoo(250 ml)". A hyphen or an apostrophe joins words, so
   that "2-Pack" and "Men's" stay whole, but then Red isn't found in "Tee-Red".
+- **Whose titles does rule 9 mean, in a split style?** A part whose items all have blank titles gets
+  the title of the other parts, though none of its own items has those words. We take that to be
+  better than the style's code.
 
 ## Rules that must always hold
 1. Every stock code appears exactly once, with its price and quantity unchanged.
@@ -50,7 +53,8 @@
 - While there are too many options, the two shortest menus are combined, as in "Slim / Zip". With
   `--no-gaps`, two menus that have gaps between them go first. Menus and their values keep the file's order.
 - A blank value is shown as "Not specified". A label or an option's name that would look like another
-  gets a number, as in "Not specified (2)".
+  gets a number, as in "Not specified (2)". An item further on that really has that value then gets
+  "Not specified (2) (2)".
 
 **Products**
 - Items that no attribute tells apart go in separate products.

@@ -51,17 +51,39 @@ It exits with 1 if the list is refused, 2 for a wrong command or a list that can
 the results couldn't be saved.
 
 ## How far it's checked
-**Proved,** for every run that finishes:
-- A list that has a stock code twice is refused.
-- Each item that was read becomes exactly one variant, with all its cells unchanged, and there are no
-  other variants.
-- No product has more options or variants than the limits, and no two products share a handle.
-- The row that's made for a variant has its product's handle, its option values and the item's cells.
+**Proved,** of every catalog that's saved. The claims on `main` tie its bytes to those of the list
+and to the command's options.
+- It's CSV with a header and a row for each of the list's rows that isn't empty, with all its cells
+  unchanged. It has no other rows, and no stock code twice.
+- No product has more options or variants than the limits that were given, and no two products share
+  a handle.
+- No two variants of a product have the same option values, even ignoring case.
+- Each option is named after its columns, none of which is carried or is the stock code, style, price
+  or quantity. A variant's value is its own item's cells in those columns, as some item of the
+  product spells them, with "Not specified" for a blank. A name or a value may have a number added.
+- Every value in a menu is some variant's. With `--no-gaps`, so is every combination of the menus.
+- No menu is settled by the others: two of the product's variants differ in that menu alone.
 
-**Checked on every run,** by a check that's proved right: no two variants of a product have the same
-option values. If two did, the program would stop before it saved anything.
+**Proved** of the command:
+- Splitting a style always finds an attribute to split by.
+- It saves nothing but the catalog and the report, and exits with 0 only if it saved both or was
+  asked for help.
+- It changes no file until the list is accepted, and never replaces or removes a file without first
+  finding that it isn't the list.
 
-**Only tested:** reading and writing the CSV text, and passing on the command's options; that each
-option value describes its item; that `--no-gaps` leaves no gaps; which columns are serial
-numbers; which attributes are dropped, combined or split by; the titles; the report; and saving, with
-failures and with two runs at once.
+**Where the proofs stop.** They don't say that a good list is accepted, or that a run ends without a
+panic. Indexes and sums are checked as it runs, and a failure there would stop it before it saved
+anything. They take on trust what Stet's libraries do: parsing the command line, what counts as CSV,
+which texts differ only in case or spaces, and whether two paths are one file. Another program that
+moves the list during a run isn't covered.
+
+**Only tested,** on examples and on generated lists with titles, `--prefer` and `--carry`:
+- that good lists are accepted, that a product's items are of one style, and that a style is split
+  only when it has to be;
+- which columns are details or serial numbers, and which attributes are dropped or split by;
+- that a number is added to a value only when it clashes, and which spelling is shown;
+- the titles, and the report.
+
+**Only tested,** on examples: guessing the separator; refusing a list for anything but a repeated
+stock code or a row's length; which menus are combined; the names of options that clash or have a
+nameless column; the handles' words; and saving, with failures and with two runs at once.
