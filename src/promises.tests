@@ -2,7 +2,8 @@
 import server/scenarios
 import ./trials { OptionLimit, Row, Trial, VariantLimit, agree, attributes_in, follows, plain }
 
-// Each pick describes the item that it leads to, and means the same throughout its menu.
+// Each pick describes the item that it leads to, and means the same throughout its menu. It only
+// has a number if another pick looks the same without one.
 fn check_picks(rows: [Row]) {
   for row in rows {
     for n, option in row.names {
@@ -13,6 +14,7 @@ fn check_picks(rows: [Row]) {
         .join(" / ")
       pick = plain(row.picks[n])
       expect pick == truth or pick.starts_with("{truth} (")
+      if pick != truth { expect rows.any(other => plain(other.picks[n]) == truth) }
       for other in rows {
         expect (plain(other.picks[n]) == pick) == agree(row.item, other.item, parts)
       }
