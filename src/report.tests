@@ -1,4 +1,5 @@
 import ./limits { Limits }
+import ./samples
 
 fn report_on(text: Str, limits: Limits = Limits {}) -> Text {
   list = sheet.read(text)
@@ -57,6 +58,14 @@ test "gaps and clashing labels are reported, and a cell can't break a line" {
     "    Listed only 3 of the menus' 4 combinations, since the rest aren't in the list.",
     "    Renamed \"Not specified\" to \"Not specified (2)\", since it was taken.",
   ]
+}
+
+test "a label that clashes in two menus is two compromises" {
+  rows = samples.grid([["Not specified", ""], ["Not specified", ""]])
+  list = samples.one_style("Color,Size", rows)
+  ranked = attributes.ranked(list, attributes.Wishes {})
+  report = write(catalog.regroup(list, ranked, Limits {}), list, ranked)
+  expect report.count(`Renamed "Not specified" to "Not specified (2)"`) == 2
 }
 
 expect report_on("sku,style,price,quantity").starts_with("0 items in 0 styles became 0 products")

@@ -213,10 +213,11 @@ fn account_of(rows: [Row]) -> List<Text> {
     }
 
     for column in parts { lines.append(respellings(items, column)) }
-    for row in rows {
+    for _, alike in rows.group_by(row => row.picks[n]) {
+      row = alike[0]
       wanted = parts.map(column => shown(items, row.item, column)).join(" / ")
       if row.picks[n] != wanted {
-        renamed.push_unique("Renamed \"{wanted}\" to \"{row.picks[n]}\", since it was taken.")
+        renamed.push("Renamed \"{wanted}\" to \"{row.picks[n]}\", since it was taken.")
       }
     }
   }
