@@ -151,3 +151,12 @@ test "a title keeps no scrap of a size or a color" with scenarios {
     "Red Rock Clog: Color, Size",
   ]
 }
+
+test "a part with no titles isn't named after another part's item" with scenarios {
+  list = """
+    sku,style,title,Color,price,quantity
+    T1,TEE,Red Tee,Red,19.00,3
+    T2,TEE,,Blue,19.00,3
+    """
+  expect storefront(list, "--max-variants 1")[1..] == ["Red Tee (Red): ", "TEE (Blue): "]
+}
