@@ -117,19 +117,12 @@ fn words_in(title: Str) -> List<Text> {
   spaced.words().map(word => "{word}")
 }
 
-// A title is the style or has only its items' words, and then it has the values of any split. A
-// part whose items have no titles goes by those of the `undivided` items that it was split from.
-fn check_title(title: Str, part: Part, undivided: [Item], style: Str) {
+// A title is the style or has only its items' words, and then it has the values of any split.
+fn check_title(title: Str, part: Part, style: Str) {
   shares: Text = if part.shares.is_empty() { "" } else { " ({part.shares.join("; ")})" }
   expect title.ends_with(shares)
   base = title.trim_suffix(shares)
-  own = part.items.flat_map(item => words_in(item.cell("title")))
-  known = if own.is_empty() {
-    undivided.flat_map(item => words_in(item.cell("title")))
-  } else {
-    own
-  }
-
+  known = part.items.flat_map(item => words_in(item.cell("title")))
   expect base == style or words_in(base).all(word => known.has(word))
   expect not base.is_blank()
 }
@@ -162,7 +155,7 @@ test "the report tells of each split, and the catalog has just those parts" (
         expect skus(rows.map(row => row.item)) == skus(part.items)
         expect rows[0].names.flat_map(option => attributes_in(option)).sorted()
           == options_for(trial, part.items).sorted()
-        check_title(rows[0].title, part, layer, style)
+        check_title(rows[0].title, part, style)
       }
     }
 
