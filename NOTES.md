@@ -7,9 +7,6 @@
 - **Is a value a whole word if no space parts it from the next?** We say so after or before a bracket
   or a separator, as in "Blue/S" and "Shampoo(250 ml)". A hyphen or an apostrophe joins words, so
   that "2-Pack" and "Men's" stay whole, but then Red isn't found in "Tee-Red".
-- **Whose titles does rule 9 mean, in a split style?** A part whose items all have blank titles gets
-  the title of the other parts, though none of its own items has those words. We take that to be
-  better than the style's code.
 
 ## Rules that must always hold
 1. Every stock code appears exactly once, with its price and quantity unchanged.
@@ -62,7 +59,7 @@
   of its values in each as fit. In a tie, one that needs no second split goes first, and then the
   better-ranked. That isn't always the fewest possible. Each part gets its own options.
 - A part of a split style adds its values to the style's title, as in "Tee (Red, Blue)". The
-  style's title is found before the split, so a part whose items have no titles gets it too.
+  style's title is found before the split, but a part whose items have no titles goes by the style.
 - If an item's title is nothing but its values, no word is shared, and the title is the style.
 - Only attributes' values are taken out of titles, so those of a carried column or a detail aren't.
 - Where words went from the middle of a title, one separator stays, as in "Tee - Cotton". Brackets

@@ -65,6 +65,10 @@ fn title_of(items: [Item], layout: Layout, ranked: [Attribute]) -> Text? {
   titles.shared_title(items, try layout.title, ranked)
 }
 
+fn has_a_title(items: [Item], layout: Layout) -> Bool {
+  layout.title is some(column) and items.any(item => not sheet.is_blank(item.cells[column]))
+}
+
 fn Catalog.add_product(edit self, style: Str, title: Str, piece: split.Piece, ranked: [Attribute]) {
   proved require 0 < piece.items.size <= @limits.max_variants
     and has_no_lookalikes(piece.items, ranked)
@@ -106,7 +110,7 @@ fn Catalog.add_style(edit self, items: [Item], layout: Layout, ranked: [Attribut
         @copies_of(item) == before.copies_of(item) + split.copies_in(pieces[..index], item)
       }
 
-      @add_product(name, title, piece, ranked)
+      @add_product(name, if has_a_title(piece.items, layout) { title } else { name }, piece, ranked)
     }
   }
 
