@@ -27,6 +27,10 @@ test "empty rows and nameless columns are allowed" {
   expect sheet.items.map(item => item.number) == [4]
 }
 
+test "an empty row above the header is skipped too" {
+  expect read(",,,\n{header}A,Tee,1,1\n").items.map(item => item.number) == [3]
+}
+
 test "a bad header is refused" {
   expect read("") fails Problem.empty
   expect read("sku,style,price\n") fails Problem.missing_column("quantity")
