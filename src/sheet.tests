@@ -1,3 +1,5 @@
+import random
+
 const header = "sku,style,price,quantity\n"
 
 test "columns are found in any order and case, and cells are kept as written" {
@@ -47,3 +49,31 @@ test "a bad row is refused" {
 }
 
 expect read("{header}a,Tee,1,1\nA,Tee,1,1\n").items.size == 2
+
+fn pick(edit rng: random.Rng, choices: [Text]) -> Text { choices[rng.below(choices.size)] }
+
+// Returns a header and some items, all of which a list may have.
+fn good_table(edit rng: random.Rng) -> List<List<Text>> {
+  var columns: List<Text> = ["sku", "style", "price", "quantity", "Size"]
+  rng.shuffle(edit columns)
+  cells: List<Text> = ["", " ", "9,50", "a;b", "12\"", "a\nb"]
+  [columns] + List.filled_by(rng.below(4), at => {
+    columns.map(name => if name == "sku" { "A{at}" } else { pick(edit rng, cells) })
+  })
+}
+
+test "a good list is read as it was written, wherever it has empty rows" (seed: u64) {
+  var rng = random.new(seed)
+  table = good_table(edit rng)
+  var writer = csv.Writer.for_programs(',')
+  for cells in table {
+    for _ in 0..rng.below(3) {
+      writer.write_row(List.filled_by(1 + rng.below(7), _ => pick(edit rng, ["", " "])))
+    }
+
+    writer.write_row(cells)
+  }
+
+  sheet = read(writer.take_text())
+  expect [sheet.columns] + sheet.items.map(item => item.cells) == table
+}
