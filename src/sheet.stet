@@ -140,16 +140,47 @@ spec fn without_empty_rows(rows: [Row]) -> [Row] {
   rows.filter(row => row.cells.any(cell => not unicode.trim(cell).is_empty()))
 }
 
-// True if the columns are the text's first row, and the items are all its others that aren't empty.
+// True if `table` is the text's rows, apart from the empty ones.
+spec fn are_filled_rows(table: [List<Text>], text: [u8], separator: u8) -> Bool {
+  any rows: List<Row> {
+    spells(csv.without_bom(text, true), separator, cells_of(rows))
+      and table == cells_of(without_empty_rows(rows))
+  }
+}
+
+fn filled_rows(text: Str, separator: csv.Separator) -> List<Item> {
+  claim if succeeds {
+    are_filled_rows(result.map(row => row.cells), text, separator)
+  }
+
+  var reader = csv.reader(text, separator), filled = List<Item>()
+  spec var rows = List<Row>()
+  spec whole = csv.table_of(csv.without_bom(text, true), separator)
+  while reader.next() {
+    invariant reader.separator_byte() == separator and not reader.is_exact()
+    invariant rows.size + reader.remaining().size <= text.size
+    invariant rows.size <= whole.size
+    invariant whole[rows.size..] == csv.table_of(reader.remaining(), separator)
+    invariant are_same(whole[..rows.size], cells_of(rows))
+    invariant filled.map(row => row.cells) == cells_of(without_empty_rows(rows))
+
+    spec rows = rows + [Row { number: reader.row_number, cells: reader.row }]
+    if reader.row.all(cell => is_blank(cell)) { continue }
+    filled.push(Frozen.of(Row { number: reader.row_number, cells: reader.row }))
+  }
+
+  prove whole.size == rows.size
+  prove spells(csv.without_bom(text, true), separator, cells_of(rows))
+  filled
+}
+
+// True if the columns are the text's first row that isn't empty, and the items are all the others.
 pub spec fn Sheet.is_read_from(self, text: [u8], headings: Headings) -> Bool {
   opaque
   @layout.follows(@columns, headings)
     and all_differ_in(@items, @layout.sku)
     and every item in @items { item.cells.size == @columns.size }
-    and any rows: List<Row> {
-      spells(csv.without_bom(text, true), @separator, [@columns] + cells_of(rows))
-        and @items.map(item => item.cells) == cells_of(without_empty_rows(rows))
-    }
+    and are_filled_rows([@columns] + @items.map(item => item.cells), text, @separator)
 }
 
 pub fn read(text: Str, headings: Headings = Headings {}) -> Sheet {
@@ -158,34 +189,16 @@ pub fn read(text: Str, headings: Headings = Headings {}) -> Sheet {
   claim if succeeds { result.is_read_from(text, headings) }
 
   separator = csv.guess_separator(text.trim_start().cut('\n').0)
-  var reader = csv.reader(text, separator)
-  if not reader.next() { fail Problem.empty }
-  columns = copy reader.row
-  layout = read_layout(columns, headings)
-
-  var items = List<Item>()
-  spec var rows = List<Row>()
-  spec whole = csv.table_of(csv.without_bom(text, true), separator)
-  while reader.next() {
-    invariant reader.separator_byte() == separator and not reader.is_exact()
-    invariant rows.size + reader.remaining().size <= text.size
-    invariant rows.size < whole.size
-    invariant whole[rows.size + 1..] == csv.table_of(reader.remaining(), separator)
-    invariant are_same(whole[..rows.size + 1], [columns] + cells_of(rows))
-    invariant items.map(item => item.cells) == cells_of(without_empty_rows(rows))
-    invariant every item in items { item.cells.size == columns.size }
-
-    spec rows = rows + [Row { number: reader.row_number, cells: reader.row }]
-    if reader.row.all(cell => is_blank(cell)) { continue }
-    if reader.row.size != columns.size {
-      fail Problem.wrong_cell_count(reader.row_number, reader.row.size, columns.size)
+  rows = filled_rows(text, separator)
+  header = rows.first() else fail Problem.empty
+  layout = read_layout(header.cells, headings)
+  items = copy rows[1..]
+  for item in items {
+    if item.cells.size != header.cells.size {
+      fail Problem.wrong_cell_count(item.number, item.cells.size, header.cells.size)
     }
-
-    items.push(Frozen.of(Row { number: reader.row_number, cells: reader.row }))
   }
 
-  prove whole.size == rows.size + 1
-  prove spells(csv.without_bom(text, true), separator, [columns] + cells_of(rows))
   refuse_bad_skus(items, layout.sku)
-  Sheet { columns, layout, items, separator }
+  Sheet { columns: header.cells, layout, items, separator }
 }
