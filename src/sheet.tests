@@ -16,6 +16,12 @@ test "columns can have other names, and be separated by semicolons" {
   expect sheet.items[0].cells[2] == "9,50"
 }
 
+test "the separator is found, though the first line doesn't show it" {
+  expect read("\"Vendor\ncode\";sku;style;price;quantity\nV1;A;Tee;1;1\n").separator == ';'
+  expect read("\u{feff}\r\nsku;style;price;quantity\r\nA;Tee;1;1\r\n").separator == ';'
+  expect read("sku,style,price,quantity,XS|S|M|L|XL|XXL\nA,Tee,1,1,S\n").separator == ','
+}
+
 test "titles are in the column that's named, or else in title or name" {
   text = "sku,style,price,quantity,Name,Title,Label\n"
   expect read(text).layout.title == 5
