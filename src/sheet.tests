@@ -56,22 +56,26 @@ test "a bad row is refused" {
 
 expect read("{header}a,Tee,1,1\nA,Tee,1,1\n").items.size == 2
 
+const marks: List<csv.Separator> = [',', ';', '\t', '|']
+
 fn pick(edit rng: random.Rng, choices: [Text]) -> Text { choices[rng.below(choices.size)] }
 
 // Returns a header and some items, all of which a list may have.
 fn good_table(edit rng: random.Rng) -> List<List<Text>> {
-  var columns: List<Text> = ["sku", "style", "price", "quantity", "Size"]
+  var cells: List<Text> = ["", " ", "9,50", "12\"", "a\nb"]
+  for mark in marks { cells.push("x{Char(mark)}".repeat(7)) }
+  var columns: List<Text> = ["sku", "style", "price", "quantity", pick(edit rng, cells)]
   rng.shuffle(edit columns)
-  cells: List<Text> = ["", " ", "9,50", "a;b", "12\"", "a\nb"]
   [columns] + List.filled_by(rng.below(4), at => {
     columns.map(name => if name == "sku" { "A{at}" } else { pick(edit rng, cells) })
   })
 }
 
-test "a good list is read as it was written, wherever it has empty rows" (seed: u64) {
+test "a good list is read as it was written, whatever its separator and empty rows" (seed: u64) {
   var rng = random.new(seed)
   table = good_table(edit rng)
-  var writer = csv.Writer.for_programs(',')
+  separator = marks[rng.below(marks.size)]
+  var writer = csv.Writer.for_programs(separator)
   for cells in table {
     for _ in 0..rng.below(3) {
       writer.write_row(List.filled_by(1 + rng.below(7), _ => pick(edit rng, ["", " "])))
@@ -80,6 +84,7 @@ test "a good list is read as it was written, wherever it has empty rows" (seed: 
     writer.write_row(cells)
   }
 
-  sheet = read(writer.take_text())
+  sheet = read(pick(edit rng, ["", "\u{feff}", "\u{feff}\n"]) + writer.take_text())
+  expect sheet.separator == separator
   expect [sheet.columns] + sheet.items.map(item => item.cells) == table
 }
