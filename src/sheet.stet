@@ -3,6 +3,8 @@
 import csv
 import unicode
 
+const separators: List<csv.Separator> = [',', ';', '\t', '|']
+
 pub data Row { number: Size, cells: List<Text> }  // The number is the one a spreadsheet shows.
 
 // Items are shared, since they're regrouped several times and never changed.
@@ -140,6 +142,21 @@ spec fn without_empty_rows(rows: [Row]) -> [Row] {
   rows.filter(row => row.cells.any(cell => not unicode.trim(cell).is_empty()))
 }
 
+fn is_empty_row(cells: [Text]) -> Bool { cells.all(cell => is_blank(cell)) }
+
+// True if this separator splits the header into the columns that every list needs.
+fn has_headings(text: Str, separator: csv.Separator, headings: Headings) -> Bool {
+  var reader = csv.reader(text, separator)
+  while reader.next() catch _ { return false } {
+    if is_empty_row(reader.row) { continue }
+    return [headings.sku, headings.style, headings.price, headings.quantity].all(
+      name => find_column(reader.row, name) is not none
+    )
+  }
+
+  false
+}
+
 // True if `table` is the text's rows, apart from the empty ones.
 spec fn are_filled_rows(table: [List<Text>], text: [u8], separator: u8) -> Bool {
   any rows: List<Row> {
@@ -165,7 +182,7 @@ fn filled_rows(text: Str, separator: csv.Separator) -> List<Item> {
     invariant filled.map(row => row.cells) == cells_of(without_empty_rows(rows))
 
     spec rows = rows + [Row { number: reader.row_number, cells: reader.row }]
-    if reader.row.all(cell => is_blank(cell)) { continue }
+    if is_empty_row(reader.row) { continue }
     filled.push(Frozen.of(Row { number: reader.row_number, cells: reader.row }))
   }
 
@@ -188,7 +205,9 @@ pub fn read(text: Str, headings: Headings = Headings {}) -> Sheet {
   claim if succeeds { all_differ_in(result.items, result.layout.sku) }
   claim if succeeds { result.is_read_from(text, headings) }
 
-  separator = csv.guess_separator(text.trim_start().cut('\n').0)
+  // If none gives the columns, the list is refused, and the guess only helps to say why.
+  separator = separators.first_where(each => has_headings(text, each, headings))
+    else csv.guess_separator(text)
   rows = filled_rows(text, separator)
   header = rows.first() else fail Problem.empty
   layout = read_layout(header.cells, headings)
