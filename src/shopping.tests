@@ -96,6 +96,18 @@ test "supplier codes are the menu if they're preferred" with scenarios {
   ]
 }
 
+test "jeans aren't sold by their shipping weight" with scenarios {
+  list = """
+    sku,style,Weight(g),Waist,Inseam,price,quantity
+    J1,JEAN,500,30,30,59.00,4
+    J2,JEAN,510,30,32,59.00,4
+    J3,JEAN,520,32,30,59.00,4
+    J4,JEAN,530,32,32,59.00,4
+    C1,CORD,500,30,30,49.00,4
+    """
+  expect storefront(list)[1..] == ["JEAN: Waist, Inseam", "CORD: "]
+}
+
 test "a nameless column that's preferred makes a menu with a name" with scenarios {
   expect storefront("sku,style,price,quantity,\nA,TEE,1,1,S\nB,TEE,1,1,M\n", `--prefer ""`)
     == ["2 items in 1 style became 1 product, with 0 compromises.", "TEE: column 5"]
