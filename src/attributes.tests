@@ -38,3 +38,19 @@ test "a column ranks last just when nine in ten of its values are on one item" {
   expect tiers
     == [:preferred, :familiar, if single >= 9 * repeated { :last_resort } else { :ordinary }]
 }
+
+fn tier_of(heading: Str) -> Tier {
+  list = one_style("\"{heading.replace("\"", "\"\"")}\"", ["5", "5"])
+  ranked(list, Wishes {})[0].rank.tier
+}
+
+test "a column is a weight just when it has that word, whatever marks are around it" {
+  word = each("Weight", "GRAMS")
+  for mark in ` _-()[]<>/\.,:;#*"（–`.chars {
+    for heading in ["{word}{mark}", "{word}{mark}kg", "Net{mark}{word}"] {
+      expect (heading, tier_of(heading)) == (heading, :last_resort)
+    }
+
+    expect tier_of("Light{word}{mark}") == :ordinary and tier_of("{mark}{word}ed") == :ordinary
+  }
+}
