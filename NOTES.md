@@ -39,8 +39,9 @@
   compare at price, and any nameless column. A `_` or a `-` counts as a space.
 - A nameless column goes by its number, as in "column 9", in the report and if it's preferred.
 - Attributes rank in four tiers: preferred ones; then color, size, material, flavor, scent, finish,
-  pattern, fit, length and width; then the rest in the file's order; and last, weights and serial
-  numbers (README.md says which columns those are).
+  pattern, fit, length and width; then the rest in the file's order; and last, serial numbers
+  (README.md says which columns those are) and weights. A weight's name has the word "weight" or "grams",
+  as in "Net weight(g)".
 - An attribute is dropped if it follows from one other of as good a tier. Then, from the lowest rank
   up, so is each that follows from the rest together. A dropped attribute's column is still copied.
 - So if a serial number is all that tells two items apart, it becomes their style's only option.

@@ -93,7 +93,8 @@ fn usual_rank(list: Sheet, column: Size) -> Rank? {
   if familiar_names.find(name) is some(place) { return Rank { tier: :familiar, place } }
 
   // A weight is usually there for shipping, though it's how one picks a dumbbell.
-  is_weight = name.words().any(word => word == "weight" or word == "grams")
+  words = unicode.split_where(name, c => c.is_space() or unicode.is_punctuation_or_symbol(c))
+  is_weight = words.any(word => word == "weight" or word == "grams")
   Rank {
     tier: if is_weight or is_serial_number(list.items, column) { :last_resort } else { :ordinary },
   }
