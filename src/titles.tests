@@ -34,6 +34,10 @@ test "punctuation that served the shared words stays" {
   expect title_from(["Soap S & Dish", "Soap M & Dish"]) == "Soap & Dish"
 }
 
+test "a title keeps its minus sign" {
+  expect title_in("title,Size", ["-5°C Bag S,S", "-5°C Bag M,M"]) == "-5°C Bag"
+}
+
 test "titles that are all the same keep their values" {
   expect title_in("title,Color", ["Red or Blue Tee,Red", "Red or Blue Tee ,Blue", ",Green"])
     == "Red or Blue Tee"
