@@ -29,6 +29,7 @@ const product_names: List<Text> = [
   "Galaxy S24+",
   "Cola, 1,5 l",
   "„Alm“ Mug",
+  "-5°C Bag",
 ]
 
 const color_pairs: List<List<Text>> = [
@@ -81,6 +82,19 @@ test "a product gets back the name that its items' titles were made from" {
 
     expect (layout, title_for(items)) == (layout, wanted.replace("NAME", name))
   }
+}
+
+test "a number keeps its minus sign, wherever it is among the values" {
+  between = each(" ", " - ", ", ", " / ", "/", ",", "|", ": ")
+  around = each(("", ""), ("(", ")"))
+  parts: List<Text> = ["Bag", "COLOR", "SIZE"]
+  at = each(0..=parts.size)
+  layout = (parts[..at] + ["{around.0}-5°C{around.1}"] + parts[at..]).join(between)
+  title = title_for([
+    [layout.replace("COLOR", "Red").replace("SIZE", "S"), "Red", "S"],
+    [layout.replace("COLOR", "Blue").replace("SIZE", "M"), "Blue", "M"],
+  ])
+  expect title.contains("-5°C")
 }
 
 const marks = " -,/()[]\"—"
