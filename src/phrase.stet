@@ -36,6 +36,16 @@ fn Phrase.erase(edit self, start: Size, end: Size) {
 
 fn Phrase.is_space(self, at: Size) -> Bool { @chars[at].is_space() }
 
+// True for the dash in "-5°C" or "S/-5°C", but not for the one in "Mark-5".
+fn Phrase.is_minus(self, at: Size) -> Bool {
+  @chars[at] is '-' | '–'
+    and @chars.get(at + 1) is some(next)
+    and next.is_digit()
+    and (at == 0 or @is_space(at - 1) or is_separator(@chars[at - 1]))
+}
+
+fn Phrase.separates(self, at: Size) -> Bool { is_separator(@chars[at]) and not @is_minus(at) }
+
 // True for punctuation that parts two words even with no space, as in "Blue/S" or "Tee(Red)". It
 // doesn't in "2-Pack", "Men's" or "1/2".
 fn Phrase.parts_words(self, at: Size) -> Bool {
@@ -80,7 +90,7 @@ fn Phrase.take_out(edit self, first: Word, last: Word) {
     start -= 1
   }
 
-  while end < @chars.size and (is_separator(@chars[end]) or closers.has(@chars[end])) { end += 1 }
+  while end < @chars.size and (@separates(end) or closers.has(@chars[end])) { end += 1 }
   @erase(start, end)
 }
 
@@ -158,11 +168,13 @@ pub fn Phrase.tidied(take self) -> Text? {
   words = @words().filter(word => not word.key.is_empty() or is_bracket(@chars[word.start]))
   if words.all(word => word.key.is_empty()) { return none }
 
-  var text = ""
-  for at, word in words {
-    if at > 0 { text.add(@joint(words[at - 1], word)) }
-    text.add(@written(word.start, word.end))
+  var start = words[0].start
+  while @separates(start) { start += 1 }
+  var text = @written(start, words[0].end)
+  for at in 1..words.size {
+    text.add(@joint(words[at - 1], words[at]))
+    text.add(@written(words[at].start, words[at].end))
   }
 
-  unicode.words(unicode.trim_where(text, is_separator)).join(" ")
+  unicode.words(text).join(" ")
 }
