@@ -71,6 +71,11 @@ test "a value is only found as whole words" {
   expect title_in("title,Size", ["No 2 Pipe 1/2 in,2", "No 1 Pipe 1/2 in,1"]) == "No Pipe 1/2 in"
 }
 
+test "a value is found after a hyphen" {
+  expect title_in("title,Size", ["Shampoo-250 ml,250 ml", "Shampoo-500 ml,500 ml"]) == "Shampoo"
+  expect title_in("title,Color", ["Classic Tee-Red,Red", "Classic Tee-Blue,Blue"]) == "Classic Tee"
+}
+
 test "a title that's nothing but its values shares no word" {
   expect title_in("title,Size", ["250 ml,250 ml", "(500 ml),500 ml"]) is none
   expect title_in("title,Size", ["Gel 250 ml,250 ml", "500 ml,500 ml"]) is none
