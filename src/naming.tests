@@ -84,6 +84,22 @@ test "a product gets back the name that its items' titles were made from" {
   }
 }
 
+test "any separator may part a name from the values, with or without spaces" {
+  name = product_names[each(0..product_names.size)]
+  colors = color_pairs[each(0..color_pairs.size)]
+  sizes = size_pairs[each(0..size_pairs.size)]
+  for mark in ",;:-/|–—·•".chars {
+    for between in ["{mark}", "{mark} ", " {mark} "] {
+      items = colors.flat_map(color => sizes.map(size => {
+        cells: List<Text> = ["{name}{between}{color}{between}{size}", color, size]
+        cells
+      }))
+
+      expect (between, title_for(items)) == (between, name)
+    }
+  }
+}
+
 test "a number keeps its minus sign, wherever it is among the values" {
   between = each(" ", " - ", ", ", " / ", "/", ",", "|", ": ")
   around = each(("", ""), ("(", ")"))
