@@ -4,9 +4,10 @@
 - **Does a weight outrank a serial number?** Both rank last, and we take neither to be better. So if
   a style's items can't be told apart without their weight, a serial number becomes its menu.
   `--carry` on the serial number prevents that.
-- **Is a value a whole word if no space parts it from the next?** We say so after or before a bracket
-  or a separator, as in "Blue/S" and "Shampoo(250 ml)". A hyphen or an apostrophe joins words, so
-  that "2-Pack" and "Men's" stay whole, but then Red isn't found in "Tee-Red".
+- **Which marks part a value from the next word, with no space?** We say a bracket or a separator,
+  as in "Blue/S", "Shampoo(250 ml)" and "Tee-Red". Other marks join words, so that "Men's" and "1.5"
+  stay whole, but then Red isn't found in "Tee_Red" or "Tee.Red". Nor is it in "Red-Tee", which looks
+  like "Long-Sleeve".
 
 ## Rules that must always hold
 1. Every stock code appears exactly once, with its price and quantity unchanged.
@@ -62,6 +63,8 @@
 - A part of a split style adds its values to the style's title, as in "Tee (Red, Blue)". The
   style's title is found before the split, but a part whose items have no titles goes by the style.
 - If an item's title is nothing but its values, no word is shared, and the title is the style.
+- A hyphen in a title parts words only if an attribute's values aren't all found otherwise. It never
+  does between digits, and the first word of "2-Pack" or "Long-Sleeve" isn't a value by itself.
 - Only attributes' values are taken out of titles, so those of a carried column or a detail aren't.
 - Where words went from the middle of a title, one separator stays, as in "Tee - Cotton". Brackets
   go if they lost their first or last word, so "Tee (Red, S)" and "Tee (Red, M)" give "Tee Red".

@@ -11,6 +11,9 @@ pub type Phrase { chars: List<Char>, is_gone: List<Bool> }
 // A word that's all punctuation, such as "&", has an empty key.
 data Word { start: Size, end: Size, key: Text }
 
+// Whether a hyphen makes one word of the two around it.
+pub type Hyphens = join | part
+
 fn is_separator(c: Char) -> Bool {
   c is ',' | ';' | ':' | '-' | '/' | '|' | '–' | '—' | '·' | '•'
 }
@@ -47,12 +50,12 @@ fn Phrase.is_minus(self, at: Size) -> Bool {
 fn Phrase.separates(self, at: Size) -> Bool { is_separator(@chars[at]) and not @is_minus(at) }
 
 // True for punctuation that parts two words even with no space, as in "Blue/S" or "Tee(Red)". It
-// doesn't in "2-Pack", "Men's" or "1/2".
-fn Phrase.parts_words(self, at: Size) -> Bool {
+// doesn't in "Men's" or "1/2".
+fn Phrase.parts_words(self, at: Size, hyphens: Hyphens) -> Bool {
   c = @chars[at]
   is_in_number =
     0 < at < @chars.size - 1 and @chars[at - 1].is_digit() and @chars[at + 1].is_digit()
-  is_bracket(c) or (is_separator(c) and c != '-' and not is_in_number)
+  is_bracket(c) or (is_separator(c) and (c != '-' or hyphens is :part) and not is_in_number)
 }
 
 // Returns the words that remain from `from` up to `to`, without the separators that follow them.
@@ -77,8 +80,8 @@ fn Phrase.words_in(self, from: Size, to: Size, is_break: fn(Size) -> Bool) -> Li
 fn Phrase.words(self) -> List<Word> { @words_in(0, @chars.size, at => @is_space(at)) }
 
 // A value is found by these, since any punctuation may be around it.
-fn Phrase.smallest_words(self) -> List<Word> {
-  @words_in(0, @chars.size, at => @is_space(at) or @parts_words(at))
+fn Phrase.smallest_words(self, hyphens: Hyphens) -> List<Word> {
+  @words_in(0, @chars.size, at => @is_space(at) or @parts_words(at, hyphens))
     .filter(word => not word.key.is_empty())
 }
 
@@ -94,13 +97,23 @@ fn Phrase.take_out(edit self, first: Word, last: Word) {
   @erase(start, end)
 }
 
+// True for the first word of "2-Pack" or "Long-Sleeve", but not for the 8 in "Boot-8-Red".
+fn Phrase.begins_compound(self, word: Word) -> Bool {
+  @chars.get(word.end) == '-'
+    and not @is_gone[word.end]
+    and @chars.get(word.end + 1) is some(next)
+    and unicode.is_letter(next)
+    and (word.start == 0 or @chars[word.start - 1] != '-')
+}
+
 // Takes out the last place that has `value` as whole words. Returns false if there's none.
-pub fn Phrase.take_out_last(edit self, value: Str) -> Bool {
-  wanted = Phrase(value).smallest_words().map(word => word.key)
-  words = @smallest_words()
+pub fn Phrase.take_out_last(edit self, value: Str, hyphens: Hyphens) -> Bool {
+  wanted = Phrase(value).smallest_words(hyphens).map(word => word.key)
+  words = @smallest_words(hyphens)
   keys = words.map(word => word.key)
   if wanted.is_empty() { return false }
   for end in reverse wanted.size..keys.size + 1 {
+    if wanted.size == 1 and @begins_compound(words[end - 1]) { continue }
     if keys[end - wanted.size..end] == wanted {
       @take_out(words[end - wanted.size], words[end - 1])
       return true

@@ -1,21 +1,30 @@
 // Makes a product's title for shoppers, and its handle for the storefront.
 import unicode
 import ./attributes { Attribute }
-import ./phrase { Phrase }
+import ./phrase { Hyphens, Phrase }
 import ./sheet { Item }
 import ./varying
 
 fn is_mark(c: Char) -> Bool { unicode.is_punctuation_or_symbol(c) }
 
 // Takes each item's value of an attribute out of its title, provided that every title has it.
-fn take_out_values(edit phrases: List<Phrase>, items: [Item], column: Size) {
+// Returns false if one doesn't.
+fn take_out_values(
+  edit phrases: List<Phrase>,
+  items: [Item],
+  column: Size,
+  hyphens: Hyphens,
+) -> Bool {
   var shortened = copy phrases
   for at, item in items {
     value = item.cells[column]
-    if not sheet.is_blank(value) and not shortened[at].take_out_last(value) { return }
+    if not sheet.is_blank(value) and not shortened[at].take_out_last(value, hyphens) {
+      return false
+    }
   }
 
   phrases = shortened
+  true
 }
 
 // Returns the words of the first title that all the others have too, once the values that vary are
@@ -29,7 +38,9 @@ pub fn shared_title(items: [Item], column: Size, ranked: [Attribute]) -> Text? {
 
   var phrases = titles.map(title => Phrase(title))
   for varied in varying.find(items, ranked).map(each => each.attribute.column).sorted() {
-    take_out_values(edit phrases, titled, varied)
+    // Hyphens join words if they can, so that "White Tee, Off-White Trim" loses its first "White".
+    _ = take_out_values(edit phrases, titled, varied, :join)
+      or take_out_values(edit phrases, titled, varied, :part)
   }
 
   var shared = copy phrases[0]

@@ -67,6 +67,7 @@ test "a blank title or value is left out of the test, but any other miss keeps e
 test "a value is only found as whole words" {
   expect title_in("title,Size", ["S Men's Shirts,S", "M Men's Shirts,M"]) == "Men's Shirts"
   expect title_in("title,Pack", ["Socks 2-Pack,2", "Socks 3-Pack,3"]) == "Socks"
+  expect title_in("title,Sleeve", ["Long-Sleeve Tee,Long", "Short-Sleeve Tee,Short"]) == "Tee"
   expect title_in("title,Size", ["Pipe 2 m 1/2 in,2 m", "Pipe 1 m 1/2 in,1 m"]) == "Pipe 1/2 in"
   expect title_in("title,Size", ["No 2 Pipe 1/2 in,2", "No 1 Pipe 1/2 in,1"]) == "No Pipe 1/2 in"
 }
@@ -74,6 +75,14 @@ test "a value is only found as whole words" {
 test "a value is found after a hyphen" {
   expect title_in("title,Size", ["Shampoo-250 ml,250 ml", "Shampoo-500 ml,500 ml"]) == "Shampoo"
   expect title_in("title,Color", ["Classic Tee-Red,Red", "Classic Tee-Blue,Blue"]) == "Classic Tee"
+}
+
+test "a hyphen only parts words if the values aren't found without that" {
+  trimmed: List<Text> = ["White Tee Off-White Trim,White", "Red Tee Off-White Trim,Red"]
+  expect title_in("title,Color", trimmed) == "Tee Off-White Trim"
+  expect title_in("title,Color", ["Red Rock Boot-Red,Red", "Red Rock Boot-Black,Black"])
+    == "Red Rock Boot"
+  expect title_in("title,Size,Color", ["Boot-8-Red,8,Red", "Boot-9-Red,9,Red"]) == "Boot Red"
 }
 
 test "a title that's nothing but its values shares no word" {
