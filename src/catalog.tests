@@ -30,3 +30,8 @@ test "lookalikes keep their own titles" {
 test "styles whose handles would be the same stay apart" {
   expect products(["1,A B,,,", "2,A-B,,,"]) == ["a-b | A B |  | 1", "a-b-2 | A-B |  | 2"]
 }
+
+test "a numbered handle isn't another style's own" {
+  expect products(["1,Tee,,,", "2,Tee,,,", "3,Tee 2,,,"])
+    == ["tee | Tee |  | 1", "tee-3 | Tee |  | 2", "tee-2 | Tee 2 |  | 3"]
+}

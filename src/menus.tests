@@ -39,6 +39,11 @@ test "labels and names that would look the same are numbered" {
     == ["X / Y", "X / Y (2)"]
 }
 
+test "a numbered label isn't another item's real value" {
+  expect shown("Size", ["Not specified", "", "Not specified (2)"])
+    == ["Size: Not specified, Not specified (3), Not specified (2)"]
+}
+
 test "without gaps, only the menus that have them are combined" {
   rows = grid([["Red,S", "Red,M", "Blue,S"], ["Slim", "Wide"]])
   expect shown("Color,Size,Fit", rows, Limits { no_gaps: true })
