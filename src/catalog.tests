@@ -35,3 +35,14 @@ test "a numbered handle isn't another style's own" {
   expect products(["1,Tee,,,", "2,Tee,,,", "3,Tee 2,,,"])
     == ["tee | Tee |  | 1", "tee-3 | Tee |  | 2", "tee-2 | Tee 2 |  | 3"]
 }
+
+test "a style's own handle only goes to a style that has it" {
+  styles: List<Text> = ["Tee", "Tee!", "Tee 2", "Tee 3"]
+  picked = List.filled_by(4, _ => styles[each(0..styles.size)])
+  own = picked.map(style => style.lower_ascii().replace("!", "").replace(" ", "-"))
+  for line in products(List.filled_by(4, at => "{at},{picked[at]},,,")) {
+    handle: Text = line.cut(' ').0
+    sku = line.cut_last(' ').1?.to_int() else panic("it ends with a stock code")
+    expect handle == own[sku] or not own.has(handle)
+  }
+}

@@ -213,6 +213,11 @@ fn told_apart(wanted_names: [Text], edit renamed: List<Renamed>) -> List<Text> {
   claim names.all_differ(result)
   claim every at, given in result { is_form_of(given, wanted_names[at]) }
 
+  // A name that's given a number isn't one that something else really has.
+  claim every at, given in result {
+    given == wanted_names[at] or not names.is_among(given, wanted_names)
+  }
+
   var used = Names(), given_names = List<Text>()
   for at, wanted in wanted_names {
     invariant given_names.size == at and names.all_differ(given_names)

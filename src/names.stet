@@ -10,6 +10,10 @@ pub spec fn Names.is_taken(self, name: Text) -> Bool { @taken.has(unicode.name_k
 // True if no two of the names are the same, even ignoring case and the spaces around them.
 pub spec fn all_differ(names: [Text]) -> Bool { names.all_distinct(name => unicode.name_key(name)) }
 
+pub spec fn is_among(name: Text, all: [Text]) -> Bool {
+  any other in all { unicode.name_key(other) == unicode.name_key(name) }
+}
+
 // Returns `wanted` if it's free, and otherwise the first free name that `numbered` makes from 2 on.
 pub fn Names.reserve(edit self, wanted: Str, numbered: fn(Int) -> Text) -> Text {
   claim result == wanted or any number: Int { result == numbered(number) }
