@@ -52,8 +52,8 @@
 - While there are too many options, the two shortest menus are combined, as in "Slim / Zip". With
   `--no-gaps`, two menus that have gaps between them go first. Menus and their values keep the file's order.
 - A blank value is shown as "Not specified". A label or an option's name that would look like another
-  gets a number, as in "Not specified (2)". An item further on that really has that value then gets
-  "Not specified (2) (2)".
+  gets a number, as in "Not specified (2)". The number is the first that doesn't make it another
+  item's real value.
 
 **Products**
 - Items that no attribute tells apart go in separate products.
@@ -69,6 +69,7 @@
 - Where words went from the middle of a title, one separator stays, as in "Tee - Cotton". Brackets
   go if they lost their first or last word, so "Tee (Red, S)" and "Tee (Red, M)" give "Tee Red".
 - A handle is the style and those values, in lower case with hyphens, and a number if it's taken.
+  That number never makes it another style's own handle.
 
 **Saving**
 - An earlier catalog and report in the folder are replaced. A run that's cut short may leave a whole

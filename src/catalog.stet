@@ -123,8 +123,9 @@ pub fn regroup(list: Sheet, ranked: [Attribute], limits: Limits) -> Catalog {
   // Each item of the list is a variant exactly once, and nothing else is.
   claim every item: Item { result.copies_of(item) == list.items.count_of(item) }
 
-  var catalog = Catalog { limits, handles: Names() }
   styles = group_by_style(list.items, list.layout.style)
+  own_handles = styles.map(items => titles.handle(style_name(items[0], list.layout)))
+  var catalog = Catalog { limits, handles: Names(own_handles) }
   for at, items in styles {
     invariant every item: Item {
       catalog.copies_of(item) == styles[..at].sum(done => done.count_of(item))

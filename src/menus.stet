@@ -218,11 +218,16 @@ fn told_apart(wanted_names: [Text], edit renamed: List<Renamed>) -> List<Text> {
     given == wanted_names[at] or not names.is_among(given, wanted_names)
   }
 
-  var used = Names(), given_names = List<Text>()
+  var used = Names(wanted_names), given_names = List<Text>()
   for at, wanted in wanted_names {
     invariant given_names.size == at and names.all_differ(given_names)
     invariant every n, given in given_names {
       used.is_taken(given) and is_form_of(given, wanted_names[n])
+    }
+
+    invariant every name in wanted_names { used.is_spoken_for(name) }
+    invariant every n, given in given_names {
+      given == wanted_names[n] or not used.is_spoken_for(given)
     }
 
     given = used.reserve(wanted, number => "{wanted} ({number})")

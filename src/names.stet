@@ -1,9 +1,19 @@
 // Hands out names that a storefront can tell apart, even if it ignores case.
 import unicode
 
-pub type Names { taken: Set<Text>, last_numbers: Map<Text, Int> }
+pub type Names { taken: Set<Text>, spoken_for: Set<Text>, last_numbers: Map<Text, Int> }
 
-pub fn Names.new() -> Names { Names { taken: Set(), last_numbers: Map() } }
+// The names that are spoken for only go to someone who asks for them.
+pub fn Names.new(spoken_for: [Text]) -> Names {
+  claim every name in spoken_for { result.is_spoken_for(name) }
+
+  keys = Set.of(spoken_for.map(name => unicode.name_key(name)))
+  Names { taken: Set(), spoken_for: keys, last_numbers: Map() }
+}
+
+pub spec fn Names.is_spoken_for(self, name: Text) -> Bool {
+  @spoken_for.has(unicode.name_key(name))
+}
 
 pub spec fn Names.is_taken(self, name: Text) -> Bool { @taken.has(unicode.name_key(name)) }
 
@@ -17,6 +27,8 @@ pub spec fn is_among(name: Text, all: [Text]) -> Bool {
 // Returns `wanted` if it's free, and otherwise the first free name that `numbered` makes from 2 on.
 pub fn Names.reserve(edit self, wanted: Str, numbered: fn(Int) -> Text) -> Text {
   claim result == wanted or any number: Int { result == numbered(number) }
+  claim result == wanted or not @is_spoken_for(result)
+  claim @spoken_for == old @spoken_for
 
   // No name is handed out twice.
   claim not (old self).is_taken(result) and @is_taken(result)
@@ -26,7 +38,8 @@ pub fn Names.reserve(edit self, wanted: Str, numbered: fn(Int) -> Text) -> Text 
 
   var name: Text = wanted
   spec var latest: Int? = none
-  while @taken.has(unicode.name_key(name)) {
+  while @taken.has(unicode.name_key(name))
+      or (name != wanted and @spoken_for.has(unicode.name_key(name))) {
     invariant if latest is some(earlier) { name == numbered(earlier) } else { name == wanted }
 
     edit number = @last_numbers.get_or_insert(unicode.name_key(wanted), 1)
@@ -40,8 +53,14 @@ pub fn Names.reserve(edit self, wanted: Str, numbered: fn(Int) -> Text) -> Text 
 }
 
 test "a name that's taken gets the next free number" {
-  var names = Names()
+  var names = Names([])
   wanted: List<Text> = ["a", "a 3", "A", "a", "a 2"]
   expect wanted.map(name => names.reserve(name, n => "{name} {n}"))
     == ["a", "a 3", "A 2", "a 4", "a 2 2"]
+}
+
+test "a number is skipped if that name is spoken for" {
+  wanted: List<Text> = ["a", "a", "A 2"]
+  var names = Names(wanted)
+  expect wanted.map(name => names.reserve(name, n => "{name} {n}")) == ["a", "a 3", "A 2"]
 }
