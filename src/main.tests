@@ -104,6 +104,13 @@ test "a bad command exits with 2, and a failed save with 3" with scenarios {
   })
 }
 
+test "options that contradict each other don't blame the list" with scenarios {
+  with_tool(() => {
+    expect run_command("in -o new --prefer Hex --carry hex")
+      == refusal(2, "\"Hex\" can't be both preferred and carried")
+  })
+}
+
 test "two runs at once act as if one ran after the other" with scenarios {
   with_tool(() => check_concurrent("in -o new", "in -o new --max-variants 1"))
 }
