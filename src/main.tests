@@ -111,6 +111,21 @@ test "options that contradict each other don't blame the list" with scenarios {
   })
 }
 
+test "giving a column two roles works, or else is a wrong command" with scenarios {
+  required: List<Text> = ["--sku-column", "--style-column", "--price-column", "--quantity-column"]
+  roles = required + ["--title-column", "--prefer", "--carry"]
+  first = each(0..roles.size)
+  with_tool(() => {
+    for second in roles[..first] {
+      pair: List<Text> = [roles[first], second]
+      is_wrong = pair.all(role => required.has(role))
+        or (pair.has("--prefer") and not pair.has("--title-column"))
+      code = run_command("in -o new {pair[0]} title {pair[1]} title").exit_code
+      expect (pair, code) == (pair, if is_wrong { 2 } else { 0 })
+    }
+  })
+}
+
 test "two runs at once act as if one ran after the other" with scenarios {
   with_tool(() => check_concurrent("in -o new", "in -o new --max-variants 1"))
 }
