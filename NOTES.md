@@ -30,6 +30,8 @@
 - Prices and quantities are copied as text, and aren't checked.
 - Empty rows are skipped. A blank or repeated stock code, a row of the wrong length, a repeated column
   name or one that the catalog adds refuses the whole list.
+- A column that an option names but the list lacks refuses the list. Options that contradict each
+  other are a wrong command.
 - An item with a blank style is a product by itself.
 
 **Options**

@@ -123,7 +123,15 @@ fn save(results: Results, folder: Path, source: Path) {
 fn run(options: Options) {
   bytes = io.read(options.items.path()) catch e { fail Failure.bad_command("{e}") }
   text = bytes.utf8() else fail Failure.bad_list("the file isn't UTF-8")
-  results = convert(text, options) catch e { fail Failure.bad_list("{e}") }
+  results = convert(text, options) catch e {
+    // These are wrong whatever the list has.
+    if e is attributes.Conflict(_) | sheet.Problem(:shared_column) {
+      fail Failure.bad_command("{e}")
+    }
+
+    fail Failure.bad_list("{e}")
+  }
+
   save(results, options.out.path(), options.items.path()) catch io.Error(e) {
     fail Failure.not_saved("{e}")
   }
