@@ -54,7 +54,7 @@ the results couldn't be saved.
 **Proved,** of every catalog that's saved. The claims on `main` tie its bytes to those of the list
 and to the command's options.
 - It's CSV with a header and a row for each of the list's rows that isn't empty, with all its cells
-  unchanged. It has no other rows, and no stock code twice.
+  unchanged. It has no other rows, and no stock code twice, even with other spaces around it.
 - No product has more options or variants than the limits that were given, and no two products share
   a handle.
 - No two variants of a product have the same option values, even ignoring case.
@@ -66,8 +66,8 @@ and to the command's options.
 
 **Proved** of the command:
 - Splitting a style always finds an attribute to split by.
-- It saves nothing but the catalog and the report, and exits with 0 only if it saved both or was
-  asked for help.
+- It saves nothing but the catalog and the report, and removes nothing but an earlier report. It
+  exits with 0 only if it saved both or was asked for help. The two files' names are only tested.
 - It changes no file until the list is accepted, and never replaces or removes a file without first
   finding that it isn't the list.
 

@@ -172,6 +172,11 @@ fn main() -> u8 {
 
   claim never uses files except [files.read, io.make_folders, io.lock, io.remove, io.save]
 
+  // Nothing is removed but an earlier report.
+  claim before io.remove(path, _) {
+    any cli.read<Options>(_, _, _, _, _) returned options { path == report_in(options.out.path()) }
+  }
+
   // The list is never replaced or removed.
   claim before io.save(path, _, _) { is_not_the_list(path) }
   claim before io.remove(path, _) { is_not_the_list(path) }

@@ -118,9 +118,13 @@ spec fn are_same(found: [List<List<u8>>], table: [List<Text>]) -> Bool {
   }
 }
 
+// True if no two of the items have the same cell, even ignoring the spaces around it.
 pub spec fn all_differ_in(items: [Item], column: Size) -> Bool {
   every i in 0..items.size {
-    every j in 0..i { items[j].cells.get(column) != items[i].cells.get(column) }
+    every j in 0..i {
+      unicode.trim(items[j].cells.get(column) else "")
+        != unicode.trim(items[i].cells.get(column) else "")
+    }
   }
 }
 
