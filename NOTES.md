@@ -3,11 +3,24 @@
 ## Open questions
 - **Does a weight outrank a serial number?** Both rank last, and we take neither to be better. So if
   a style's items can't be told apart without their weight, a serial number becomes its menu.
-  `--carry` on the serial number prevents that.
+  `--carry` on the serial number prevents that. Dumbbells with a Weight and a Vendor SKU are sold as
+  V1 and V2. The alternative is to rank weights just above serial numbers.
+- **How should a split part with more than three values be named?** We give its first and last in
+  the file's order, as in "Tee (S to XL)". If the list isn't sorted, that misleads: a part with 30,
+  40, 42 and 32 is "30 to 32", and 31 may be in another. The alternative is "30, 40 and 2 more".
+- **Should titles decide which lookalikes go together?** We go by the file's order. So a red Cat
+  mug, a red Dog mug, a blue Dog mug and a blue Cat mug become two products called "mug", each with
+  a cat and a dog. The alternative is to keep equal titles together.
+- **Is one title among blanks "all the same"?** We say so, since some lists only give a style's
+  title on its first row. But then "Tee Red" also names a product whose other item is blue and has
+  no title. The alternative is to take its values out, which would spoil a red "Red Rock Boot".
+- **Do spaces inside a value count?** We say so. "Light Blue" with one space and with two are
+  different values, though a web page shows them alike. The alternative is to match them, as we do
+  case.
 - **Which marks part a value from the next word, with no space?** We say a bracket or a separator,
   as in "Blue/S", "Shampoo(250 ml)" and "Tee-Red". Other marks join words, so that "Men's" and "1.5"
-  stay whole, but then Red isn't found in "Tee_Red" or "Tee.Red". Nor is it in "Red-Tee", which looks
-  like "Long-Sleeve".
+  stay whole, but then Red isn't found in "Tee_Red" or "Tee.Red". Nor is it in "Red-Tee", which
+  looks like "Long-Sleeve".
 
 ## Rules that must always hold
 1. Every stock code appears exactly once, with its price and quantity unchanged.
@@ -28,8 +41,9 @@
 - Column names, styles and attribute values match whatever their case and the spaces around them. A
   menu shows a value as its product's first item spells it. Stock codes that differ in case are different.
 - Prices and quantities are copied as text, and aren't checked.
-- Empty rows are skipped. A blank or repeated stock code, a row of the wrong length, a repeated column
-  name or one that the catalog adds refuses the whole list.
+- Empty rows are skipped, even above the header.
+- A blank or repeated stock code, a row of the wrong length, a repeated column name or one that the
+  catalog adds refuses the whole list.
 - A column that an option names but the list lacks refuses the list. Options that contradict each
   other are a wrong command.
 - An item with a blank style is a product by itself.
@@ -40,11 +54,12 @@
 - Unless they're preferred, the title column and these are never options: title, name, description,
   notes, id, barcode, upc, ean, gtin, isbn, mpn, image, image url, url, cost, msrp, sale price,
   compare at price, and any nameless column. A `_` or a `-` counts as a space.
-- A nameless column goes by its number, as in "column 9", in the report and if it's preferred.
+- A nameless column goes by its number, as in "column 9", in the report and in a menu. `--prefer ""`
+  picks the first such column.
 - Attributes rank in four tiers: preferred ones; then color, size, material, flavor, scent, finish,
   pattern, fit, length and width; then the rest in the file's order; and last, serial numbers
-  (README.md says which columns those are) and weights. A weight's name has the word "weight" or "grams",
-  as in "Net weight(g)".
+  (README.md says which columns those are) and weights. A weight's name has the word "weight" or
+  "grams", as in "Net weight(g)".
 - An attribute is dropped if it follows from one other of as good a tier. Then, from the lowest rank
   up, so is each that follows from the rest together. A dropped attribute's column is still copied.
 - So if a serial number is all that tells two items apart, it becomes their style's only option.
@@ -53,17 +68,19 @@
   with just Red S, Red M and Blue L.
 - While there are too many options, the two shortest menus are combined, as in "Slim / Zip". With
   `--no-gaps`, two menus that have gaps between them go first. Menus and their values keep the file's order.
-- A blank value is shown as "Not specified". A label or an option's name that would look like another
-  gets a number, as in "Not specified (2)". The number is the first that doesn't make it another
-  item's real value.
+- A blank value is shown as "Not specified". A label or an option's name that would look like
+  another gets a number, as in "Not specified (2)". The number is the first that doesn't make it
+  another item's real value.
 
 **Products**
 - Items that no attribute tells apart go in separate products.
 - A style with too many items is split by the option that promises the fewest products, with as many
   of its values in each as fit. In a tie, one that needs no second split goes first, and then the
   better-ranked. That isn't always the fewest possible. Each part gets its own options.
-- A part of a split style adds its values to the style's title, as in "Tee (Red, Blue)". The
-  style's title is found before the split, but a part whose items have no titles goes by the style.
+- A part of a split style adds its values to the style's title, as in "Tee (Red, Blue)". The style's
+  title is found before the split, but a part whose items have no titles goes by the style.
+- Titles share a word whatever its case and the marks around it, and the first title's spelling is
+  used.
 - If an item's title is nothing but its values, no word is shared, and the title is the style.
 - A hyphen in a title parts words only if an attribute's values aren't all found otherwise. It never
   does between digits, and the first word of "2-Pack" or "Long-Sleeve" isn't a value by itself.

@@ -48,7 +48,8 @@ their sizes were "250ml" and "500ml".
 | `--sku-column NAME` | Names the column of stock codes. There are also `--style-column`, `--price-column`, `--quantity-column` and `--title-column`. |
 
 It exits with 1 if the list is refused, 2 for a wrong command or a list that can't be read, and 3 if
-the results couldn't be saved.
+the results couldn't be saved. If it saved them but couldn't print its summary, it exits with 101, or
+with 141 for a closed pipe.
 
 ## How far it's checked
 **Proved,** of every catalog that's saved. The claims on `main` tie its bytes to those of the list
@@ -66,6 +67,7 @@ and to the command's options.
 
 **Proved** of the command:
 - Splitting a style always finds an attribute to split by.
+- The step that numbers a clashing value never makes it another of that menu's real values.
 - It saves nothing but the catalog and the report, and removes nothing but an earlier report. It
   exits with 0 only if it saved both or was asked for help. The two files' names are only tested.
 - It changes no file until the list is accepted, and never replaces or removes a file without first
@@ -78,12 +80,12 @@ which texts differ only in case or spaces, and whether two paths are one file. A
 moves the list during a run isn't covered.
 
 **Only tested,** on examples and on generated lists with titles, `--prefer` and `--carry`:
-- that good lists are accepted, that a product's items are of one style, and that a style is split
-  only when it has to be;
+- that good lists are accepted, with any separator and empty rows, that a product's items are of one
+  style, and that a style is split only when it has to be;
 - which columns are details or serial numbers, and which attributes are dropped or split by;
 - that a number is added to a value only when it clashes, and which spelling is shown;
 - the titles, and the report.
 
-**Only tested,** on examples: guessing the separator; refusing a list for anything but a repeated
+**Only tested,** on examples: refusing a list for anything but a repeated
 stock code or a row's length; which menus are combined; the names of options that clash or have a
-nameless column; the handles' words; and saving, with failures and with two runs at once.
+nameless column; the handles' words and numbers; and saving, with failures and with two runs at once.
