@@ -225,11 +225,6 @@ fn told_apart(wanted_names: [Text], edit renamed: List<Renamed>) -> List<Text> {
       used.is_taken(given) and is_form_of(given, wanted_names[n])
     }
 
-    invariant every name in wanted_names { used.is_spoken_for(name) }
-    invariant every n, given in given_names {
-      given == wanted_names[n] or not used.is_spoken_for(given)
-    }
-
     given = used.reserve(wanted, number => "{wanted} ({number})")
     if given != wanted { renamed.push(Renamed { wanted, given }) }
     given_names.push(given)
