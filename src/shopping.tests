@@ -5,8 +5,8 @@ import server/scenarios { CommandResult, read_file, run_command }
 import ./main
 import ./samples { grid }
 
-// Returns the summary, and then a line for each product.
-fn storefront(list: Str, flags: Str = "") -> List<Text> {
+// Returns the summary, and then a line for each product, which `describe` makes from its rows.
+fn products(list: Str, flags: Str, describe: fn([List<Text>]) -> Text) -> List<Text> {
   var lines = List<Text>()
   scenarios.run(main.main, autostart: false, files: [("items.csv", list)], () => {
     outcome = run_command("items.csv --out new {flags}")
@@ -15,14 +15,24 @@ fn storefront(list: Str, flags: Str = "") -> List<Text> {
 
     rows = csv.rows(read_file("new/catalog.csv") else panic("it was saved"), ',')
     expect rows.map(row => copy row[8..]).sorted() == csv.rows(list, ',').sorted()
-    for _, variants in rows[1..].group_by(row => row[0]) {
-      first = variants[0]
-      menus = [first[2], first[4], first[6]].filter(name => not name.is_empty())
-      lines.push("{first[1]}: {menus.join(", ")}")
-    }
+    for _, variants in rows[1..].group_by(row => row[0]) { lines.push(describe(variants)) }
   })
 
   lines
+}
+
+// Describes each product by its title and the names of its menus.
+fn storefront(list: Str, flags: Str = "") -> List<Text> {
+  products(list, flags, variants => {
+    first = variants[0]
+    menus = [first[2], first[4], first[6]].filter(name => not name.is_empty())
+    "{first[1]}: {menus.join(", ")}"
+  })
+}
+
+// Describes each product by its title and its stock codes.
+fn contents(list: Str, flags: Str = "") -> List<Text> {
+  products(list, flags, variants => "{variants[0][1]}: {variants.map(row => row[8]).join(" ")}")
 }
 
 // Lists jeans with a waist of 30, 32 and 34 in each color and inseam, coded V1, V2 and so on.
@@ -171,4 +181,54 @@ test "a part with no titles isn't named after another part's item" with scenario
     T2,TEE,,Blue,19.00,3
     """
   expect storefront(list, "--max-variants 1")[1..] == ["Red Tee (Red): ", "TEE (Blue): "]
+}
+
+test "choosing a color doesn't change a mug's design" with scenarios {
+  list = """
+    sku,style,title,Color,price,quantity
+    M1,MUG,Cat Mug,Red,9.00,4
+    M2,MUG,Dog Mug,Red,11.00,4
+    M3,MUG,Dog Mug,Blue,11.00,4
+    M4,MUG,Cat Mug,Blue,9.00,4
+    """
+  expect contents(list) == [
+    "4 items in 1 style became 2 products, with 2 compromises.",
+    "Cat Mug: M1 M4",
+    "Dog Mug: M2 M3",
+  ]
+}
+
+test "a design stays together, whatever values, case and marks its titles have" with scenarios {
+  list = """
+    sku,style,title,Color,price,quantity
+    M1,MUG,Cat Mug - Red,Red,9.00,4
+    M2,MUG,Cat Mug - Blue,Blue,9.00,4
+    M3,MUG,Dog Mug - Blue,Blue,11.00,4
+    M4,MUG,"DOG MUG, Green",Green,11.00,4
+    M5,MUG,Fox Mug - Green,Green,12.00,4
+    M6,MUG,Fox Mug - Red,Red,12.00,4
+    """
+  expect contents(list) == [
+    "6 items in 1 style became 3 products, with 3 compromises.",
+    "Cat Mug: M1 M2",
+    "Dog Mug: M3 M4",
+    "Fox Mug: M5 M6",
+  ]
+}
+
+test "a title's own lookalike joins the first product that has room for it" with scenarios {
+  list = """
+    sku,style,title,Color,Size,price,quantity
+    T0,TEE,Tee (old stock),Red,S,9.00,1
+    T1,TEE,Tee,Red,S,19.00,4
+    T2,TEE,Tee,Red,M,19.00,4
+    T3,TEE,Tee,Blue,S,19.00,4
+    T4,TEE,Tee,Blue,M,19.00,4
+    T5,TEE,Tee,Blue,M,19.00,2
+    """
+  expect contents(list) == [
+    "6 items in 1 style became 2 products, with 3 compromises.",
+    "Tee: T0 T5",
+    "Tee: T1 T2 T3 T4",
+  ]
 }
