@@ -2,7 +2,7 @@
 // has just those and that the catalog makes them.
 import server/scenarios
 import ./trials {
-  Item, OptionLimit, Row, Trial, VariantLimit, agree, attributes_in, follows, plain,
+  Item, OptionLimit, Row, Trial, VariantLimit, agree, attributes_in, follows, words_in,
 }
 
 // The items of one product, and the values that it was split off by.
@@ -93,28 +93,34 @@ fn split(trial: Trial, whole: Part, limit: Int, edit lines: List<Text>) -> List<
   parts
 }
 
-// Returns the first of each set of lookalikes, then the second of each, and so on.
+// Each set of items with equal titles joins the first group that has no lookalike of any of them.
 fn separate(trial: Trial, items: [Item], edit lines: List<Text>) -> List<List<Item>> {
   attributes = trial.attributes()
-  var layers = List<List<Item>>()
+  designs = trial.designs(items)
+  var sets = Map<(List<Text>, Int), List<Item>>()
   for at, item in items {
     alike = items.filter(other => agree(item, other, attributes))
-    earlier = items[..at].count(other => agree(item, other, attributes))
-    if earlier == 0 and alike.size > 1 {
+    if alike[0] == item and alike.size > 1 {
       lines.push("  Separated {skus(alike).join(", ")}, since no attribute tells them apart.")
     }
 
-    if earlier == layers.size { layers.push([]) }
-    layers[earlier].push(item)
+    var earlier = 0
+    for before, other in items[..at] {
+      if designs[before] == designs[at] and agree(item, other, attributes) { earlier += 1 }
+    }
+
+    sets.get_or_insert((designs[at], earlier), []).push(item)
   }
 
-  layers
-}
+  var groups = List<List<Item>>()
+  for _, set in sets {
+    match groups.find_where(group => not group.any(a => set.any(b => agree(a, b, attributes)))) {
+      some(at) => groups[at].extend(set)
+      none => groups.push(set)
+    }
+  }
 
-fn words_in(title: Str) -> List<Text> {
-  var spaced = plain(title)
-  for mark in ",-/()\"".chars { spaced = spaced.replace("{mark}", " ") }
-  spaced.words().map(word => "{word}")
+  groups.map(group => items.filter(item => group.has(item)))
 }
 
 // A title is the style or has only its items' words, and then it has the values of any split.
@@ -147,9 +153,9 @@ test "the report tells of each split, and the catalog has just those parts" (
   for items in styles_of(trial.items) {
     style = style_name(items[0])
     var lines = List<Text>()
-    layers = separate(trial, items, edit lines)
-    for layer in layers {
-      for part in split(trial, Part { items: layer, shares: [] }, max_variants, edit lines) {
+    groups = separate(trial, items, edit lines)
+    for group in groups {
+      for part in split(trial, Part { items: group, shares: [] }, max_variants, edit lines) {
         rows = products[next]
         next += 1
         expect skus(rows.map(row => row.item)) == skus(part.items)

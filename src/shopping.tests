@@ -232,3 +232,36 @@ test "a title's own lookalike joins the first product that has room for it" with
     "Tee: T1 T2 T3 T4",
   ]
 }
+
+// Some of these share words, and one has none.
+const designs: List<Text> = ["Cat Mug", "Dog Mug", "Mug Cat", "Cat & Dog Mug", "Mug", ""]
+const title_layouts: List<Text> = ["NAME COLOR", "NAME - COLOR", "COLOR/NAME", "(NAME) [COLOR]!"]
+
+data Mug { sku: Text, design: Text, color: Text }
+
+fn have_lookalikes(mugs: [Mug]) -> Bool { Set.of(mugs.map(mug => mug.color)).size < mugs.size }
+
+test "a design is only parted by its own lookalikes" (seed: u64) with scenarios {
+  var rng = random.new(seed)
+  color_count = 2 + rng.below(7)
+  mugs = List.filled_by(2 + rng.below(12), at => Mug {
+    sku: "M{at}",
+    design: designs[rng.below(designs.size)],
+    color: "Shade {if at < 2 { at } else { rng.below(color_count) }}",
+  })
+
+  var list = "sku,style,title,Color,price,quantity\n"
+  for mug in mugs {
+    layout = title_layouts[rng.below(title_layouts.size)]
+    name = if rng.below(2) == 0 { mug.design.upper_ascii() } else { mug.design }
+    list.add(
+      "{mug.sku},MUG,{layout.replace("NAME", name).replace("COLOR", mug.color)},{mug.color},1,1\n"
+    )
+  }
+
+  made = products(list, "", variants => variants.map(row => row[8]).join(" "))[1..]
+  expect (made.size > 1) == have_lookalikes(mugs)
+  for _, alike in mugs.group_by(mug => mug.design) {
+    expect have_lookalikes(alike) or made.any(skus => alike.all(mug => skus.words().has(mug.sku)))
+  }
+}

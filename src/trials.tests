@@ -9,7 +9,10 @@ import ./main
 // clash when they're joined.
 const values: List<Text> = ["a", "b", "A ", "", "c", "a / b", "b / a", "Not specified", "\"x\",\ny"]
 const styles: List<Text> = ["Tee", "tee ", "Tee 2", "Tee-2", ""]
-const title_layouts: List<Text> = ["", "Polo", "Polo - COLOR, SIZE", "SIZE POLO (Top)", "COLOR"]
+
+const title_layouts: List<Text> = [
+  "", "Polo", "Polo - COLOR, SIZE", "SIZE POLO (Top)", "COLOR", "Top Polo, COLOR", "polo,top/COLOR",
+]
 
 const plain_columns: List<Text> = ["Size", "P", "Color", "Q", "Weight", "Barcode"]
 pub const optional_columns: List<Text> = plain_columns + ["Code", "title"]
@@ -67,10 +70,44 @@ pub fn Trial.tier(self, attribute: Text) -> Int {
   if attribute == "Weight" or singles * 10 >= Set.of(written).size * 9 { 3 } else { 2 }
 }
 
+pub fn words_in(title: Str) -> List<Text> {
+  var spaced = plain(title)
+  for mark in ",-/()\"".chars { spaced = spaced.replace("{mark}", " ") }
+  spaced.words().map(word => "{word}")
+}
+
+fn without_last(words: [Text], wanted: [Text]) -> List<Text>? {
+  for end in reverse wanted.size..words.size + 1 {
+    start = end - wanted.size
+    if words[start..end] == wanted { return words[..start] + words[end..] }
+  }
+
+  none
+}
+
+// Returns the words that remain of each of a style's titles, once the values that vary are out.
+pub fn Trial.designs(self, style: [Item]) -> List<List<Text>> {
+  var designs = style.map(item => words_in(item.cell("title")))
+  titles = style.map(item => "{item.cell("title").trim()}")
+  if Set.of(titles.filter(title => not title.is_empty())).size <= 1 { return designs }
+
+  for column in @attributes().filter(name => not follows(style, name, [])) {
+    shortened = List.filled_by(style.size, at => {
+      value = style[at].value(column)
+      if value.is_empty() or titles[at].is_empty() { return some(designs[at]) }
+      if words_in(value).is_empty() { none } else { without_last(designs[at], words_in(value)) }
+    })
+
+    if not shortened.has(none) { designs = shortened.filter_map(words => words) }
+  }
+
+  designs
+}
+
 fn random_items(edit rng: random.Rng) -> List<Item> {
   style_count = 1 + rng.below(styles.size)
   spreads = plain_columns.map(_ => 1 + rng.below(1 + rng.below(values.size)))
-  layouts = List.filled_by(1 + rng.below(2), _ => title_layouts[rng.below(title_layouts.size)])
+  layouts = List.filled_by(1 + rng.below(4), _ => title_layouts[rng.below(title_layouts.size)])
   has_codes = rng.below(4) == 0  // Codes leave few lookalikes, so most lists have none.
   List.filled_by(rng.below(40), at => {
     fixed: List<Text> = ["0{at}", styles[rng.below(style_count)], "{at}.50", "{rng.below(9) - 1}"]
