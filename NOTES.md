@@ -8,9 +8,6 @@
 - **How should a split part with more than three values be named?** We give its first and last in
   the file's order, as in "Tee (S to XL)". If the list isn't sorted, that misleads: a part with 30,
   40, 42 and 32 is "30 to 32", and 31 may be in another. The alternative is "30, 40 and 2 more".
-- **Should titles decide which lookalikes go together?** We go by the file's order. So a red Cat
-  mug, a red Dog mug, a blue Dog mug and a blue Cat mug become two products called "mug", each with
-  a cat and a dog. The alternative is to keep equal titles together.
 - **Is one title among blanks "all the same"?** We say so, since some lists only give a style's
   title on its first row. But then "Tee Red" also names a product whose other item is blue and has
   no title. The alternative is to take its values out, which would spoil a red "Red Rock Boot".
@@ -34,6 +31,8 @@
    items apart.
 9. A product's title, before any split's values are added, is its style or has only words from its
    items' titles.
+10. Items of a style with equal titles share a product, unless that title has lookalikes of its own
+    or the variant limit splits them.
 
 ## Other rules
 **The list**
@@ -73,7 +72,15 @@
   another item's real value.
 
 **Products**
-- Items that no attribute tells apart go in separate products.
+- Lookalikes, which are items that no attribute tells apart, go in separate products. Titles never
+  part a style that has none.
+- In a style that has some, items with equal titles form a set. If some of those are lookalikes, the
+  second of each form another set, the third of each another, and so on. In the order of their first
+  items, each set goes whole into the first product that has no lookalike of any of its items, or
+  else starts a new one. Items keep the file's order within a product.
+- Titles are equal if the same words remain, in order, once the style's varying values are out of
+  them (README.md says how). Case and the marks around a word don't count, so "Mug(Cat)" equals
+  "MUG - Cat", and "S24+" equals "S24". "Cat-Mug" is one word, and a blank title has none.
 - A style with too many items is split by the option that promises the fewest products, with as many
   of its values in each as fit. In a tie, one that needs no second split goes first, and then the
   better-ranked. That isn't always the fewest possible. Each part gets its own options.

@@ -35,6 +35,9 @@ words that they all share, or else the style. So "Shampoo 250 ml" and "Shampoo 5
 A title that spells a value differently from its column may keep a piece of it, as those would if
 their sizes were "250ml" and "500ml".
 
+**Lookalikes,** which no attribute tells apart, go in separate products, and their titles decide which
+items go with them. So red and blue cat and dog mugs of one style become a Cat Mug and a Dog Mug.
+
 **The catalog** has a row for each variant: `product_handle`, `product_title`, `option1_name`,
 `option1_value` and so on up to option 3, and then all of the item's own columns.
 
@@ -67,6 +70,9 @@ and to the command's options.
 
 **Proved** of the command:
 - Splitting a style always finds an attribute to split by.
+- A style with no lookalikes isn't parted by its titles.
+- The step that separates lookalikes keeps items with equal titles together, unless that title has
+  lookalikes of its own. Finding which titles are equal, and which product a set joins, are only tested.
 - The step that numbers a clashing value never makes it another of that menu's real values.
 - It saves nothing but the catalog and the report, and removes nothing but an earlier report. It
   exits with 0 only if it saved both or was asked for help. The two files' names are only tested.

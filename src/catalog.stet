@@ -95,7 +95,7 @@ fn Catalog.add_style(edit self, items: [Item], layout: Layout, ranked: [Attribut
   name = style_name(items[0], layout)
   start = @products.size
   var splits = List<Split>()
-  groups = split.separate_lookalikes(items, ranked, edit splits)
+  groups = split.separate_lookalikes(items, layout.title, ranked, edit splits)
   for at, group in groups {
     invariant if (old self).chooses_from(ranked) { @chooses_from(ranked) }
     invariant every item: Item {

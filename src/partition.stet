@@ -133,6 +133,7 @@ pub spec fn is_picked<T: Exact>(group: [T], items: [T], positions: [Int]) -> Boo
 // Returns the items of each class, in their order.
 pub fn Partition.groups<T: Copy>(self, items: [T]) -> List<List<T>> {
   require items.size == @classes.size
+  claim result.size == @count
   claim every class, group in result { is_picked(group, items, @members(class, items.size)) }
   claim every group in result { group.size > 0 }
 

@@ -85,6 +85,11 @@ fn Phrase.smallest_words(self, hyphens: Hyphens) -> List<Word> {
     .filter(word => not word.key.is_empty())
 }
 
+// Returns the words that remain, in order, without their case or the marks around them.
+pub fn Phrase.keys(self, hyphens: Hyphens) -> List<Text> {
+  @smallest_words(hyphens).map(word => word.key)
+}
+
 // Takes out the words from `first` to `last`, with their own brackets and the separators that touch
 // them.
 fn Phrase.take_out(edit self, first: Word, last: Word) {
@@ -108,7 +113,7 @@ fn Phrase.begins_compound(self, word: Word) -> Bool {
 
 // Takes out the last place that has `value` as whole words. Returns false if there's none.
 pub fn Phrase.take_out_last(edit self, value: Str, hyphens: Hyphens) -> Bool {
-  wanted = Phrase(value).smallest_words(hyphens).map(word => word.key)
+  wanted = Phrase(value).keys(hyphens)
   words = @smallest_words(hyphens)
   keys = words.map(word => word.key)
   if wanted.is_empty() { return false }

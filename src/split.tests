@@ -30,11 +30,15 @@ test "a share that's still too large is split again" {
     == ["Red; S: 1", "Red; M: 1", "Blue; S: 1", "Blue; M: 1"]
 }
 
-test "lookalikes go in as few groups as possible" {
+test "lookalikes with no titles go in as few groups as possible" {
   list = one_style("Size", ["S", "M", "s", "M", "L", "S"])
   var splits = List<Split>()
-  groups =
-    separate_lookalikes(list.items, attributes.ranked(list, attributes.Wishes {}), edit splits)
+  groups = separate_lookalikes(
+    list.items,
+    none,
+    attributes.ranked(list, attributes.Wishes {}),
+    edit splits,
+  )
   expect groups.map(group => group.map(item => item.cells[0]).join(" "))
     == ["T1 T2 T5", "T3 T4", "T6"]
   expect splits.size == 2

@@ -1,6 +1,7 @@
 // Makes a product's title for shoppers, and its handle for the storefront.
 import unicode
 import ./attributes { Attribute }
+import ./partition { Partition }
 import ./phrase { Hyphens, Phrase }
 import ./sheet { Item }
 import ./varying
@@ -27,25 +28,59 @@ fn take_out_values(
   true
 }
 
-// Returns the words of the first title that all the others have too, once the values that vary are
-// out of them. So "Tee - Light Blue" and "Dark Blue Tee" give "Tee". Blank titles don't count.
-// Returns none if no word is shared.
-pub fn shared_title(items: [Item], column: Size, ranked: [Attribute]) -> Text? {
-  titled = items.filter(item => not sheet.is_blank(item.cells[column]))
-  titles = titled.map(item => unicode.trim(item.cells[column]))
-  first = try titles.first()
-  if titles.all(title => title == first) { return first }
+fn with_titles(items: [Item], column: Size) -> List<Item> {
+  items.filter(item => not sheet.is_blank(item.cells[column]))
+}
 
-  var phrases = titles.map(title => Phrase(title))
+fn have_one_title(titled: [Item], column: Size) -> Bool {
+  titled.all(item => unicode.trim(item.cells[column]) == unicode.trim(titled[0].cells[column]))
+}
+
+// Returns the titles that aren't blank, without the values that vary among the items. Titles that
+// are all the same keep their values.
+fn without_values(items: [Item], column: Size, ranked: [Attribute]) -> List<Phrase> {
+  titled = with_titles(items, column)
+  var phrases = titled.map(item => Phrase(unicode.trim(item.cells[column])))
+  if have_one_title(titled, column) { return phrases }
+
   for varied in varying.find(items, ranked).map(each => each.attribute.column).sorted() {
     // Hyphens join words if they can, so that "White Tee, Off-White Trim" loses its first "White".
     _ = take_out_values(edit phrases, titled, varied, :join)
       or take_out_values(edit phrases, titled, varied, :part)
   }
 
+  phrases
+}
+
+// Returns the words of the first title that all the others have too, once the values that vary are
+// out of them. So "Tee - Light Blue" and "Dark Blue Tee" give "Tee". Blank titles don't count.
+// Returns none if no word is shared.
+pub fn shared_title(items: [Item], column: Size, ranked: [Attribute]) -> Text? {
+  titled = with_titles(items, column)
+  first = try titled.first()
+  if have_one_title(titled, column) { return unicode.trim(first.cells[column]) }
+
+  phrases = without_values(items, column, ranked)
   var shared = copy phrases[0]
   for other in phrases[1..] { shared.keep_shared_with(other) }
   shared.tidied()
+}
+
+// Items are alike if their titles have the same words in the same order, once the values that vary
+// are out of them. A blank title has no words.
+pub fn equal_titles(items: [Item], title_column: Size?, ranked: [Attribute]) -> Partition {
+  claim result.classes.size == items.size
+
+  column = title_column else return Partition.whole(items.size)
+  phrases = without_values(items, column, ranked)
+  var words = List.filled(items.size, List<Text>()), next = 0
+  for at, item in items {
+    if sheet.is_blank(item.cells[column]) { continue }
+    words[at] = phrases[next].keys(:join)
+    next += 1
+  }
+
+  Partition.by(items.size, at => words[at])
 }
 
 // Returns the text's words in lower case, joined by hyphens.

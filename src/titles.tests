@@ -89,3 +89,25 @@ test "a title that's nothing but its values shares no word" {
   expect title_in("title,Size", ["250 ml,250 ml", "(500 ml),500 ml"]) is none
   expect title_in("title,Size", ["Gel 250 ml,250 ml", "500 ml,500 ml"]) is none
 }
+
+// Returns a number for each item, which those with equal titles share.
+fn designs_in(columns: Str, rows: [Text]) -> List<Size> {
+  list = one_style(columns, rows)
+  equal_titles(list.items, 4, attributes.ranked(list, attributes.Wishes {})).classes
+}
+
+test "titles are equal if they have the same words in the same order" {
+  expect designs_in("title", [
+    "Cat Mug", "cat  MUG!", "Cat(Mug)", "Cat - Mug", "Mug Cat", "Cat-Mug",
+  ]) == [0, 0, 0, 0, 1, 2]
+}
+
+test "a blank title is equal to one that has no words left" {
+  expect designs_in("title,Color", [" ,Red", "Mug Red,Red", "Blue,Blue", "Mug-Blue,Blue", ",Tan"])
+    == [0, 1, 0, 1, 0]
+}
+
+test "titles are compared with their values, if they're all the same or one lacks its own" {
+  expect designs_in("title,Color", ["Red Blue Mug,Red", "Red Blue Mug,Blue", ",Red"]) == [0, 0, 1]
+  expect designs_in("title,Color", ["Mug Red,Red", "Mug Blue,Blue", "Mug,Tan"]) == [0, 1, 2]
+}

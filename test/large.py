@@ -35,13 +35,21 @@ with open("in.csv", "w", newline="") as file:
             items[sku] += [code, title]
             writer.writerow(items[sku])
 
+    # Thousands of designs are lookalikes of each other, and only their titles say which go together.
+    for color, numbers in [("Red", range(10000)), ("Blue", reversed(range(10000)))]:
+        for number in numbers:
+            sku = f"{len(items):07}"
+            title = f"Mug {number} - {color}"
+            items[sku] = [sku, "designs", "9.00", "1", color, "", "", "", "", "N/A", title]
+            writer.writerow(items[sku])
+
 subprocess.run([os.environ["PROGRAM"], "in.csv", "--out", "new"], check=True, timeout=120)
 
 products = collections.defaultdict(list)
 with open("new/catalog.csv", newline="") as file:
     for row in itertools.islice(csv.reader(file), 1, None):
         assert items.pop(row[8]) == row[8:], row
-        assert row[1].split(" (")[0] == "Harbor Shirt", row
+        assert row[1].split(" (")[0] == row[-1].split(" - ")[0], row
         assert "Code" not in "".join(row[2:8:2]), row
         cells = dict(zip(ATTRIBUTES, row[12:]))
         for name, value in zip(row[2:8:2], row[3:8:2]):
