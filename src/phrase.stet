@@ -18,6 +18,11 @@ fn is_separator(c: Char) -> Bool {
   c is ',' | ';' | ':' | '-' | '/' | '|' | '–' | '—' | '·' | '•'
 }
 
+// Most characters are plain letters and digits, which needn't be looked up.
+pub fn is_mark(c: Char) -> Bool {
+  c is not 'a'..='z' | 'A'..='Z' | '0'..='9' and unicode.is_punctuation_or_symbol(c)
+}
+
 fn is_bracket(c: Char) -> Bool { c != '"' and (openers.has(c) or closers.has(c)) }
 
 pub fn Phrase.new(text: Str) -> Phrase {
@@ -67,7 +72,7 @@ fn Phrase.words_in(self, from: Size, to: Size, is_break: fn(Size) -> Bool) -> Li
       var end = at
       while end > start + 1 and is_separator(@chars[end - 1]) { end -= 1 }
       bare = @written(start, end)
-      key = unicode.name_key(unicode.trim_where(bare, unicode.is_punctuation_or_symbol))
+      key = unicode.name_key(unicode.trim_where(bare, is_mark))
       words.push(Word { start, end, key })
     }
 

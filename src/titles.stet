@@ -2,11 +2,9 @@
 import unicode
 import ./attributes { Attribute }
 import ./partition { Partition }
-import ./phrase { Hyphens, Phrase }
+import ./phrase { Hyphens, Phrase, is_mark }
 import ./sheet { Item }
 import ./varying
-
-fn is_mark(c: Char) -> Bool { unicode.is_punctuation_or_symbol(c) }
 
 // Takes each item's value of an attribute out of its title, provided that every title has it.
 // Returns false if one doesn't.
@@ -16,8 +14,9 @@ fn take_out_values(
   column: Size,
   hyphens: Hyphens,
 ) -> Bool {
-  var shortened = copy phrases
+  var shortened = List<Phrase>()
   for at, item in items {
+    shortened.push(phrases[at])
     value = item.cells[column]
     if not sheet.is_blank(value) and not shortened[at].take_out_last(value, hyphens) {
       return false
