@@ -265,3 +265,32 @@ test "a design is only parted by its own lookalikes" (seed: u64) with scenarios 
     expect have_lookalikes(alike) or made.any(skus => alike.all(mug => skus.words().has(mug.sku)))
   }
 }
+
+test "kettlebells are sold by color and weight, and not by their supplier codes" with scenarios {
+  list = """
+    sku,style,title,Vendor SKU,Color,Weight,price,quantity
+    K1,BELL,Kettlebell,V1,Black,8 kg,30.00,4
+    K2,BELL,Kettlebell,V2,Black,12 kg,40.00,4
+    K3,BELL,Kettlebell,V3,Pink,8 kg,30.00,4
+    K4,BELL,Kettlebell,V4,Pink,12 kg,40.00,4
+    """
+  expect storefront(list)
+    == ["4 items in 1 style became 1 product, with 1 compromise.", "Kettlebell: Color, Weight"]
+}
+
+test "dumbbells are sold by weight and jeans aren't, though no weight repeats" with scenarios {
+  list = """
+    sku,style,title,Vendor SKU,Weight,Waist,Inseam,price,quantity
+    D1,BELL,Dumbbell,V1,5 kg,,,20.00,4
+    D2,BELL,Dumbbell,V2,10 kg,,,35.00,4
+    J1,JEAN,Jean,V3,610 g,30,30,59.00,4
+    J2,JEAN,Jean,V4,620 g,30,32,59.00,4
+    J3,JEAN,Jean,V5,630 g,32,30,59.00,4
+    J4,JEAN,Jean,V6,640 g,32,32,59.00,4
+    """
+  expect storefront(list) == [
+    "6 items in 2 styles became 2 products, with 3 compromises.",
+    "Dumbbell: Weight",
+    "Jean: Waist, Inseam",
+  ]
+}
