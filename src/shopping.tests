@@ -128,9 +128,10 @@ type VariantLimit = Int where 1 <= it <= 30
 test "codes change no title or menu where the other attributes are enough" (
   seed: u64,
   max_variants: VariantLimit,
+  has_weight: Bool,
 ) with scenarios {
   var rng = random.new(seed)
-  var names: List<Text> = ["Code", "Color", "Waist", "Inseam"]
+  var names: List<Text> = ["Code", "Color", "Waist", if has_weight { "Weight" } else { "Inseam" }]
   rng.shuffle(edit names)
 
   // At least 18 items get a code of their own, and the rest may share two placeholders.

@@ -64,10 +64,11 @@ pub fn Trial.attributes(self) -> List<Text> {
 pub fn Trial.tier(self, attribute: Text) -> Int {
   if @prefer.has(attribute) { return 0 }
   if attribute == "Color" or attribute == "Size" { return 1 }
+  if attribute == "Weight" { return 3 }
 
   written = @items.map(item => item.value(attribute)).filter(value => not value.is_empty())
   singles = written.count(value => written.count(other => other == value) == 1)
-  if attribute == "Weight" or singles * 10 >= Set.of(written).size * 9 { 3 } else { 2 }
+  if singles * 10 >= Set.of(written).size * 9 { 4 } else { 2 }
 }
 
 pub fn words_in(title: Str) -> List<Text> {
