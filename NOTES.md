@@ -1,10 +1,6 @@
 # Notes
 
 ## Open questions
-- **Does a weight outrank a serial number?** Both rank last, and we take neither to be better. So if
-  a style's items can't be told apart without their weight, a serial number becomes its menu.
-  `--carry` on the serial number prevents that. Dumbbells with a Weight and a Vendor SKU are sold as
-  V1 and V2. The alternative is to rank weights just above serial numbers.
 - **How should a split part with more than three values be named?** We give its first and last in
   the file's order, as in "Tee (S to XL)". If the list isn't sorted, that misleads: a part with 30,
   40, 42 and 32 is "30 to 32", and 31 may be in another. The alternative is "30, 40 and 2 more".
@@ -55,10 +51,10 @@
   compare at price, and any nameless column. A `_` or a `-` counts as a space.
 - A nameless column goes by its number, as in "column 9", in the report and in a menu. `--prefer ""`
   picks the first such column.
-- Attributes rank in four tiers: preferred ones; then color, size, material, flavor, scent, finish,
-  pattern, fit, length and width; then the rest in the file's order; and last, serial numbers
-  (README.md says which columns those are) and weights. A weight's name has the word "weight" or
-  "grams", as in "Net weight(g)".
+- Attributes rank in five tiers: preferred ones; then color, size, material, flavor, scent, finish,
+  pattern, fit, length and width; then the rest in the file's order; then weights; and last, serial
+  numbers (README.md says which columns those are). A weight's name has the word "weight" or
+  "grams", as in "Net weight(g)", and it's a weight even if all its values differ.
 - An attribute is dropped if it follows from one other of as good a tier. Then, from the lowest rank
   up, so is each that follows from the rest together. A dropped attribute's column is still copied.
 - So if a serial number is all that tells two items apart, it becomes their style's only option.

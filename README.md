@@ -24,8 +24,12 @@ That writes `catalog.csv` and `report.txt` in tmp/new. The report is:
 
 **A serial number,** such as a supplier's code, ranks last, so it isn't a menu where better attributes
 tell the items apart. A column counts as one if at least nine in ten of its different values, over
-the whole list, are on just one item. Blanks aren't values, and preferred columns and familiar ones
-such as Color keep their ranks. A column of codes that repeat more than this needs `--carry`.
+the whole list, are on just one item. Blanks aren't values, and preferred columns, weights and
+familiar ones such as Color keep their ranks. A column of codes that repeat more than this needs `--carry`.
+
+**A weight** ranks below ordinary attributes and above serial numbers, so dumbbells are sold by weight
+and jeans by waist and inseam. This is a guess. A real option whose values hardly repeat counts as a
+serial number, so it can lose to a shipping weight. `--prefer` on that option mends it.
 
 **A product's title** is its items' title, if they all have the same one. Otherwise each attribute that
 varies among them is tried, in the file's order, whether it's kept or dropped. If every title has its
@@ -88,7 +92,7 @@ moves the list during a run isn't covered.
 **Only tested,** on examples and on generated lists with titles, `--prefer` and `--carry`:
 - that good lists are accepted, with any separator and empty rows, that a product's items are of one
   style, and that a style is split only when it has to be;
-- which columns are details or serial numbers, and which attributes are dropped or split by;
+- which columns are details, weights or serial numbers, and which attributes are dropped or split by;
 - that a number is added to a value only when it clashes, and which spelling is shown;
 - the titles, and the report.
 

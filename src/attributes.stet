@@ -23,7 +23,7 @@ pub data Attribute { column: Size, name: Text, rank: Rank }
 // A lower rank makes a better option. Attributes of equal rank go by their order in the file.
 pub data Rank { tier: Tier, place: Size = 0 }
 
-pub type Tier = preferred | familiar | ordinary | last_resort
+pub type Tier = preferred | familiar | ordinary | weight | serial_number
 
 pub fn Rank.key(self) -> (Int, Int) { (Int(@tier), @place) }
 
@@ -94,10 +94,9 @@ fn usual_rank(list: Sheet, column: Size) -> Rank? {
 
   // A weight is usually there for shipping, though it's how one picks a dumbbell.
   words = unicode.split_where(name, c => c.is_space() or unicode.is_punctuation_or_symbol(c))
-  is_weight = words.any(word => word == "weight" or word == "grams")
-  Rank {
-    tier: if is_weight or is_serial_number(list.items, column) { :last_resort } else { :ordinary },
-  }
+  if words.any(word => word == "weight" or word == "grams") { return Rank { tier: :weight } }
+
+  Rank { tier: if is_serial_number(list.items, column) { :serial_number } else { :ordinary } }
 }
 
 // True if the attribute is named after its column, which isn't a required one or one that's

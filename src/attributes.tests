@@ -11,7 +11,7 @@ fn names(wishes: Wishes) -> List<Text> {
 }
 
 test "familiar attributes come first, and details aren't attributes" {
-  expect names(Wishes {}) == ["Color", "Size", "Plug", "Volts", "Serial", "Weight (g)"]
+  expect names(Wishes {}) == ["Color", "Size", "Plug", "Volts", "Weight (g)", "Serial"]
 }
 
 test "the user's wishes override that" {
@@ -36,11 +36,11 @@ test "a column ranks last just when nine in ten of its values are on one item" {
   list = one_style("Code,Finish,Wanted", cells.map(cell => "{cell},{cell},{cell}"))
   tiers = ranked(list, Wishes { prefer: ["Wanted"] }).map(attribute => attribute.rank.tier)
   expect tiers
-    == [:preferred, :familiar, if single >= 9 * repeated { :last_resort } else { :ordinary }]
+    == [:preferred, :familiar, if single >= 9 * repeated { :serial_number } else { :ordinary }]
 }
 
-fn tier_of(heading: Str) -> Tier {
-  list = one_style("\"{heading.replace("\"", "\"\"")}\"", ["5", "5"])
+fn tier_of(heading: Str, cells: List<Text> = ["5", "5"]) -> Tier {
+  list = one_style("\"{heading.replace("\"", "\"\"")}\"", cells)
   ranked(list, Wishes {})[0].rank.tier
 }
 
@@ -48,9 +48,13 @@ test "a column is a weight just when it has that word, whatever marks are around
   word = each("Weight", "GRAMS")
   for mark in ` _-()[]<>/\.,:;#*"（–`.chars {
     for heading in ["{word}{mark}", "{word}{mark}kg", "Net{mark}{word}"] {
-      expect (heading, tier_of(heading)) == (heading, :last_resort)
+      expect (heading, tier_of(heading)) == (heading, :weight)
     }
 
     expect tier_of("Light{word}{mark}") == :ordinary and tier_of("{mark}{word}ed") == :ordinary
   }
+}
+
+test "a weight is a weight even if all its values differ" {
+  expect tier_of("Weight", ["5", "6"]) == :weight and tier_of("Mass", ["5", "6"]) == :serial_number
 }

@@ -295,3 +295,10 @@ test "dumbbells are sold by weight and jeans aren't, though no weight repeats" w
     "Jean: Waist, Inseam",
   ]
 }
+
+test "an option whose values hardly repeat loses to a weight, unless it's preferred"
+    with scenarios {
+  list = "sku,style,Shade,Weight,price,quantity\nL1,LIP,Poppy,20 g,9,1\nL2,LIP,Sand,21 g,9,1\n"
+  expect storefront(list)[1..] == ["LIP: Weight"]
+  expect storefront(list, "--prefer Shade")[1..] == ["LIP: Shade"]
+}
