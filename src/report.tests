@@ -69,3 +69,17 @@ test "a label that clashes in two menus is two compromises" {
 }
 
 expect report_on("sku,style,price,quantity").starts_with("0 items in 0 styles became 0 products")
+
+test "a value with another gap is shown as it was first spelled, and that's reported" {
+  text = """
+    sku,style,price,quantity,Color,Size
+    1,A  B,1,1,Light  Blue,S
+    2,A B,1,1,Light Blue,M
+    3,A B,1,1,Red,M
+    """
+  expect report_on(text).lines()[3..6] == [
+    "Style A  B",
+    "  Product a-b: 3 variants by Color (2), Size (2)",
+    `    Showed the Color "Light Blue" as "Light  Blue".`,
+  ]
+}

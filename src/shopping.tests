@@ -302,3 +302,28 @@ test "an option whose values hardly repeat loses to a weight, unless it's prefer
   expect storefront(list)[1..] == ["LIP: Weight"]
   expect storefront(list, "--prefer Shade")[1..] == ["LIP: Shade"]
 }
+
+test "a menu doesn't show Light Blue twice" with scenarios {
+  list = """
+    sku,style,Color,Size,price,quantity
+    T1,HT 10,Light Blue,S,19.00,4
+    T2,HT 10,Light  Blue,M,19.00,4
+    T3,HT  10,Red,S,19.00,4
+    T4,HT\u{a0}10,Red,M,19.00,4
+    """
+  expect products(list, "", variants => variants.map(row => "{row[3]}/{row[5]}").join(", ")) == [
+    "4 items in 1 style became 1 product, with 1 compromise.",
+    "Light Blue/S, Light Blue/M, Red/S, Red/M",
+  ]
+}
+
+test "a no-break space makes a lookalike, but no space makes another color" with scenarios {
+  list = """
+    sku,style,Color,price,quantity
+    C1,CAP,Light Blue,14.00,4
+    C2,CAP,Light\u{a0}Blue,14.00,2
+    C3,CAP,LightBlue,14.00,4
+    """
+  expect contents(list)
+    == ["3 items in 1 style became 2 products, with 1 compromise.", "CAP: C1 C3", "CAP: C2"]
+}
