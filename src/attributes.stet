@@ -2,6 +2,7 @@
 import unicode
 import ./partition { Partition }
 import ./sheet { Item, Sheet }
+import ./spelling
 
 // Columns are named here as `plain_name` gives them. The first list is in order of preference.
 const familiar_names: List<Text> = [
@@ -38,10 +39,10 @@ Conflict is Shown {
   }
 }
 
-// Items agree in a column if their cells differ only in case or in the spaces around them.
+// Items agree in a column if their cells differ only in case or spacing.
 pub spec fn agree(a: Item, b: Item, column: Size) -> Bool {
   opaque
-  unicode.name_key(a.cells.get(column) else "") == unicode.name_key(b.cells.get(column) else "")
+  spelling.key(a.cells.get(column) else "") == spelling.key(b.cells.get(column) else "")
 }
 
 pub spec fn look_alike(a: Item, b: Item, among: [Attribute]) -> Bool {

@@ -58,3 +58,9 @@ test "a column is a weight just when it has that word, whatever marks are around
 test "a weight is a weight even if all its values differ" {
   expect tier_of("Weight", ["5", "6"]) == :weight and tier_of("Mass", ["5", "6"]) == :serial_number
 }
+
+test "a detail and a repeated value are known whatever their gaps" {
+  gap = each("  ", "\t", "\n", "\u{a0}")
+  expect ranked(one_style("\"Sale{gap}price\"", ["5"]), Wishes {}).is_empty()
+  expect tier_of("Shade", ["Sky Blue", "\"Sky{gap}Blue\""]) == :ordinary
+}

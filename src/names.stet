@@ -1,5 +1,6 @@
 // Hands out names that a storefront can tell apart, even if it ignores case.
 import unicode
+import ./spelling
 
 pub type Names { taken: Set<Text>, spoken_for: Set<Text>, last_numbers: Map<Text, Int> }
 
@@ -17,11 +18,11 @@ pub spec fn Names.is_spoken_for(self, name: Text) -> Bool {
 
 pub spec fn Names.is_taken(self, name: Text) -> Bool { @taken.has(unicode.name_key(name)) }
 
-// True if no two of the names are the same, even ignoring case and the spaces around them.
-pub spec fn all_differ(names: [Text]) -> Bool { names.all_distinct(name => unicode.name_key(name)) }
+// True if no two of the names are the same, even ignoring case and spacing.
+pub spec fn all_differ(names: [Text]) -> Bool { names.all_distinct(name => spelling.key(name)) }
 
 pub spec fn is_among(name: Text, all: [Text]) -> Bool {
-  any other in all { unicode.name_key(other) == unicode.name_key(name) }
+  any other in all { spelling.key(other) == spelling.key(name) }
 }
 
 // Returns `wanted` if it's free, and otherwise the first free name that `numbered` makes from 2 on.

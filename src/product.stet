@@ -30,7 +30,7 @@ pub type Product {
   // Each variant has a value for each option, and no two variants have the same values.
   claim every variant in @variants { variant.values.size == @options.size }
   claim @variants.all_distinct(variant => variant.values)
-  // Nor do any have values that only differ in case, since they all come from menus that have none.
+  // Nor do any differ only in case or spacing, since they all come from menus whose values don't.
   claim every option in @options { names.all_differ(option.labels) }
   claim every variant in @variants { is_offered(variant.values, @options) }
   // Every value in a menu is some variant's.

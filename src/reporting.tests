@@ -8,7 +8,7 @@ import ./trials {
 // The items of one product, and the values that it was split off by.
 data Part { items: List<Item>, shares: List<Text> }
 
-fn printed(line: Str) -> Text { line.replace("\n", "\u{fffd}") }
+fn printed(line: Str) -> Text { line.replace("\n", "\u{fffd}").replace("\t", "\u{fffd}") }
 
 fn spelling(item: Item, column: Str) -> Text {
   if item.value(column).is_empty() { "Not specified" } else { item.cell(column).trim() }

@@ -2,6 +2,7 @@
 // rewritten.
 import csv
 import unicode
+import ./spelling
 
 const separators: List<csv.Separator> = [',', ';', '\t', '|']
 
@@ -56,9 +57,9 @@ pub fn find_column(columns: [Text], name: Str) -> Size? {
   columns.find_where(column => unicode.name_key(column) == key)
 }
 
-// True if the column has this name, whatever its case and the spaces around it.
+// True if the column has this name, whatever its case and spacing.
 pub spec fn is_called(columns: [Text], column: Size, name: Str) -> Bool {
-  column < columns.size and unicode.name_key(columns[column]) == unicode.name_key(name)
+  column < columns.size and spelling.key(columns[column]) == spelling.key(name)
 }
 
 pub fn required_column(columns: [Text], name: Str) -> Size {

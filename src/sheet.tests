@@ -88,3 +88,15 @@ test "a good list is read as it was written, whatever its separator and empty ro
   expect sheet.separator == separator
   expect [sheet.columns] + sheet.items.map(item => item.cells) == table
 }
+
+test "any gap in a column's name matches a space, but one in a stock code doesn't" {
+  gap = each("  ", "\t", "\r\n", "\u{a0}", " \u{2003}")
+  text = "\"Stock{gap}code\",style,price,quantity\nA 1,Tee,1,1\n\"A{gap}1\",Tee,1,1\n"
+  expect read(text, Headings { sku: "stock code" }).items.size == 2
+  expect read("Stock code,style,price,quantity\n", Headings { sku: "stock{gap}code" }).layout.sku
+    == 0
+  expect read(text, Headings { sku: "stockcode" }) fails Problem.missing_column("stockcode")
+  expect read("sku,style,price,quantity,Leg size,\"Leg{gap}size\"\n") fails Problem.repeated_column(
+    "Leg{gap}size"
+  )
+}

@@ -7,8 +7,22 @@ import ./main
 
 // There are few values, so that items often agree. Some differ only in spelling, and some would
 // clash when they're joined.
-const values: List<Text> = ["a", "b", "A ", "", "c", "a / b", "b / a", "Not specified", "\"x\",\ny"]
-const styles: List<Text> = ["Tee", "tee ", "Tee 2", "Tee-2", ""]
+const values: List<Text> = [
+  "a",
+  "b",
+  "A ",
+  "",
+  "c",
+  "a / b",
+  "a  /\u{a0}b",
+  "b / a",
+  "Not specified",
+  "\"x\",\ny",
+  "\"x\", y",
+  "not\tspecified",
+]
+
+const styles: List<Text> = ["Tee", "tee ", "Tee 2", "Tee\u{a0} 2", "Tee-2", ""]
 
 const title_layouts: List<Text> = [
   "", "Polo", "Polo - COLOR, SIZE", "SIZE POLO (Top)", "COLOR", "Top Polo, COLOR", "polo,top/COLOR",
@@ -34,7 +48,9 @@ pub data Trial {
   report: Text = "",
 }
 
-pub fn plain(cell: Str) -> Text { cell.trim().lower_ascii() }
+pub fn plain(cell: Str) -> Text {
+  cell.replace("\u{a0}", " ").lower_ascii().words().list().join(" ")
+}
 
 pub fn Item.cell(self, column: Str) -> Text {
   @cells[header.find(column) else panic("that's a column")]
