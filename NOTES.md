@@ -7,9 +7,6 @@
 - **Is one title among blanks "all the same"?** We say so, since some lists only give a style's
   title on its first row. But then "Tee Red" also names a product whose other item is blue and has
   no title. The alternative is to take its values out, which would spoil a red "Red Rock Boot".
-- **Do spaces inside a value count?** We say so. "Light Blue" with one space and with two are
-  different values, though a web page shows them alike. The alternative is to match them, as we do
-  case.
 - **Which marks part a value from the next word, with no space?** We say a bracket or a separator,
   as in "Blue/S", "Shampoo(250 ml)" and "Tee-Red". Other marks join words, so that "Men's" and "1.5"
   stay whole, but then Red isn't found in "Tee_Red" or "Tee.Red". Nor is it in "Red-Tee", which
@@ -29,12 +26,16 @@
    items' titles.
 10. Items of a style with equal titles share a product, unless that title has lookalikes of its own
     or the variant limit splits them.
+11. No menu has two values that differ only in case or in the kind or length of a gap between words.
 
 ## Other rules
 **The list**
 - Its separator may be a comma, a semicolon, a tab or a bar, and the catalog uses the same one.
-- Column names, styles and attribute values match whatever their case and the spaces around them. A
-  menu shows a value as its product's first item spells it. Stock codes that differ in case are different.
+- Column names, styles and attribute values match whatever their case and the spaces around them. Any
+  run of white space inside them, with tabs, line breaks or no-break spaces, matches a single space,
+  but "LightBlue" isn't "Light Blue". A menu shows a value as its product's first item spells it, and
+  the report gives the other spellings.
+- Stock codes that differ in case, or in the spaces inside them, are different.
 - Prices and quantities are copied as text, and aren't checked.
 - Empty rows are skipped, even above the header.
 - A blank or repeated stock code, a row of the wrong length, a repeated column name or one that the
@@ -48,7 +49,7 @@
   style in Red S, Red M and Blue S keeps a Color menu and a Size menu.
 - Unless they're preferred, the title column and these are never options: title, name, description,
   notes, id, barcode, upc, ean, gtin, isbn, mpn, image, image url, url, cost, msrp, sale price,
-  compare at price, and any nameless column. A `_` or a `-` counts as a space.
+  compare at price, and any nameless column. A `_` or a `-` may take the place of a space.
 - A nameless column goes by its number, as in "column 9", in the report and in a menu. `--prefer ""`
   picks the first such column.
 - Attributes rank in five tiers: preferred ones; then color, size, material, flavor, scent, finish,

@@ -65,7 +65,8 @@ and to the command's options.
   unchanged. It has no other rows, and no stock code twice, even with other spaces around it.
 - No product has more options or variants than the limits that were given, and no two products share
   a handle.
-- No two variants of a product have the same option values, even ignoring case.
+- No two variants of a product have the same option values, and no menu has two values that differ
+  only in case or spacing.
 - Each option is named after its columns, none of which is carried or is the stock code, style, price
   or quantity. A variant's value is its own item's cells in those columns, as some item of the
   product spells them, with "Not specified" for a blank. A name or a value may have a number added.
@@ -86,8 +87,9 @@ and to the command's options.
 **Where the proofs stop.** They don't say that a good list is accepted, or that a run ends without a
 panic. Indexes and sums are checked as it runs, and a failure there would stop it before it saved
 anything. They take on trust what Stet's libraries do: parsing the command line, what counts as CSV,
-which texts differ only in case or spaces, and whether two paths are one file. Another program that
-moves the list during a run isn't covered.
+case and white space, and whether two paths are one file. The function that uses them to say which
+texts differ only in case or spacing is only tested. Another program that moves the list during a run
+isn't covered.
 
 **Only tested,** on examples and on generated lists with titles, `--prefer` and `--carry`:
 - that good lists are accepted, with any separator and empty rows, that a product's items are of one

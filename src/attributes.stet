@@ -66,21 +66,21 @@ pub spec fn are_values_in(values: Partition, items: [Item], column: Size) -> Boo
 pub fn values_in(items: [Item], column: Size) -> Partition {
   claim are_values_in(result, items, column)
 
-  values = Partition.by(items.size, at => unicode.name_key(items[at].cells[column]))
+  values = Partition.by(items.size, at => spelling.key(items[at].cells[column]))
 
   // `by` found the key of every item, so `agree` is defined for them all.
-  prove every i in 0..items.size { unicode.name_key(items[i].cells[column]) returns _ }
+  prove every i in 0..items.size { spelling.key(items[i].cells[column]) returns _ }
   values
 }
 
-fn plain_name(column: Str) -> Text { unicode.name_key(column).replace("_", " ").replace("-", " ") }
+fn plain_name(column: Str) -> Text { spelling.key(column).replace("_", " ").replace("-", " ") }
 
 // A column is a serial number if at least nine in ten of its different values are on just one item.
 // That leaves room for a placeholder such as "N/A", however many items have it.
 fn is_serial_number(items: [Item], column: Size) -> Bool {
   var uses = Map<Text, Int>()
   for item in items {
-    value = unicode.name_key(item.cells[column])
+    value = spelling.key(item.cells[column])
     if not value.is_empty() { uses.increment(value) }
   }
 

@@ -6,6 +6,7 @@ import ./names { Names }
 import ./partition { Partition }
 import ./product { Product }
 import ./sheet { Item, Layout, Sheet }
+import ./spelling
 import ./split { Split }
 import ./titles
 
@@ -49,7 +50,7 @@ fn group_by_style(items: [Item], column: Size) -> List<List<Item>> {
   }
 
   styles = Partition.by(items.size, at => {
-    style = unicode.name_key(items[at].cells[column])
+    style = spelling.key(items[at].cells[column])
     (style, if style.is_empty() { at } else { 0 })
   })
 

@@ -1,5 +1,4 @@
-// Hands out names that a storefront can tell apart, even if it ignores case.
-import unicode
+// Hands out names that a storefront can tell apart, even if it ignores case and spacing.
 import ./spelling
 
 pub type Names { taken: Set<Text>, spoken_for: Set<Text>, last_numbers: Map<Text, Int> }
@@ -8,15 +7,13 @@ pub type Names { taken: Set<Text>, spoken_for: Set<Text>, last_numbers: Map<Text
 pub fn Names.new(spoken_for: [Text]) -> Names {
   claim every name in spoken_for { result.is_spoken_for(name) }
 
-  keys = Set.of(spoken_for.map(name => unicode.name_key(name)))
+  keys = Set.of(spoken_for.map(name => spelling.key(name)))
   Names { taken: Set(), spoken_for: keys, last_numbers: Map() }
 }
 
-pub spec fn Names.is_spoken_for(self, name: Text) -> Bool {
-  @spoken_for.has(unicode.name_key(name))
-}
+pub spec fn Names.is_spoken_for(self, name: Text) -> Bool { @spoken_for.has(spelling.key(name)) }
 
-pub spec fn Names.is_taken(self, name: Text) -> Bool { @taken.has(unicode.name_key(name)) }
+pub spec fn Names.is_taken(self, name: Text) -> Bool { @taken.has(spelling.key(name)) }
 
 // True if no two of the names are the same, even ignoring case and spacing.
 pub spec fn all_differ(names: [Text]) -> Bool { names.all_distinct(name => spelling.key(name)) }
@@ -39,17 +36,20 @@ pub fn Names.reserve(edit self, wanted: Str, numbered: fn(Int) -> Text) -> Text 
 
   var name: Text = wanted
   spec var latest: Int? = none
-  while @taken.has(unicode.name_key(name))
-      or (name != wanted and @spoken_for.has(unicode.name_key(name))) {
+  while @taken.has(spelling.key(name)) or (name != wanted and @spoken_for.has(spelling.key(name))) {
     invariant if latest is some(earlier) { name == numbered(earlier) } else { name == wanted }
 
-    edit number = @last_numbers.get_or_insert(unicode.name_key(wanted), 1)
+    edit number = @last_numbers.get_or_insert(spelling.key(wanted), 1)
     number += 1
     name = numbered(number)
     spec latest = number
   }
 
-  @taken.add(unicode.name_key(name))
+  prove name == wanted or any number: Int { name == numbered(number) } by {
+    prove if latest is some(last) { name == numbered(last) }
+  }
+
+  @taken.add(spelling.key(name))
   name
 }
 

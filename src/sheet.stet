@@ -53,8 +53,8 @@ Problem is Shown {
 pub fn is_blank(cell: Str) -> Bool { unicode.trim(cell).is_empty() }
 
 pub fn find_column(columns: [Text], name: Str) -> Size? {
-  key = unicode.name_key(name)
-  columns.find_where(column => unicode.name_key(column) == key)
+  key = spelling.key(name)
+  columns.find_where(column => spelling.key(column) == key)
 }
 
 // True if the column has this name, whatever its case and spacing.
@@ -90,7 +90,7 @@ fn read_layout(columns: [Text], headings: Headings) -> Layout {
   var seen = Set<Text>()
   for column in columns {
     if is_blank(column) { continue }  // Spreadsheets often export a few nameless columns.
-    if not seen.add(unicode.name_key(column)) { fail Problem.repeated_column(column) }
+    if not seen.add(spelling.key(column)) { fail Problem.repeated_column(column) }
   }
 
   layout = Layout {
