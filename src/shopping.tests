@@ -327,3 +327,21 @@ test "a no-break space makes a lookalike, but no space makes another color" with
   expect contents(list)
     == ["3 items in 1 style became 2 products, with 1 compromise.", "CAP: C1 C3", "CAP: C2"]
 }
+
+test "a part's name doesn't promise a range of waists" with scenarios {
+  list = """
+    sku,style,title,Waist,price,quantity
+    J1,JEAN,Jean,30,59.00,4
+    J2,JEAN,Jean,40,59.00,4
+    J3,JEAN,Jean,42,59.00,4
+    J4,JEAN,Jean,32,59.00,4
+    J5,JEAN,Jean,31,59.00,4
+    J6,JEAN,Jean,34,59.00,4
+    J7,JEAN,Jean,36,59.00,4
+    """
+  expect products(list, "--max-variants 4", variants => "{variants[0][0]}: {variants[0][1]}") == [
+    "7 items in 1 style became 2 products, with 1 compromise.",
+    "jean-30-40-and-2-more: Jean (30, 40 and 2 more)",
+    "jean-31-34-36: Jean (31, 34, 36)",
+  ]
+}
