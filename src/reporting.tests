@@ -77,7 +77,11 @@ fn split(trial: Trial, whole: Part, limit: Int, edit lines: List<Text>) -> List<
   runs = runs_of(items, column, limit)
   names = runs.map(run => {
     words = run.map(first => spelling(first, column))
-    if words.size > 3 { "{words[0]} to {words[words.size - 1]}" } else { words.join(", ") }
+    if words.size > 3 {
+      "{words[..2].join(", ")} and {words[2..].size} more"
+    } else {
+      words.join(", ")
+    }
   })
 
   within: Text = if whole.shares.is_empty() { "" } else { " in \"{whole.shares.join("; ")}\"" }

@@ -345,3 +345,42 @@ test "a part's name doesn't promise a range of waists" with scenarios {
     "jean-31-34-36: Jean (31, 34, 36)",
   ]
 }
+
+const marks = ascii_set(" ,;()")
+
+// Checks a name such as "W30, W40 and 2 more" against the values that its part has.
+fn check_name(name: Str, values: Set<Text>) {
+  (listed, rest) = name.cut_text(" and ")
+  named = listed.split_text(", ").map(value => "{value}")
+  more = (rest else "0").trim_suffix(" more").to_int() else panic("the rest are counted")
+  expect named.all(value => values.has(value)) and Set.of(named).size == named.size
+  expect named.size + more == values.size
+}
+
+test "a part's name gives only values that it has, and counts the rest" (
+  seed: u64,
+  max_variants: VariantLimit,
+) with scenarios {
+  var rng = random.new(seed)
+  waists = List.filled_by(1 + rng.below(12), n => "W{30 + n}")
+  var rows = grid([waists, List.filled_by(1 + rng.below(12), n => "L{30 + n}")])
+  rng.shuffle(edit rows)
+  rows.truncate(1 + rng.below(rows.size))
+  var list = "sku,style,price,quantity,Waist,Inseam\n"
+  for at, row in rows { list.add("J{at},Jean,1,1,{row}\n") }
+
+  _ = products(list, "--max-variants {max_variants}", variants => {
+    title = variants[0][1]
+    expect (title == "Jean") == (rows.size <= max_variants)
+    if title.strip_prefix("Jean (") is some(names) {
+      for name in names.trim_suffix(")").split_text("; ") {
+        column = if name.starts_with("W") { 12 } else { 13 }
+        check_name(name, Set.of(variants.map(row => row[column])))
+      }
+    }
+
+    expect variants[0][0]
+      == title.lower_ascii().split_in(marks).filter(word => word != "").join("-")
+    title
+  })
+}
