@@ -1,9 +1,6 @@
 # Notes
 
 ## Open questions
-- **How should a split part with more than three values be named?** We give its first and last in
-  the file's order, as in "Tee (S to XL)". If the list isn't sorted, that misleads: a part with 30,
-  40, 42 and 32 is "30 to 32", and 31 may be in another. The alternative is "30, 40 and 2 more".
 - **Is one title among blanks "all the same"?** We say so, since some lists only give a style's
   title on its first row. But then "Tee Red" also names a product whose other item is blue and has
   no title. The alternative is to take its values out, which would spoil a red "Red Rock Boot".
@@ -27,6 +24,7 @@
 10. Items of a style with equal titles share a product, unless that title has lookalikes of its own
     or the variant limit splits them.
 11. No menu has two values that differ only in case or in the kind or length of a gap between words.
+12. A split part's name gives only values that it has, and counts the rest correctly.
 
 ## Other rules
 **The list**
@@ -83,6 +81,8 @@
   better-ranked. That isn't always the fewest possible. Each part gets its own options.
 - A part of a split style adds its values to the style's title, as in "Tee (Red, Blue)". The style's
   title is found before the split, but a part whose items have no titles goes by the style.
+- A part with more than three values is named by its first two and a count of the rest, as in
+  "Jean (30, 40 and 2 more)". So it is in the handle and the report.
 - Titles share a word whatever its case and the marks around it, and the first title's spelling is
   used.
 - If an item's title is nothing but its values, no word is shared, and the title is the style.

@@ -96,7 +96,7 @@ isn't covered.
   style, and that a style is split only when it has to be;
 - which columns are details, weights or serial numbers, and which attributes are dropped or split by;
 - that a number is added to a value only when it clashes, and which spelling is shown;
-- the titles, and the report.
+- the titles, the names of split parts, and the report.
 
 **Only tested,** on examples: refusing a list for anything but a repeated
 stock code or a row's length; which menus are combined; the names of options that clash or have a

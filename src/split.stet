@@ -152,12 +152,18 @@ fn Division.cost(self, max_variants: VariantLimit) -> (Int, Bool) {
   (fewest_products, fewest_products > @share_sizes.size)
 }
 
+// The values are in the file's order, which needn't be sorted, so they can't be given as a range.
+fn share_name(values: [Text]) -> Text {
+  if values.size <= 3 { return values.join(", ") }
+  "{values[0]}, {values[1]} and {values.size - 2} more"
+}
+
 fn Division.share_names(self, items: [Item]) -> List<Text> {
   labels = menus.labels_of(@by, items)
   Partition
     .by(labels.size, value => @share_of_value[value])
     .groups(labels)
-    .map(run => if run.size <= 3 { run.join(", ") } else { "{run[0]} to {run[run.size - 1]}" })
+    .map(run => share_name(run))
 }
 
 // Splits items into pieces that are small enough.

@@ -21,8 +21,8 @@ test "the split that makes the fewest products wins" {
   expect pieces("Color,Size", rows, 6) == ["S, M: 6", "L, XL: 6"]
 }
 
-test "a long run of values is named by its ends" {
-  expect pieces("Size", ["1", "2", "3", "4", "5"], 4) == ["1 to 4: 4", "5: 1"]
+test "a long run of values is named by its first two and a count" {
+  expect pieces("Size", ["1", "2", "3", "4", "5"], 4) == ["1, 2 and 2 more: 4", "5: 1"]
 }
 
 test "a share that's still too large is split again" {
