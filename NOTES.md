@@ -1,13 +1,7 @@
 # Notes
 
 ## Open questions
-- **Is one title among blanks "all the same"?** We say so, since some lists only give a style's
-  title on its first row. But then "Tee Red" also names a product whose other item is blue and has
-  no title. The alternative is to take its values out, which would spoil a red "Red Rock Boot".
-- **Which marks part a value from the next word, with no space?** We say a bracket or a separator,
-  as in "Blue/S", "Shampoo(250 ml)" and "Tee-Red". Other marks join words, so that "Men's" and "1.5"
-  stay whole, but then Red isn't found in "Tee_Red" or "Tee.Red". Nor is it in "Red-Tee", which
-  looks like "Long-Sleeve".
+There are none.
 
 ## Rules that must always hold
 1. Every stock code appears exactly once, with its price and quantity unchanged.
@@ -83,9 +77,14 @@
   title is found before the split, but a part whose items have no titles goes by the style.
 - A part with more than three values is named by its first two and a count of the rest, as in
   "Jean (30, 40 and 2 more)". So it is in the handle and the report.
+- One title among blanks names the product, with its values left in. So "Tee Red" also names a product
+  whose other item is blue and has no title.
 - Titles share a word whatever its case and the marks around it, and the first title's spelling is
   used.
 - If an item's title is nothing but its values, no word is shared, and the title is the style.
+- A bracket or a separator parts a value from the next word with no space, as in "Blue/S",
+  "Shampoo(250 ml)" and "Tee-Red". Other marks join words, so "Men's" and "1.5" stay whole, and Red
+  isn't found in "Tee_Red" or "Tee.Red". Nor is it in "Red-Tee".
 - A hyphen in a title parts words only if an attribute's values aren't all found otherwise. It never
   does between digits, and the first word of "2-Pack" or "Long-Sleeve" isn't a value by itself.
 - Only attributes' values are taken out of titles, so those of a carried column or a detail aren't.

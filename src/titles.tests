@@ -111,3 +111,12 @@ test "titles are compared with their values, if they're all the same or one lack
   expect designs_in("title,Color", ["Red Blue Mug,Red", "Red Blue Mug,Blue", ",Red"]) == [0, 0, 1]
   expect designs_in("title,Color", ["Mug Red,Red", "Mug Blue,Blue", "Mug,Tan"]) == [0, 1, 2]
 }
+
+test "one title among blanks names the product" {
+  expect title_in("title,Color", ["Tee Red,Red", ",Blue"]) == "Tee Red"
+}
+
+test "a value isn't parted from a word by an underscore, or by a hyphen after it" {
+  expect title_in("title,Color", ["Big Tee_Red,Red", "Big Tee_Blue,Blue"]) == "Big"
+  expect title_in("title,Color", ["Big Red-Tee,Red", "Big Blue-Tee,Blue"]) == "Big"
+}
