@@ -25,7 +25,8 @@ That writes `catalog.csv` and `report.txt` in tmp/new. The report is:
 **A serial number,** such as a supplier's code, ranks last, so it isn't a menu where better attributes
 tell the items apart. A column counts as one if at least nine in ten of its different values, over
 the whole list, are on just one item. Blanks aren't values, and preferred columns, weights and
-familiar ones such as Color keep their ranks. A column of codes that repeat more than this needs `--carry`.
+familiar ones such as Color keep their ranks. A column of codes that repeat more than this needs
+`--carry`.
 
 **A weight** ranks below ordinary attributes and above serial numbers, so dumbbells are sold by weight
 and jeans by waist and inseam. This is a guess. A real option whose values hardly repeat counts as a
@@ -41,6 +42,8 @@ their sizes were "250ml" and "500ml".
 
 **Lookalikes,** which no attribute tells apart, go in separate products, and their titles decide which
 items go with them. So red and blue cat and dog mugs of one style become a Cat Mug and a Dog Mug.
+Titles are compared with the style's values taken out as above. So if one title calls its Blue item
+"Navy", the colors stay in them all, and the designs can still be mixed.
 
 **The catalog** has a row for each variant: `product_handle`, `product_title`, `option1_name`,
 `option1_value` and so on up to option 3, and then all of the item's own columns.
@@ -75,9 +78,10 @@ and to the command's options.
 
 **Proved** of the command:
 - Splitting a style always finds an attribute to split by.
-- A style with no lookalikes isn't parted by its titles.
-- The step that separates lookalikes keeps items with equal titles together, unless that title has
-  lookalikes of its own. Finding which titles are equal, and which product a set joins, are only tested.
+- The step that separates lookalikes leaves a style whole if it has none.
+- The step that puts lookalikes in products keeps items together if their titles were found to be
+  equal, unless that title has lookalikes of its own. Finding them is only tested, and so is which
+  product they join.
 - The step that numbers a clashing value never makes it another of that menu's real values.
 - It saves nothing but the catalog and the report, and removes nothing but an earlier report. It
   exits with 0 only if it saved both or was asked for help. The two files' names are only tested.
