@@ -1,7 +1,11 @@
 # Notes
 
 ## Open questions
-There are none.
+- Does "a number followed by the same text, or by none" allow a mix, as in "500" and "1 l"? It's taken
+  not to, since their units may differ. So they stay as they first appear.
+- If a style's only colors are "Light Grey" and "Light Gray", and the values file shows them alike,
+  are they still taken out of its titles? They are, as without the file. Otherwise its title would be
+  "Tee Light", and the two spellings would count as two designs.
 
 ## Rules that must always hold
 1. Every stock code appears exactly once, with its price and quantity unchanged.
@@ -19,19 +23,23 @@ There are none.
     or the variant limit splits them.
 11. No menu has two values that differ only in case or in the kind or length of a gap between words.
 12. A split part's name gives only values that it has, and counts the rest correctly.
+13. A menu's positions run from 1 with no gaps, one for each of its values.
+14. A variant shows only its own cell's value, or what my values file says for it. That file is never
+    overwritten.
+15. Without `--sort` or `--values`, both results are exactly as they were before those options.
 
 ## Other rules
 **The list**
 - Its separator may be a comma, a semicolon, a tab or a bar, and the catalog uses the same one.
 - Column names, styles and attribute values match whatever their case and the spaces around them. Any
   run of white space inside them, with tabs, line breaks or no-break spaces, matches a single space,
-  but "LightBlue" isn't "Light Blue". A menu shows a value as its product's first item spells it, and
-  the report gives the other spellings.
+  but "LightBlue" isn't "Light Blue". Unless the values file has it, a menu shows a value as its
+  product's first item in the list spells it. The report gives the other spellings.
 - Stock codes that differ in case, or in the spaces inside them, are different.
 - Prices and quantities are copied as text, and aren't checked.
 - Empty rows are skipped, even above the header.
 - A blank or repeated stock code, a row of the wrong length, a repeated column name or one that the
-  catalog adds refuses the whole list.
+  catalog adds refuses the whole list. It adds the position columns only when it's sorted.
 - A column that an option names but the list lacks refuses the list. Options that contradict each
   other are a wrong command.
 - An item with a blank style is a product by itself.
@@ -55,7 +63,8 @@ There are none.
 - An attribute that follows only by chance is dropped and reported too, as the color is in a style
   with just Red S, Red M and Blue L.
 - While there are too many options, the two shortest menus are combined, as in "Slim / Zip". With
-  `--no-gaps`, two menus that have gaps between them go first. Menus and their values keep the file's order.
+  `--no-gaps`, two menus that have gaps between them go first. Menus keep the file's order, and so do
+  their values unless they're sorted.
 - A blank value is shown as "Not specified". A label or an option's name that would look like
   another gets a number, as in "Not specified (2)". The number is the first that doesn't make it
   another item's real value.
@@ -66,7 +75,7 @@ There are none.
 - In a style that has some, items with equal titles form a set. If some of those are lookalikes, the
   second of each form another set, the third of each another, and so on. In the order of their first
   items, each set goes whole into the first product that has no lookalike of any of its items, or
-  else starts a new one. Items keep the file's order within a product.
+  else starts a new one. Items keep the file's order within a product, unless they're sorted.
 - Titles are equal if the same words remain, in order, once the style's varying values are out of
   them (README.md says how). Case and the marks around a word don't count, so "Mug(Cat)" equals
   "MUG - Cat", and "S24+" equals "S24". "Cat-Mug" is one word, and a blank title has none.
@@ -92,6 +101,26 @@ There are none.
   go if they lost their first or last word, so "Tee (Red, S)" and "Tee (Red, M)" give "Tee Red".
 - A handle is the style and those values, in lower case with hyphens, and a number if it's taken.
   That number never makes it another style's own handle.
+
+**Sorting**
+- Whether values are all sizes or all numbers is judged over the whole style, leaving out blanks and
+  those in the values file. So all of a style's products agree on the order.
+- Numbers are compared exactly, however long they are. "8", "08" and "8.0" tie, as "S" and "Small" do,
+  but they're still different values. ".5" and "+5" aren't numbers, and "1,5" is 1 followed by ",5".
+- Styles, and the products that lookalikes make, keep their order. Spellings, titles and the numbers
+  on clashing labels still go by the list's order.
+- Since a split fills its parts in order, sorting can change how many there are, and which option a
+  style is split by.
+
+**The values file**
+- Its separator needn't be the list's. Its columns may be in any order, and others are ignored. A row
+  may be repeated.
+- Its own faults, and being in the results' way, are reported ahead of anything that refuses the list.
+- A column can't be an option if it's the stock code, style, price or quantity, is carried, or is a
+  detail or the title and isn't preferred. A nameless column can't be named.
+- A value that's shown as "Not specified" is still different from a blank.
+- A split part's name and handle have the shown values.
+- An attribute is looked for in titles if its own cells vary, even if they're all shown alike.
 
 **Saving**
 - An earlier catalog and report in the folder are replaced. A run that's cut short may leave a whole
