@@ -3,6 +3,7 @@ import unicode
 import ./attributes { Attribute, has_no_lookalikes }
 import ./limits { Limits }
 import ./names { Names }
+import ./order { Order }
 import ./partition { Partition }
 import ./product { Product }
 import ./sheet { Item, Layout, Sheet }
@@ -15,6 +16,7 @@ pub data Style { name: Text, splits: List<Split>, start: Size, end: Size }
 
 pub type Catalog {
   pub readonly limits: Limits,
+  pub readonly is_sorted: Bool,
   pub readonly products: List<Product> = [],
   pub readonly styles: List<Style> = [],
   handles: Names,
@@ -70,10 +72,17 @@ fn has_a_title(items: [Item], layout: Layout) -> Bool {
   layout.title is some(column) and items.any(item => not sheet.is_blank(item.cells[column]))
 }
 
-fn Catalog.add_product(edit self, style: Str, title: Str, piece: split.Piece, ranked: [Attribute]) {
+fn Catalog.add_product(
+  edit self,
+  style: Str,
+  title: Str,
+  piece: split.Piece,
+  ranked: [Attribute],
+  order: Order,
+) {
   proved require 0 < piece.items.size <= @limits.max_variants
     and has_no_lookalikes(piece.items, ranked)
-  claim @limits == old @limits
+  claim @limits == old @limits and @is_sorted == old @is_sorted
   claim if (old self).chooses_from(ranked) { @chooses_from(ranked) }
   claim every item: Item {
     @copies_of(item) == (old self).copies_of(item) + piece.items.count_of(item)
@@ -83,11 +92,11 @@ fn Catalog.add_product(edit self, style: Str, title: Str, piece: split.Piece, ra
   full_title: Text = if piece.shares.is_empty() { title } else { "{title} ({shares})" }
   wanted = titles.handle("{style} {shares}")
   handle = @handles.reserve(wanted, number => "{wanted}-{number}")
-  @products.push(product.build(handle, full_title, piece.items, ranked, @limits))
+  @products.push(product.build(handle, full_title, piece.items, ranked, @limits, order))
 }
 
 fn Catalog.add_style(edit self, items: [Item], layout: Layout, ranked: [Attribute]) {
-  claim @limits == old @limits
+  claim @limits == old @limits and @is_sorted == old @is_sorted
   claim if (old self).chooses_from(ranked) { @chooses_from(ranked) }
   claim every item: Item {
     @copies_of(item) == (old self).copies_of(item) + items.count_of(item)
@@ -95,6 +104,7 @@ fn Catalog.add_style(edit self, items: [Item], layout: Layout, ranked: [Attribut
 
   name = style_name(items[0], layout)
   start = @products.size
+  order = if @is_sorted { Order.sorted(items, ranked) } else { Order.as_listed() }
   var splits = List<Split>()
   groups = split.separate_lookalikes(items, layout.title, ranked, edit splits)
   for at, group in groups {
@@ -111,22 +121,28 @@ fn Catalog.add_style(edit self, items: [Item], layout: Layout, ranked: [Attribut
         @copies_of(item) == before.copies_of(item) + split.copies_in(pieces[..index], item)
       }
 
-      @add_product(name, if has_a_title(piece.items, layout) { title } else { name }, piece, ranked)
+      own_title = if has_a_title(piece.items, layout) { title } else { name }
+      @add_product(name, own_title, piece, ranked, order)
     }
   }
 
   @styles.push(Style { name, splits, start, end: @products.size })
 }
 
-pub fn regroup(list: Sheet, ranked: [Attribute], limits: Limits) -> Catalog {
-  claim result.limits == limits and result.chooses_from(ranked)
+pub fn regroup(
+  list: Sheet,
+  ranked: [Attribute],
+  limits: Limits,
+  is_sorted: Bool = false,
+) -> Catalog {
+  claim result.limits == limits and result.is_sorted == is_sorted and result.chooses_from(ranked)
 
   // Each item of the list is a variant exactly once, and nothing else is.
   claim every item: Item { result.copies_of(item) == list.items.count_of(item) }
 
   styles = group_by_style(list.items, list.layout.style)
   own_handles = styles.map(items => titles.handle(style_name(items[0], list.layout)))
-  var catalog = Catalog { limits, handles: Names(own_handles) }
+  var catalog = Catalog { limits, is_sorted, handles: Names(own_handles) }
   for at, items in styles {
     invariant every item: Item {
       catalog.copies_of(item) == styles[..at].sum(done => done.count_of(item))

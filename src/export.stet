@@ -14,6 +14,13 @@ const added_columns: List<Text> = [
   "option1_name", "option1_value", "option2_name", "option2_value", "option3_name", "option3_value",
 ]
 
+// These follow the others if the catalog is sorted.
+const position_columns: List<Text> = ["option1_position", "option2_position", "option3_position"]
+
+fn catalog_columns(is_sorted: Bool) -> List<Text> {
+  if is_sorted { added_columns + position_columns } else { added_columns }
+}
+
 pub type ReservedColumn { name: Text }
 
 ReservedColumn is Shown {
@@ -23,13 +30,17 @@ ReservedColumn is Shown {
 }
 
 // This also catches a catalog that's passed in place of a flat list.
-pub fn refuse_reserved_columns(columns: [Text]) {
-  for name in added_columns {
+pub fn refuse_reserved_columns(columns: [Text], is_sorted: Bool) {
+  for name in catalog_columns(is_sorted) {
     if sheet.find_column(columns, name) is not none { fail ReservedColumn { name } }
   }
 }
 
-pub spec fn row_of(parent: Product, variant: Variant) -> [Text] {
+fn position_cell(variant: Variant, n: Size) -> Text {
+  if variant.positions.get(n) is some(position) { "{position}" } else { "" }
+}
+
+pub spec fn row_of(parent: Product, variant: Variant, is_sorted: Bool) -> [Text] {
   names = parent.options.map(option => option.name)
   added: List<Text> = [
     parent.handle,
@@ -41,22 +52,32 @@ pub spec fn row_of(parent: Product, variant: Variant) -> [Text] {
     names.get(2) else "",
     variant.values.get(2) else "",
   ]
-  added + variant.item.cells
+  positions: List<Text> = [
+    position_cell(variant, 0),
+    position_cell(variant, 1),
+    position_cell(variant, 2),
+  ]
+  if is_sorted { added + positions + variant.item.cells } else { added + variant.item.cells }
 }
 
-pub spec fn rows_of(products: [Product]) -> [List<Text>] {
+pub spec fn rows_of(products: [Product], is_sorted: Bool) -> [List<Text>] {
   last = products.last() else return []
-  rows_of(products[..products.size - 1]) + last.variants.map(variant => row_of(last, variant))
+  rows_of(products[..products.size - 1], is_sorted)
+    + last.variants.map(variant => row_of(last, variant, is_sorted))
 }
 
 // True if `text` is CSV that has the header, then a row for each variant, and nothing else.
 pub spec fn is_csv_of(text: [u8], regrouped: Catalog, list: Sheet) -> Bool {
   opaque
-  table = [added_columns + list.columns] + rows_of(regrouped.products)
+  table = [catalog_columns(regrouped.is_sorted) + list.columns]
+    + rows_of(regrouped.products, regrouped.is_sorted)
   csv.is_table(text, list.separator, no_limit) and sheet.spells(text, list.separator, table)
 }
 
-spec fn own_cells(cells: [Text]) -> [Text] { cells[min(added_columns.size, cells.size)..] }
+spec fn own_cells(cells: [Text], is_sorted: Bool) -> [Text] {
+  added = added_columns.size + if is_sorted { position_columns.size } else { 0 }
+  cells[min(added, cells.size)..]
+}
 
 spec fn picks_in(cells: [Text]) -> (Text?, Text?, Text?) {
   (cells.get(3), cells.get(5), cells.get(7))
@@ -80,38 +101,48 @@ spec fn make_a_product(rows: [List<Text>], limits: Limits) -> Bool {
 pub proof fn rows_have_the_list(regrouped: Catalog, list: Sheet) {
   require every item: Item { regrouped.copies_of(item) == list.items.count_of(item) }
   claim is_permutation(
-    rows_of(regrouped.products).map(cells => own_cells(cells)),
+    rows_of(regrouped.products, regrouped.is_sorted)
+      .map(cells => own_cells(cells, regrouped.is_sorted)),
     list.items.map(item => item.cells),
   )
 
-  rows_end_with_cells(regrouped.products)
+  rows_end_with_cells(regrouped.products, regrouped.is_sorted)
   permutation_map(items_of(regrouped.products), list.items, item => item.cells)
 }
 
 // Second, the rows that share a handle fit the limits, and no two have the same option values.
 pub proof fn rows_fit_the_storefront(regrouped: Catalog, handle: Text) {
-  claim make_a_product(rows_with(handle, rows_of(regrouped.products)), regrouped.limits)
+  claim make_a_product(
+    rows_with(handle, rows_of(regrouped.products, regrouped.is_sorted)),
+    regrouped.limits,
+  )
 
-  rows_go_by_handle(regrouped.products, handle)
+  rows_go_by_handle(regrouped.products, handle, regrouped.is_sorted)
   if regrouped.products.find_where(each => each.handle == handle) is some(at) {
-    product_rows_fit(regrouped.products[at], regrouped.limits)
+    product_rows_fit(regrouped.products[at], regrouped.limits, regrouped.is_sorted)
   }
 }
 
-fn row(parent: Product, variant: Variant) -> List<Text> {
-  claim result.size >= added_columns.size and result[added_columns.size..] == variant.item.cells
+fn row(parent: Product, variant: Variant, is_sorted: Bool) -> List<Text> {
+  claim result.size >= added_columns.size and own_cells(result, is_sorted) == variant.item.cells
   claim result[0] == parent.handle
   claim every n in 0..most_options {
     result[3 + 2 * n] == if n < parent.options.size { variant.values[n] } else { "" }
   }
 
-  claim if variant.values.size == parent.options.size { result == row_of(parent, variant) }
+  claim if variant.values.size == parent.options.size {
+    result == row_of(parent, variant, is_sorted)
+  }
 
   var cells: List<Text> = [parent.handle, parent.title]
   for n in 0..most_options {
     is_used = n < parent.options.size
     cells.push(if is_used { parent.options[n].name } else { "" })
     cells.push(if is_used { variant.values[n] } else { "" })
+  }
+
+  if is_sorted {
+    for n in 0..most_options { cells.push(position_cell(variant, n)) }
   }
 
   cells + variant.item.cells
@@ -140,20 +171,22 @@ pub fn to_csv(regrouped: Catalog, list: Sheet) -> Text {
   // The other kind of writer would put a ' before a stock code such as =A1, and cells mustn't
   // change.
   var writer = csv.Writer.for_programs(list.separator, line_ending: :lf)
-  header = added_columns + list.columns
+  is_sorted = regrouped.is_sorted
+  header = catalog_columns(is_sorted) + list.columns
   write_row(edit writer, header, proof_only([]))
   spec var written: List<List<Text>> = [header]
   for at, parent in regrouped.products {
     invariant has_written(writer, list.separator, written)
-    invariant written == [header] + rows_of(regrouped.products[..at])
+    invariant written == [header] + rows_of(regrouped.products[..at], is_sorted)
 
     spec before = written
     for index, variant in parent.variants {
       invariant has_written(writer, list.separator, written)
-      invariant written == before + parent.variants[..index].map(done => row_of(parent, done))
+      invariant written
+        == before + parent.variants[..index].map(done => row_of(parent, done, is_sorted))
 
-      write_row(edit writer, row(parent, variant), proof_only(written))
-      spec written = written + [row_of(parent, variant)]
+      write_row(edit writer, row(parent, variant, is_sorted), proof_only(written))
+      spec written = written + [row_of(parent, variant, is_sorted)]
     }
   }
 

@@ -18,6 +18,7 @@ data Options {
   max_options: OptionLimit = 3,  // the most options that a product may have
   max_variants: VariantLimit = 100,  // the most variants that a product may have
   no_gaps: Bool,  // combine options until every combination of the menus was sold
+  sort: Bool,  // put each menu's values in order, and add their positions to the catalog
   prefer: List<Text>,  // pick this column as an option ahead of others
   carry: List<Text>,  // copy this column, but never make it an option
   sku_column: Text = "sku",  // the column of stock codes
@@ -55,6 +56,7 @@ spec fn is_catalog_for(saved: [u8], text: [u8], options: Options) -> Bool {
         and regrouped.limits.max_options == options.max_options
         and regrouped.limits.max_variants == options.max_variants
         and regrouped.limits.no_gaps == options.no_gaps
+        and regrouped.is_sorted == options.sort
         and any ranked: List<Attribute> {
           regrouped.chooses_from(ranked)
             and every attribute in ranked { attribute.is_allowed(list, options.carry) }
@@ -85,7 +87,7 @@ fn convert(text: Str, options: Options) -> Results {
   }
 
   list = sheet.read(text, headings)
-  export.refuse_reserved_columns(list.columns)
+  export.refuse_reserved_columns(list.columns, options.sort)
   ranked = attributes.ranked(list, Wishes { prefer: options.prefer, carry: options.carry })
   limits = Limits {
     max_options: options.max_options,
@@ -93,7 +95,7 @@ fn convert(text: Str, options: Options) -> Results {
     no_gaps: options.no_gaps,
   }
 
-  regrouped = catalog.regroup(list, ranked, limits)
+  regrouped = catalog.regroup(list, ranked, limits, options.sort)
   Results {
     catalog: export.to_csv(regrouped, list),
     report: report.write(regrouped, list, ranked),

@@ -63,6 +63,31 @@ test "--no-gaps combines the menus that would offer something unsold" with scena
   })
 }
 
+test "--sort adds the positions after the options" with scenarios {
+  with_tool(() => {
+    expect run_command("in -o new --sort").exit_code == 0
+    expect read_file("new/catalog.csv") == """
+      {added},option1_position,option2_position,option3_position,{tees.lines()[0]}
+      tee,Tee,Color,Red,Size,S,,,1,1,,001,TEE,Tee Red S,Red,S,f00,9.50,3
+      tee,Tee,Color,Red,Size,M,,,1,2,,002,TEE,Tee Red M,Red,M,f00,9.5,0
+      tee,Tee,Color,Blue,Size,S,,,2,1,,003,TEE,Tee Blue S,Blue,S,00f,10,
+      cap,"Cap, wool",,,,,,,,,,=A1,CAP,"Cap, wool",Gray,,999,"1,200.00",-1
+
+      """
+  })
+}
+
+test "a list may have a position column of its own, unless it's sorted" with scenarios {
+  with_tool(() => {
+    write_file("in", tees.replace("Hex", "Option2_Position"))
+    expect run_command("in -o new").exit_code == 0
+    expect run_command("in -o new --sort") == refusal(
+      1,
+      `in: the catalog adds its own "option2_position" column, so the list can't have one`,
+    )
+  })
+}
+
 test "a list that's refused changes no file" with scenarios {
   with_tool(() => {
     _ = run_command("in -o new")

@@ -5,6 +5,7 @@ import unicode
 import ./attributes { Attribute, agree }
 import ./limits { Limits, most_options }
 import ./names { Names }
+import ./order { Order }
 import ./partition { Partition }
 import ./sheet { Item }
 import ./varying { Varying, combines, differences }
@@ -252,6 +253,21 @@ fn Menu.words(self, items: [Item]) -> List<List<Text>> {
   @values.first_members().map(at => {
     List.filled_by(@parts.size, index => part_labels[index][@parts[index].values.classes[at]])
   })
+}
+
+// Returns the position of each of the menu's values, from 1. They go by its first attribute, and
+// then by its next.
+pub fn Menu.positions(self, items: [Item], order: Order) -> List<Size> {
+  places =
+    @values.first_members().map(at => @parts.map(part => order.place(items[at], part.attribute)))
+  var positions = List<Size>.filled(places.size, 0)
+  for before, class in List<Size>
+      .filled_by(places.size, class => class)
+      .sorted_by(class => places[class][..]) {
+    positions[class] = before + 1
+  }
+
+  positions
 }
 
 pub fn Menu.attribute_names(self) -> List<Text> { @parts.map(part => part.attribute.name) }

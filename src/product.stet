@@ -6,11 +6,13 @@ import ./attributes { Attribute, has_no_lookalikes }
 import ./limits { Limits }
 import ./menus { Menu, Option, Renamed }
 import ./names
+import ./order { Order }
 import ./sheet { Item }
 import ./varying { Dropped, Varying }
 
-// An item, with its value for each of the product's options.
-pub data Variant { item: Item, values: List<Text> }
+// An item, with its value for each of the product's options. If the menus are sorted, it also has
+// the position of each value in its menu, from 1.
+pub data Variant { item: Item, values: List<Text>, positions: List<Size> = [] }
 
 pub type Compromise =
   | dropped(Dropped)
@@ -129,12 +131,30 @@ fn variants_of(items: [Item], arranged: [Menu], options: [Option]) -> List<Varia
   })
 }
 
+// Gives the variants their positions, and sorts them by the first menu, then the second and so on.
+fn in_menu_order(
+  take variants: List<Variant>,
+  arranged: [Menu],
+  items: [Item],
+  order: Order,
+) -> List<Variant> {
+  positions = arranged.map(menu => menu.positions(items, order))
+  for at, edit variant in variants {
+    variant.positions =
+      List.filled_by(arranged.size, n => positions[n][arranged[n].values.classes[at]])
+  }
+
+  variants.sort_by(variant => variant.positions[..])
+  variants
+}
+
 pub fn build(
   handle: Str,
   title: Str,
   items: [Item],
   ranked: [Attribute],
   limits: Limits,
+  order: Order,
 ) -> Product {
   proved require items.size > 0 and has_no_lookalikes(items, ranked)
   claim if limits.no_gaps { has_no_gaps(result.variants, result.options) }
@@ -177,5 +197,6 @@ pub fn build(
   var compromises: List<Compromise> = choice.dropped.map(each => Compromise.dropped(each))
   compromises.append(menu_compromises(arranged, items))
   for each in renamed { compromises.push(:renamed(each)) }
-  Product { handle, title, options, variants, compromises }
+  rows = if order.is_sorted { in_menu_order(variants, arranged, items, order) } else { variants }
+  Product { handle, title, options, variants: rows, compromises }
 }

@@ -1,0 +1,38 @@
+// Orders each attribute's values once for a whole style, so that all of its products agree.
+import ./attributes { Attribute }
+import ./scales
+import ./sheet { Item }
+import ./spelling
+
+pub type Order {
+  pub readonly is_sorted: Bool,
+  places: Map<Size, Map<Text, Size>>,  // For a column, the place of each spelling of its values.
+}
+
+// All values tie in this order, so whatever is sorted by it stays as it was listed.
+pub fn Order.as_listed() -> Order { Order { is_sorted: false, places: Map() } }
+
+fn places_in(items: [Item], column: Size) -> Map<Text, Size> {
+  var keys = Map<Text, Text>()
+  for item in items {
+    cell = item.cells[column]
+    if not keys.has(cell) { keys[cell] = spelling.key(cell) }
+  }
+
+  in_order = scales.sorted(Set.of(keys.values()).keys().filter(key => not key.is_empty())) + [""]
+  var places = Map<Text, Size>()
+  for place, key in in_order { places[key] = place }
+  Map.of_pairs(keys.map((cell, key) => (cell, places.get(key) else panic("each key has a place"))))
+}
+
+pub fn Order.sorted(style: [Item], ranked: [Attribute]) -> Order {
+  places = Map.of(ranked, attribute => (attribute.column, places_in(style, attribute.column)))
+  Order { is_sorted: true, places }
+}
+
+// A value with a lower place goes first.
+pub fn Order.place(self, item: Item, attribute: Attribute) -> Size {
+  if not @is_sorted { return 0 }
+  @places.get(attribute.column)?.get(item.cells[attribute.column])
+    else panic("it's one of the style's items")
+}

@@ -1,0 +1,96 @@
+// Runs the whole command with --sort, and checks the order of its rows and menus.
+import csv
+import server/scenarios { read_file, run_command }
+import ./main
+
+// Returns the summary, and then each product's title and rows. A row is its stock code, and the
+// position and value that it has in each menu. The list is given without its prices and quantities.
+fn catalog_of(list: Str, flags: Str) -> List<Text> {
+  var text = "", lines = List<Text>()
+  for at, line in list.lines() {
+    text.add("{line},{if at == 0 { "price,quantity" } else { "19.00,4" }}\n")
+  }
+
+  scenarios.run(main.main, autostart: false, files: [("items.csv", text)], () => {
+    outcome = run_command("items.csv --out new {flags}")
+    expect (outcome.exit_code, outcome.stderr) == (0, "")
+    lines.push(outcome.stdout.trim_suffix("\n"))
+
+    rows = csv.rows(read_file("new/catalog.csv") else panic("it was saved"), ',')
+    expect rows.map(row => copy row[11..]).sorted() == csv.rows(text, ',').sorted()
+    for _, variants in rows[1..].group_by(row => row[0]) {
+      lines.push("{variants[0][1]}: {variants.map(row => describe(row)).join(", ")}")
+    }
+  })
+
+  lines
+}
+
+fn describe(row: [Text]) -> Text {
+  picks = List.filled_by(3, n => " {row[8 + n]}={row[3 + 2 * n]}")
+  row[11] + picks.filter(pick => pick != " =").join("")
+}
+
+const tees = """
+  sku,style,Color,Size
+  T1,TEE,Red,L
+  T2,TEE,Red,M
+  T3,TEE,Blue,L
+  T4,TEE,Blue,M
+  T5,TEE,Blue,S
+  T6,TEE,Blue,2XL
+  """
+
+test "positions give the order of the sizes, though the first color lacks some" with scenarios {
+  expect catalog_of(tees, "--sort") == [
+    "6 items in 1 style became 1 product, with 1 compromise.",
+    "TEE: T2 1=Red 2=M, T1 1=Red 3=L, T5 2=Blue 1=S, T4 2=Blue 2=M, T3 2=Blue 3=L, T6 2=Blue 4=2XL",
+  ]
+}
+
+test "a combined menu goes by its first attribute, and then its next" with scenarios {
+  list = "sku,style,Size,Color\nA,T,M,Red\nB,T,S,Blue\nC,T,M,Blue\nD,T,S,Red"
+  expect catalog_of(list, "--sort --max-options 1")[1..]
+    == ["T: D 1=S / Red, B 2=S / Blue, A 3=M / Red, C 4=M / Blue"]
+}
+
+test "numbers of one unit are sorted, other values aren't, and a blank is last" with scenarios {
+  list = """
+    sku,style,Size,Width
+    S1,SHAM,1000 ML,
+    S2,SHAM,,
+    S3,SHAM,250ml,
+    S4,SHAM,500 ml,
+    O1,OIL,500 ml,
+    O2,OIL,1 l,
+    B1,BOOT,10,
+    B2,BOOT,8.5,
+    B3,BOOT,8,
+    W1,CLOG,,N
+    W2,CLOG,,M
+    W3,CLOG,,W
+    """
+  expect catalog_of(list, "--sort") == [
+    "12 items in 4 styles became 4 products, with 1 compromise.",
+    "SHAM: S3 1=250ml, S4 2=500 ml, S1 3=1000 ML, S2 4=Not specified",
+    "OIL: O1 1=500 ml, O2 2=1 l",
+    "BOOT: B3 1=8, B2 2=8.5, B1 3=10",
+    "CLOG: W1 1=N, W2 2=M, W3 3=W",
+  ]
+}
+
+test "sorting changes no spelling, title or number on a label" with scenarios {
+  list = """
+    sku,style,title,Color,Size
+    A,T,TEE,RED,
+    B,T,Tee,Red,Not specified
+    C,T,Tee,Blue,
+    """
+  expect catalog_of(list, "--sort")[1..]
+    == ["TEE: B 1=RED 1=Not specified (2), A 1=RED 2=Not specified, C 2=Blue 2=Not specified"]
+}
+
+test "a product of lookalikes has its style's order, and not one of its own" with scenarios {
+  list = "sku,style,Size\nA,T,L\nB,T,Tall\nC,T,S\nD,T,S\nE,T,L"
+  expect catalog_of(list, "--sort")[1..] == ["T: A 1=L, B 2=Tall, C 3=S", "T: E 1=L, D 2=S"]
+}
