@@ -114,7 +114,7 @@ fn Catalog.add_style(edit self, items: [Item], layout: Layout, ranked: [Attribut
     }
 
     title = title_of(group, layout, ranked) else name
-    pieces = split.fit(group, ranked, @limits, [], edit splits)
+    pieces = split.fit(group, ranked, @limits, order, [], edit splits)
     spec before = self
     for index, piece in pieces {
       invariant every item: Item {

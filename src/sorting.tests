@@ -94,3 +94,33 @@ test "a product of lookalikes has its style's order, and not one of its own" wit
   list = "sku,style,Size\nA,T,L\nB,T,Tall\nC,T,S\nD,T,S\nE,T,L"
   expect catalog_of(list, "--sort")[1..] == ["T: A 1=L, B 2=Tall, C 3=S", "T: E 1=L, D 2=S"]
 }
+
+test "a split fills and names its parts in order" with scenarios {
+  list = """
+    sku,style,title,Waist
+    J1,JEAN,Jean,30
+    J2,JEAN,Jean,40
+    J3,JEAN,Jean,42
+    J4,JEAN,Jean,32
+    J5,JEAN,Jean,31
+    J6,JEAN,Jean,34
+    J7,JEAN,Jean,36
+    """
+  expect catalog_of(list, "--sort --max-variants 4") == [
+    "7 items in 1 style became 2 products, with 1 compromise.",
+    "Jean (30, 31 and 2 more): J1 1=30, J5 2=31, J4 3=32, J6 4=34",
+    "Jean (36, 40, 42): J7 1=36, J2 2=40, J3 3=42",
+  ]
+}
+
+test "the parts are in order too, whichever has the first item" with scenarios {
+  list = "sku,style,Size\nA,T,\nB,T,L\nC,T,M\nD,T,XL\nE,T,S"
+  expect catalog_of(list, "--sort --max-variants 2")[1..]
+    == ["T (S, M): E 1=S, C 2=M", "T (L, XL): B 1=L, D 2=XL", "T (Not specified): A"]
+}
+
+test "each part has its style's order, and not one of its own" with scenarios {
+  list = "sku,style,Color,Size\nA,T,Red,L\nB,T,Red,Tall\nC,T,Red,S\nD,T,Blue,S\nE,T,Blue,L"
+  expect catalog_of(list, "--sort --max-variants 3")[1..]
+    == ["T (Red): A 1=L, B 2=Tall, C 3=S", "T (Blue): E 1=L, D 2=S"]
+}

@@ -2,6 +2,7 @@
 import ./attributes { Attribute, has_no_lookalikes, look_alike }
 import ./limits { Limits, VariantLimit }
 import ./menus
+import ./order { Order }
 import ./partition { Partition }
 import ./placement { Placement }
 import ./sheet { Item }
@@ -124,25 +125,34 @@ fn turns_in(looks: Partition) -> List<Int> {
   turns
 }
 
-// A way to divide items by one attribute. Each share has a run of its values.
-data Division { by: Varying, share_of_value: List<Size>, share_sizes: List<Int> }
+// A way to divide items by one attribute. Each share has a run of its values, which are in order.
+data Division {
+  by: Varying,
+  values: List<Size>,
+  share_of_value: List<Size>,
+  share_sizes: List<Int>,
+}
 
 // Fills each share with as many values as fit. A value with too many items gets a share to itself.
-fn divide(by: Varying, max_variants: VariantLimit) -> Division {
+fn divide(by: Varying, items: [Item], order: Order, max_variants: VariantLimit) -> Division {
+  values = by.values.first_members()
+    .sorted_by(at => order.place(items[at], by.attribute))
+    .map(at => by.values.classes[at])
   var value_sizes = List.filled(by.values.count, 0)
   for value in by.values.classes { value_sizes[value] += 1 }
 
-  var share_of_value = List<Size>(), share_sizes = List<Int>()
-  for size in value_sizes {
+  var share_of_value = List<Size>.filled(values.size, 0), share_sizes = List<Int>()
+  for value in values {
+    size = value_sizes[value]
     if not (share_sizes.last() is some(filled) and size <= max_variants - filled) {
       share_sizes.push(0)
     }
 
     share_sizes[share_sizes.size - 1] += size
-    share_of_value.push(share_sizes.size - 1)
+    share_of_value[value] = share_sizes.size - 1
   }
 
-  Division { by, share_of_value, share_sizes }
+  Division { by, values, share_of_value, share_sizes }
 }
 
 // Lower is better: the fewest products that this could lead to, and then whether it needs more
@@ -152,7 +162,7 @@ fn Division.cost(self, max_variants: VariantLimit) -> (Int, Bool) {
   (fewest_products, fewest_products > @share_sizes.size)
 }
 
-// The values are in the file's order, which needn't be sorted, so they can't be given as a range.
+// The values needn't be sorted, so they can't be given as a range.
 fn share_name(values: [Text]) -> Text {
   if values.size <= 3 { return values.join(", ") }
   "{values[0]}, {values[1]} and {values.size - 2} more"
@@ -161,8 +171,8 @@ fn share_name(values: [Text]) -> Text {
 fn Division.share_names(self, items: [Item]) -> List<Text> {
   labels = menus.labels_of(@by, items)
   Partition
-    .by(labels.size, value => @share_of_value[value])
-    .groups(labels)
+    .by(labels.size, at => @share_of_value[@values[at]])
+    .groups(@values.map(value => labels[value]))
     .map(run => share_name(run))
 }
 
@@ -171,6 +181,7 @@ pub fn fit(
   items: [Item],
   ranked: [Attribute],
   limits: Limits,
+  order: Order,
   shares: [Text],
   edit splits: List<Split>,
 ) -> List<Piece> {
@@ -187,7 +198,8 @@ pub fn fit(
 
   if items.size <= limits.max_variants { return [Piece { items, shares }] }
 
-  divisions = varying.choose(items, ranked).kept.map(by => divide(by, limits.max_variants))
+  divisions =
+    varying.choose(items, ranked).kept.map(by => divide(by, items, order, limits.max_variants))
 
   // There's always something to split by, since the first two items aren't lookalikes.
   prove not look_alike(items[1], items[0], ranked) and divisions.size > 0
@@ -197,8 +209,10 @@ pub fn fit(
 
   // A share that's still too large has just one value of that attribute, so the recursion goes no
   // deeper than the number of attributes.
-  groups =
-    Partition.by(items.size, at => best.share_of_value[best.by.values.classes[at]]).groups(items)
+  groups = Partition
+    .by(items.size, at => best.share_of_value[best.by.values.classes[at]])
+    .groups(items)
+    .sorted_by(group => order.place(group[0], best.by.attribute))
   var pieces = List<Piece>()
   for at, group in groups {
     invariant every item: Item {
@@ -206,7 +220,7 @@ pub fn fit(
     }
 
     prove has_no_lookalikes(group, ranked)
-    pieces.append(fit(group, ranked, limits, shares + [names[at]], edit splits))
+    pieces.append(fit(group, ranked, limits, order, shares + [names[at]], edit splits))
   }
 
   pieces

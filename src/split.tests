@@ -5,7 +5,7 @@ fn pieces(columns: Str, rows: [Text], max_variants: VariantLimit) -> List<Text> 
   list = one_style(columns, rows)
   ranked = attributes.ranked(list, attributes.Wishes {})
   var splits = List<Split>()
-  fit(list.items, ranked, Limits { max_variants }, [], edit splits)
+  fit(list.items, ranked, Limits { max_variants }, Order.as_listed(), [], edit splits)
     .map(piece => "{piece.shares.join("; ")}: {piece.items.size}")
 }
 
