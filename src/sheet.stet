@@ -84,15 +84,30 @@ spec fn Layout.follows(self, columns: [Text], headings: Headings) -> Bool {
     and is_called(columns, @quantity, headings.quantity)
 }
 
-fn read_layout(columns: [Text], headings: Headings) -> Layout {
-  claim if succeeds { result.follows(columns, headings) }
-
+pub fn refuse_repeated_columns(columns: [Text]) {
   var seen = Set<Text>()
   for column in columns {
     if is_blank(column) { continue }  // Spreadsheets often export a few nameless columns.
     if not seen.add(spelling.key(column)) { fail Problem.repeated_column(column) }
   }
+}
 
+pub fn refuse_wrong_lengths(rows: [Item], size: Size) {
+  claim if succeeds {
+    every row in rows { row.cells.size == size }
+  }
+
+  for row in rows {
+    if row.cells.size != size {
+      fail Problem.wrong_cell_count(row.number, row.cells.size, size)
+    }
+  }
+}
+
+fn read_layout(columns: [Text], headings: Headings) -> Layout {
+  claim if succeeds { result.follows(columns, headings) }
+
+  refuse_repeated_columns(columns)
   layout = Layout {
     sku: required_column(columns, headings.sku),
     style: required_column(columns, headings.style),
@@ -149,17 +164,20 @@ spec fn without_empty_rows(rows: [Row]) -> [Row] {
 
 fn is_empty_row(cells: [Text]) -> Bool { cells.all(cell => is_blank(cell)) }
 
-// True if this separator splits the header into the columns that every list needs.
-fn has_headings(text: Str, separator: csv.Separator, headings: Headings) -> Bool {
+// True if this separator splits the header into columns that have all of these names.
+fn has_headings(text: Str, separator: csv.Separator, names: [Text]) -> Bool {
   var reader = csv.reader(text, separator)
   while reader.next() catch _ { return false } {
     if is_empty_row(reader.row) { continue }
-    return [headings.sku, headings.style, headings.price, headings.quantity].all(
-      name => find_column(reader.row, name) is not none
-    )
+    return names.all(name => find_column(reader.row, name) is not none)
   }
 
   false
+}
+
+// If none gives the columns, the file is refused, and the guess only helps to say why.
+pub fn separator_of(text: Str, names: [Text]) -> csv.Separator {
+  separators.first_where(each => has_headings(text, each, names)) else csv.guess_separator(text)
 }
 
 // True if `table` is the text's rows, apart from the empty ones.
@@ -170,7 +188,7 @@ spec fn are_filled_rows(table: [List<Text>], text: [u8], separator: u8) -> Bool 
   }
 }
 
-fn filled_rows(text: Str, separator: csv.Separator) -> List<Item> {
+pub fn filled_rows(text: Str, separator: csv.Separator) -> List<Item> {
   claim if succeeds {
     are_filled_rows(result.map(row => row.cells), text, separator)
   }
@@ -210,19 +228,12 @@ pub fn read(text: Str, headings: Headings = Headings {}) -> Sheet {
   claim if succeeds { all_differ_in(result.items, result.layout.sku) }
   claim if succeeds { result.is_read_from(text, headings) }
 
-  // If none gives the columns, the list is refused, and the guess only helps to say why.
-  separator = separators.first_where(each => has_headings(text, each, headings))
-    else csv.guess_separator(text)
+  separator = separator_of(text, [headings.sku, headings.style, headings.price, headings.quantity])
   rows = filled_rows(text, separator)
   header = rows.first() else fail Problem.empty
   layout = read_layout(header.cells, headings)
   items = copy rows[1..]
-  for item in items {
-    if item.cells.size != header.cells.size {
-      fail Problem.wrong_cell_count(item.number, item.cells.size, header.cells.size)
-    }
-  }
-
+  refuse_wrong_lengths(items, header.cells.size)
   refuse_bad_skus(items, layout.sku)
   Sheet { columns: header.cells, layout, items, separator }
 }
