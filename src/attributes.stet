@@ -39,10 +39,10 @@ Conflict is Shown {
   }
 }
 
-// Items agree in a column if their cells differ only in case or spacing.
+// Items agree in a column if their values differ only in case or spacing.
 pub spec fn agree(a: Item, b: Item, column: Size) -> Bool {
   opaque
-  spelling.key(a.cells.get(column) else "") == spelling.key(b.cells.get(column) else "")
+  spelling.key(sheet.wording(a, column) else "") == spelling.key(sheet.wording(b, column) else "")
 }
 
 pub spec fn look_alike(a: Item, b: Item, among: [Attribute]) -> Bool {
@@ -66,10 +66,10 @@ pub spec fn are_values_in(values: Partition, items: [Item], column: Size) -> Boo
 pub fn values_in(items: [Item], column: Size) -> Partition {
   claim are_values_in(result, items, column)
 
-  values = Partition.by(items.size, at => spelling.key(items[at].cells[column]))
+  values = Partition.by(items.size, at => spelling.key(items[at].value_in(column)))
 
   // `by` found the key of every item, so `agree` is defined for them all.
-  prove every i in 0..items.size { spelling.key(items[i].cells[column]) returns _ }
+  prove every i in 0..items.size { spelling.key(items[i].value_in(column)) returns _ }
   values
 }
 
@@ -80,7 +80,7 @@ fn plain_name(column: Str) -> Text { spelling.key(column).replace("_", " ").repl
 fn is_serial_number(items: [Item], column: Size) -> Bool {
   var uses = Map<Text, Int>()
   for item in items {
-    value = spelling.key(item.cells[column])
+    value = spelling.key(item.value_in(column))
     if not value.is_empty() { uses.increment(value) }
   }
 

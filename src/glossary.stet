@@ -1,5 +1,6 @@
 // Reads the values file, in which the shop says how its values are shown and which come first.
-import ./sheet { Item }
+import ./attributes { Attribute }
+import ./sheet { Item, Sheet, Term }
 import ./spelling
 
 const headings: List<Text> = ["column", "value", "shown"]
@@ -7,15 +8,16 @@ const headings: List<Text> = ["column", "value", "shown"]
 // A row of the file. If its `shown` was blank, that's its value.
 pub data Entry { row: Size, column: Text, value: Text, shown: Text }
 
-// A shown value, with the spelling and the number of its first row.
-pub data Term { shown: Text, row: Size }
-
 pub type Glossary {
   pub readonly entries: List<Entry> = [],
   terms: Map<(Text, Text), Frozen<Term>> = Map(),  // By the keys of a column and a value.
 }
 
-pub type Problem = blank(row: Size, heading: Text) | clash(later: Entry, earlier: Entry)
+pub type Problem =
+  | blank(row: Size, heading: Text)
+  | clash(later: Entry, earlier: Entry)
+  | missing_column(Entry)
+  | not_an_option(Entry)
 
 fn Entry.describe(self) -> Text { "row {@row} shows \"{@value}\" as \"{@shown}\"" }
 
@@ -24,13 +26,16 @@ Problem is Shown {
     match self {
       :blank(row, heading) => "row {row} has a blank \"{heading}\""
       :clash(later, earlier) => "{later.describe()}, but {earlier.describe()}"
+      :missing_column(entry) => "there's no column called \"{entry.column}\", which row {entry.row} of the values file names"
+      :not_an_option(entry) =>
+        "\"{entry.column}\" can't be an option, but row {entry.row} of the values file names it"
     }
   }
 }
 
 // Returns none if the file says nothing about this cell.
-fn Glossary.term_for(self, column: Str, cell: Str) -> Frozen<Term>? {
-  @terms.get((spelling.key(column), spelling.key(cell)))
+fn Glossary.term_for(self, column_key: Text, cell: Str) -> Frozen<Term>? {
+  @terms.get((column_key, spelling.key(cell)))
 }
 
 fn Glossary.first_mention(self, column: Text, word: Text) -> Entry {
@@ -74,4 +79,30 @@ pub fn read(text: Str) -> Glossary {
   var glossary = Glossary {}
   for row in rows[1..] { glossary.add(entry_in(row, layout)) }
   glossary
+}
+
+// Gives each of the list's cells its term, if it has one.
+pub fn Glossary.reword(self, edit list: Sheet) {
+  if @entries.is_empty() { return }
+
+  keys = list.columns.map(column => spelling.key(column))
+  named = Set.of(@entries.map(entry => spelling.key(entry.column)))
+  is_named = keys.map(key => named.has(key))
+  for edit item in list.items {
+    terms = List<Frozen<Term>?>.filled_by(keys.size, column => {
+      if is_named[column] { @term_for(keys[column], item.cells[column]) } else { none }
+    })
+
+    item.edit_value(row => { row.terms = terms })
+  }
+}
+
+// Refuses the list unless each column that the file names is one of its attributes.
+pub fn Glossary.check_columns(self, columns: [Text], ranked: [Attribute]) {
+  allowed = Set.of(ranked.map(attribute => spelling.key(columns[attribute.column])))
+  for entry in @entries {
+    if allowed.has(spelling.key(entry.column)) { continue }
+    if sheet.find_column(columns, entry.column) is none { fail Problem.missing_column(entry) }
+    fail Problem.not_an_option(entry)
+  }
 }

@@ -163,7 +163,9 @@ pub spec fn shows_cell(word: Text, cell: Text) -> Bool {
 // True if `word` is the item's value in this column, as it or another of the items spells it.
 pub spec fn is_value_of(word: Text, item: Item, column: Size, items: [Item]) -> Bool {
   any other in items {
-    agree(other, item, column) and other.cells.get(column) is some(cell) and shows_cell(word, cell)
+    agree(other, item, column)
+      and sheet.wording(other, column) is some(cell)
+      and shows_cell(word, cell)
   }
 }
 
@@ -193,17 +195,18 @@ pub spec fn Option.is_named_from(self, ranked: [Attribute]) -> Bool {
     and is_form_of(@name, @attributes.map(attribute => attribute.name).join(" / "))
 }
 
-// Returns a label for each of an attribute's values, spelled as in the first item that has it.
+// Returns a label for each of an attribute's values, spelled as in the values file, or else as in
+// the first item that has it.
 pub fn labels_of(part: Varying, items: [Item]) -> List<Text> {
   claim result.size == part.values.count
   claim every class, first in part.values.firsts {
     first < items.size
-      and items[first].cells.get(part.attribute.column) is some(cell)
+      and sheet.wording(items[first], part.attribute.column) is some(cell)
       and shows_cell(result[class], cell)
   }
 
   part.values.first_members().map(at => {
-    cell: Text = unicode.trim(items[at].cells[part.attribute.column])
+    cell: Text = unicode.trim(items[at].value_in(part.attribute.column))
     if cell.is_empty() { blank_label } else { cell }
   })
 }

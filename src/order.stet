@@ -12,14 +12,24 @@ pub type Order {
 // All values tie in this order, so whatever is sorted by it stays as it was listed.
 pub fn Order.as_listed() -> Order { Order { is_sorted: false, places: Map() } }
 
+// The values that the values file has come first, and a blank comes last.
 fn places_in(items: [Item], column: Size) -> Map<Text, Size> {
-  var keys = Map<Text, Text>()
+  var keys = Map<Text, Text>(), rows = Map<Text, Size>(), others = Set<Text>()
   for item in items {
     cell = item.cells[column]
-    if not keys.has(cell) { keys[cell] = spelling.key(cell) }
+    if keys.has(cell) { continue }
+    key = spelling.key(item.value_in(column))
+    if item.term(column) is some(term) {
+      rows[key] = term.row
+    } else if not key.is_empty() {
+      others.add(key)
+    }
+
+    keys[cell] = key
   }
 
-  in_order = scales.sorted(Set.of(keys.values()).keys().filter(key => not key.is_empty())) + [""]
+  listed = rows.entry_list().sorted_by(entry => entry.value).map(entry => entry.key)
+  in_order = listed + scales.sorted(others.keys()) + [""]
   var places = Map<Text, Size>()
   for place, key in in_order { places[key] = place }
   Map.of_pairs(keys.map((cell, key) => (cell, places.get(key) else panic("each key has a place"))))

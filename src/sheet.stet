@@ -6,10 +6,29 @@ import ./spelling
 
 const separators: List<csv.Separator> = [',', ';', '\t', '|']
 
-pub data Row { number: Size, cells: List<Text> }  // The number is the one a spreadsheet shows.
+// A value as the values file shows it, with the spelling and the number of its first row there.
+pub data Term { shown: Text, row: Size }
+
+pub data Row {
+  number: Size,  // The one that a spreadsheet shows.
+  cells: List<Text>,
+  terms: List<Frozen<Term>?> = [],  // What the values file says for each cell, if there is one.
+}
+
+pub fn Row.term(self, column: Size) -> read Frozen<Term>? { try @terms.get(column) }
+
+// Returns the cell in the shop's own words.
+pub fn Row.value_in(self, column: Size) -> Str {
+  if @term(column) is some(term) { term.shown } else { @cells[column] }
+}
 
 // Items are shared, since they're regrouped several times and never changed.
 pub type Item = Frozen<Row>
+
+// Returns what the values file says for the item's cell, or else the cell itself.
+pub spec fn wording(item: Item, column: Size) -> Text? {
+  if item.terms.get(column) is some(some(term)) { term.shown } else { item.cells.get(column) }
+}
 
 // The names of the columns that every list needs, and of its titles if they have an unusual one.
 pub data Headings {

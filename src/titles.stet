@@ -4,7 +4,7 @@ import ./attributes { Attribute }
 import ./partition { Partition }
 import ./phrase { Hyphens, Phrase, is_mark }
 import ./sheet { Item }
-import ./varying
+import ./spelling
 
 // Takes each item's value of an attribute out of its title, provided that every title has it.
 // Returns false if one doesn't.
@@ -35,6 +35,12 @@ fn have_one_title(titled: [Item], column: Size) -> Bool {
   titled.all(item => unicode.trim(item.cells[column]) == unicode.trim(titled[0].cells[column]))
 }
 
+// Titles have the items' own cells, so those are what has to vary, even if they're all shown alike.
+fn cells_vary(items: [Item], column: Size) -> Bool {
+  first = spelling.key(items[0].cells[column])
+  items.any(item => spelling.key(item.cells[column]) != first)
+}
+
 // Returns the titles that aren't blank, without the values that vary among the items. Titles that
 // are all the same keep their values.
 fn without_values(items: [Item], column: Size, ranked: [Attribute]) -> List<Phrase> {
@@ -42,7 +48,8 @@ fn without_values(items: [Item], column: Size, ranked: [Attribute]) -> List<Phra
   var phrases = titled.map(item => Phrase(unicode.trim(item.cells[column])))
   if have_one_title(titled, column) { return phrases }
 
-  for varied in varying.find(items, ranked).map(each => each.attribute.column).sorted() {
+  columns = ranked.map(attribute => attribute.column).sorted()
+  for varied in columns.filter(each => cells_vary(items, each)) {
     // Hyphens join words if they can, so that "White Tee, Off-White Trim" loses its first "White".
     _ = take_out_values(edit phrases, titled, varied, :join)
       or take_out_values(edit phrases, titled, varied, :part)
