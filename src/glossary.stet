@@ -9,8 +9,8 @@ const headings: List<Text> = ["column", "value", "shown"]
 pub data Entry { row: Size, column: Text, value: Text, shown: Text }
 
 pub type Glossary {
-  pub readonly entries: List<Entry> = [],
-  terms: Map<(Text, Text), Frozen<Term>> = Map(),  // By the keys of a column and a value.
+  pub readonly entries: List<Entry>,
+  terms: Map<(Text, Text), Frozen<Term>>,  // By the keys of a column and a value.
 }
 
 pub type Problem =
@@ -32,6 +32,8 @@ Problem is Shown {
     }
   }
 }
+
+pub fn Glossary.empty() -> Glossary { Glossary { entries: [], terms: Map() } }
 
 // Returns none if the file says nothing about this cell.
 fn Glossary.term_for(self, column_key: Text, cell: Str) -> Frozen<Term>? {
@@ -76,7 +78,7 @@ pub fn read(text: Str) -> Glossary {
   layout = headings.map(name => sheet.required_column(header.cells, name))
   sheet.refuse_wrong_lengths(rows[1..], header.cells.size)
 
-  var glossary = Glossary {}
+  var glossary = Glossary.empty()
   for row in rows[1..] { glossary.add(entry_in(row, layout)) }
   glossary
 }

@@ -1,12 +1,14 @@
 // variants ITEMS --out FOLDER
 //
-// Reads the arguments and the flat list, and saves the results. No other module uses files.
+// Reads the arguments, the flat list and any values file, and saves the results. No other module
+// uses files.
 import cli
 import io
 import system
 import ./attributes { Attribute, Wishes }
 import ./catalog { Catalog }
 import ./export
+import ./glossary { Glossary }
 import ./limits { Limits, OptionLimit, VariantLimit }
 import ./report
 import ./sheet { Headings, Item, Sheet }
@@ -19,6 +21,7 @@ data Options {
   max_variants: VariantLimit = 100,  // the most variants that a product may have
   no_gaps: Bool,  // combine options until every combination of the menus was sold
   sort: Bool,  // put each menu's values in order, and add their positions to the catalog
+  values: cli.File?,  // sort, and show values as this CSV file says (column,value,shown)
   prefer: List<Text>,  // pick this column as an option ahead of others
   carry: List<Text>,  // copy this column, but never make it an option
   sku_column: Text = "sku",  // the column of stock codes
@@ -31,6 +34,7 @@ data Options {
 Options is cli.Cli {
   items as "ITEMS",
   out as "-o --out FOLDER",
+  values as "--values FILE",
   prefer as "--prefer COLUMN",
   carry as "--carry COLUMN",
   sku_column as "--sku-column NAME",
@@ -56,7 +60,7 @@ spec fn is_catalog_for(saved: [u8], text: [u8], options: Options) -> Bool {
         and regrouped.limits.max_options == options.max_options
         and regrouped.limits.max_variants == options.max_variants
         and regrouped.limits.no_gaps == options.no_gaps
-        and regrouped.is_sorted == options.sort
+        and regrouped.is_sorted == (options.sort or options.values is not none)
         and any ranked: List<Attribute> {
           regrouped.chooses_from(ranked)
             and every attribute in ranked { attribute.is_allowed(list, options.carry) }
@@ -75,7 +79,7 @@ spec fn is_list_in(list: Sheet, text: [u8], options: Options) -> Bool {
   })
 }
 
-fn convert(text: Str, options: Options) -> Results {
+fn convert(text: Str, values: Glossary, options: Options) -> Results {
   claim if succeeds { is_catalog_for(result.catalog, text, options) }
 
   headings = Headings {
@@ -86,16 +90,19 @@ fn convert(text: Str, options: Options) -> Results {
     title: options.title_column,
   }
 
-  list = sheet.read(text, headings)
-  export.refuse_reserved_columns(list.columns, options.sort)
+  is_sorted = options.sort or options.values is not none
+  var list = sheet.read(text, headings)
+  export.refuse_reserved_columns(list.columns, is_sorted)
+  values.reword(edit list)
   ranked = attributes.ranked(list, Wishes { prefer: options.prefer, carry: options.carry })
+  values.check_columns(list.columns, ranked)
   limits = Limits {
     max_options: options.max_options,
     max_variants: options.max_variants,
     no_gaps: options.no_gaps,
   }
 
-  regrouped = catalog.regroup(list, ranked, limits, options.sort)
+  regrouped = catalog.regroup(list, ranked, limits, is_sorted)
   Results {
     catalog: export.to_csv(regrouped, list),
     report: report.write(regrouped, list, ranked),
@@ -107,7 +114,25 @@ fn catalog_in(folder: Path) -> Path { "{folder}/catalog.csv" }
 
 fn report_in(folder: Path) -> Path { "{folder}/report.txt" }
 
-fn save(results: Results, folder: Path, source: Path) {
+fn bad_values(file: cli.File, reason: Str) -> Failure { :bad_command("{file.text()}: {reason}") }
+
+fn refuse_to_overwrite(values: cli.File, folder: Path) {
+  source = values.path()
+  if io.is_same_file(source, catalog_in(folder)) or io.is_same_file(source, report_in(folder)) {
+    fail bad_values(values, "the results would overwrite this file, so choose another --out")
+  }
+}
+
+fn read_values(file: cli.File, folder: Path) -> Glossary {
+  bytes = io.read(file.path()) catch e { fail Failure.bad_command("{e}") }
+
+  // This comes ahead of the list's faults. `save` asks again, once it has made the folder.
+  refuse_to_overwrite(file, folder) catch io.Error(e) { fail Failure.not_saved("{e}") }
+  text = bytes.utf8() else fail bad_values(file, "the file isn't UTF-8")
+  glossary.read(text) catch e { fail bad_values(file, "{e}") }
+}
+
+fn save(results: Results, folder: Path, source: Path, values: cli.File?) {
   catalog_path = catalog_in(folder)
   report_path = report_in(folder)
   io.make_folders(folder)
@@ -116,6 +141,8 @@ fn save(results: Results, folder: Path, source: Path) {
     fail Failure.bad_command("the results would overwrite the list, so choose another --out")
   }
 
+  if values is some(file) { refuse_to_overwrite(file, folder) }
+
   // In this order, a run that's cut short can't leave a report beside another run's catalog.
   io.remove(report_path)
   io.save(catalog_path, results.catalog)
@@ -123,9 +150,14 @@ fn save(results: Results, folder: Path, source: Path) {
 }
 
 fn run(options: Options) {
+  values = match options.values {
+    some(file) => read_values(file, options.out.path())
+    none => Glossary.empty()
+  }
+
   bytes = io.read(options.items.path()) catch e { fail Failure.bad_command("{e}") }
   text = bytes.utf8() else fail Failure.bad_list("the file isn't UTF-8")
-  results = convert(text, options) catch e {
+  results = convert(text, values, options) catch e {
     // These are wrong whatever the list has.
     if e is attributes.Conflict(_) | sheet.Problem(:shared_column) {
       fail Failure.bad_command("{e}")
@@ -134,7 +166,7 @@ fn run(options: Options) {
     fail Failure.bad_list("{e}")
   }
 
-  save(results, options.out.path(), options.items.path()) catch io.Error(e) {
+  save(results, options.out.path(), options.items.path(), options.values) catch io.Error(e) {
     fail Failure.not_saved("{e}")
   }
 
@@ -149,6 +181,14 @@ fn report_error(exit_code: u8, message: Str) -> u8 {
 spec fn is_not_the_list(path: Path) -> Bool {
   any cli.read<Options>(_, _, _, _, _) returned options {
     io.is_same_file(first: options.items.path(), second: path) returned false
+  }
+}
+
+spec fn is_not_the_values_file(path: Path) -> Bool {
+  any cli.read<Options>(_, _, _, _, _) returned options {
+    if options.values is some(file) {
+      io.is_same_file(first: file.path(), second: path) returned false
+    }
   }
 }
 
@@ -182,6 +222,10 @@ fn main() -> u8 {
   // The list is never replaced or removed.
   claim before io.save(path, _, _) { is_not_the_list(path) }
   claim before io.remove(path, _) { is_not_the_list(path) }
+
+  // Nor is the values file.
+  claim before io.save(path, _, _) { is_not_the_values_file(path) }
+  claim before io.remove(path, _) { is_not_the_values_file(path) }
 
   // No file changes until the list has been accepted.
   claim before io.make_folders(_, _) { convert returned _ }

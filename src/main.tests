@@ -113,6 +113,61 @@ test "the list is never overwritten" with scenarios {
   })
 }
 
+const values_header = "column,value,shown\n"
+
+test "a bad values file is a wrong command whatever the list has, and changes no file"
+    with scenarios {
+  with_tool(() => {
+    _ = run_command("in -o new")
+    before = saved_files()
+    write_file("latin", [0xe9])
+    write_file("short", "{values_header}Hue,a,b\nSize,Sm\n")
+    write_file("blank", "{values_header}price,1,2\nSize,,S\n")
+    write_file("chain", "{values_header}Size,Sm,Small\nSize,Small,S\n")
+    command = "{each("in", "latin")} -o new --values"
+    expect run_command("{command} x") == refusal(2, `"x": no such file or folder`)
+    expect run_command("{command} latin") == refusal(2, "latin: the file isn't UTF-8")
+    expect run_command("{command} in") == refusal(2, `in: there's no column called "column"`)
+    expect run_command("{command} short")
+      == refusal(2, "short: row 3 has 2 cells, but the header has 3")
+    expect run_command("{command} blank") == refusal(2, `blank: row 3 has a blank "value"`)
+    expect run_command("{command} chain")
+      == refusal(2, `chain: row 3 shows "Small" as "S", but row 2 shows "Sm" as "Small"`)
+    expect saved_files() == before
+  })
+}
+
+test "a values file that names anything but an attribute refuses the list" with scenarios {
+  with_tool(() => {
+    for name in ["Hue", "price", "Hex", "title"] {
+      write_file(name, "{values_header}{name},19.00,15.00\n")
+    }
+
+    expect run_command("in -o new --values Hue")
+      == refusal(1, `in: there's no column called "Hue", which row 2 of the values file names`)
+    for name in ["price", "Hex", "title"] {
+      expect run_command("in -o new --carry Hex --values {name}")
+        == refusal(1, "in: \"{name}\" can't be an option, but row 2 of the values file names it")
+    }
+
+    expect saved_files() == (none, none)
+    expect run_command("in -o new --prefer title --values title").exit_code == 0
+  })
+}
+
+test "the values file is never overwritten, even if the list is at fault too" with scenarios {
+  with_tool(() => {
+    name = each("new/catalog.csv", "new/report.txt")
+    values = "{values_header}{each("Size", "Hue")},Sm,S\n"
+    _ = run_command("in -o new")
+    write_file(name, values)
+    before = saved_files()
+    expect run_command("in -o new --values {name}")
+      == refusal(2, "{name}: the results would overwrite this file, so choose another --out")
+    expect read_file(name) == values and saved_files() == before
+  })
+}
+
 test "a bad command exits with 2, and a failed save with 3" with scenarios {
   with_tool(() => {
     expect run_command("x -o new") == refusal(2, "\"x\": no such file or folder")

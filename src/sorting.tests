@@ -1,17 +1,18 @@
-// Runs the whole command with --sort, and checks the order of its rows and menus.
+// Runs the whole command with --sort or --values, and checks the order of its rows and menus.
 import csv
-import server/scenarios { read_file, run_command }
+import server/scenarios { read_file, run_command, write_file }
 import ./main
 
 // Returns the summary, and then each product's title and rows. A row is its stock code, and the
 // position and value that it has in each menu. The list is given without its prices and quantities.
-fn catalog_of(list: Str, flags: Str) -> List<Text> {
+fn catalog_of(list: Str, flags: Str, values: Str = "") -> List<Text> {
   var text = "", lines = List<Text>()
   for at, line in list.lines() {
     text.add("{line},{if at == 0 { "price,quantity" } else { "19.00,4" }}\n")
   }
 
   scenarios.run(main.main, autostart: false, files: [("items.csv", text)], () => {
+    write_file("values.csv", "column,value,shown\n{values}")
     outcome = run_command("items.csv --out new {flags}")
     expect (outcome.exit_code, outcome.stderr) == (0, "")
     lines.push(outcome.stdout.trim_suffix("\n"))
@@ -123,4 +124,37 @@ test "each part has its style's order, and not one of its own" with scenarios {
   list = "sku,style,Color,Size\nA,T,Red,L\nB,T,Red,Tall\nC,T,Red,S\nD,T,Blue,S\nE,T,Blue,L"
   expect catalog_of(list, "--sort --max-variants 3")[1..]
     == ["T (Red): A 1=L, B 2=Tall, C 3=S", "T (Blue): E 1=L, D 2=S"]
+}
+
+test "a values file gives the shop's own words and order" with scenarios {
+  list = """
+    sku,style,title,Color,Size
+    T1,TEE,Tee Red M,Red,M
+    T2,TEE,Tee Red Sm,Red,Sm
+    T3,TEE,Tee Blue Small,Blue,Small
+    T4,TEE,Tee Blue Md,Blue,Md
+    """
+  values = "Size,Sm,S\nsize,SMALL,s\nSize,Md,M\nSize,Lg,L\nColor,Blue,\n"
+  expect catalog_of(list, "--values values.csv", values) == [
+    "4 items in 1 style became 1 product, with 3 compromises.",
+    "Tee: T3 1=Blue 1=S, T4 1=Blue 2=M, T2 2=Red 1=S, T1 2=Red 2=M",
+  ]
+}
+
+const caps = "sku,style,Color\nC1,CAP,Grey\nC2,CAP,Gray\nC3,CAP,Red"
+
+test "values that are shown alike make lookalikes" with scenarios {
+  expect catalog_of(caps, "--values values.csv", "Color,Grey,Gray\n") == [
+    "3 items in 1 style became 2 products, with 2 compromises.",
+    "CAP: C1 1=Gray, C3 2=Red",
+    "CAP: C2",
+  ]
+}
+
+test "a split's parts are named in the shop's own words and order" with scenarios {
+  expect catalog_of(
+    caps,
+    "--values values.csv --max-variants 1",
+    "Color,Red,\nColor,Grey,Gray",
+  )[1..] == ["CAP (Red): C3", "CAP (Gray): C1", "CAP: C2"]
 }
