@@ -1,6 +1,8 @@
 // Checks the catalogs of generated lists against the spec's words, by comparing every pair of rows.
 import server/scenarios
-import ./trials { OptionLimit, Row, Trial, VariantLimit, agree, attributes_in, follows, plain }
+import ./trials {
+  Mode, OptionLimit, Row, Trial, VariantLimit, agree, attributes_in, follows, plain,
+}
 
 // Each pick describes the item that it leads to, and means the same throughout its menu. It only
 // has a number if another pick looks the same without one.
@@ -48,13 +50,35 @@ fn check_tiers(trial: Trial, rows: [Row]) {
   }
 }
 
+// Each menu's positions run from 1 in its style's order, and the rows go by them.
+fn check_positions(trial: Trial, rows: [Row]) {
+  style = trial.style_of(rows[0].item)
+  var positions = List.filled(rows.size, List<Int>())
+  for option in rows[0].names {
+    orders = attributes_in(option).map(name => (name, trial.order_of(style, name)))
+    places = rows.map(
+      row => orders.map(
+        ((name, order)) => order.find(row.item.value(name)) else panic("the style has it")
+      )
+    )
+    menu = Set.of(places).keys()
+    for at, place in places { positions[at].push(menu.count(other => other <= place)) }
+  }
+
+  expect positions.is_sorted()
+  for at, row in rows {
+    blanks = List<Text>.filled(3 - row.names.size, "")
+    expect row.positions == positions[at].map(position => "{position}") + blanks
+  }
+}
+
 test "the catalog keeps the spec's promises" (
   seed: u64,
   max_options: OptionLimit,
   max_variants: VariantLimit,
   no_gaps: Bool,
 ) with scenarios {
-  trial = trials.run(seed, max_options, max_variants, no_gaps)
+  trial = trials.run(seed, max_options, max_variants, no_gaps, each(Mode.all))
   expect trial.rows.map(row => row.item.cells).sorted()
     == trial.items.map(item => item.cells).sorted()
 
@@ -65,6 +89,7 @@ test "the catalog keeps the spec's promises" (
     expect rows.all(row => agree(row.item, first.item, ["style"]))
     expect Set.of(rows.map(row => row.picks.map(pick => plain(pick)))).size == rows.size
     check_picks(rows)
+    if trial.is_sorted { check_positions(trial, rows) }
     check_tiers(trial, rows)
     report_lines = trial.lines_about(handle)
     check_attributes(trial, rows, report_lines)

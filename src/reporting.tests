@@ -2,7 +2,7 @@
 // has just those and that the catalog makes them.
 import server/scenarios
 import ./trials {
-  Item, OptionLimit, Row, Trial, VariantLimit, agree, attributes_in, follows, words_in,
+  Item, Mode, OptionLimit, Row, Trial, VariantLimit, agree, attributes_in, follows, words_in,
 }
 
 // The items of one product, and the values that it was split off by.
@@ -11,7 +11,7 @@ data Part { items: List<Item>, shares: List<Text> }
 fn printed(line: Str) -> Text { line.replace("\n", "\u{fffd}").replace("\t", "\u{fffd}") }
 
 fn spelling(item: Item, column: Str) -> Text {
-  if item.value(column).is_empty() { "Not specified" } else { item.cell(column).trim() }
+  if item.value(column).is_empty() { "Not specified" } else { item.word(column).trim() }
 }
 
 fn skus(items: [Item]) -> List<Text> { items.map(item => item.cell("sku")) }
@@ -48,9 +48,14 @@ fn options_for(trial: Trial, items: [Item]) -> List<Text> {
 }
 
 // Returns the runs of an attribute's values that go together. A value is its first item.
-fn runs_of(items: [Item], column: Text, limit: Int) -> List<List<Item>> {
-  var runs = List<List<Item>>()
-  for _, alike in items.group_by(item => item.value(column)) {
+fn runs_of(trial: Trial, items: [Item], column: Text, limit: Int) -> List<List<Item>> {
+  var runs = List<List<Item>>(), groups = items.group_by(item => item.value(column)).values()
+  if trial.is_sorted {
+    order = trial.order_of(trial.style_of(items[0]), column)
+    groups = order.flat_map(value => groups.filter(alike => alike[0].value(column) == value))
+  }
+
+  for alike in groups {
     if runs.last() is some(run) and in_run(items, column, run).size + alike.size <= limit {
       runs[runs.size - 1].push(alike[0])
     } else {
@@ -70,11 +75,11 @@ fn split(trial: Trial, whole: Part, limit: Int, edit lines: List<Text>) -> List<
   if items.size <= limit { return [whole] }
 
   column = options_for(trial, items).min_by(name => {
-    sizes = runs_of(items, name, limit).map(run => in_run(items, name, run).size)
+    sizes = runs_of(trial, items, name, limit).map(run => in_run(items, name, run).size)
     (sizes.sum(size => size.ceil_div(limit)), sizes.any(size => size > limit))
   }) else panic("there are no lookalikes")
 
-  runs = runs_of(items, column, limit)
+  runs = runs_of(trial, items, column, limit)
   names = runs.map(run => {
     words = run.map(first => spelling(first, column))
     if words.size > 3 {
@@ -137,6 +142,12 @@ fn check_title(title: Str, part: Part, style: Str) {
   expect not base.is_blank()
 }
 
+// Undoes any sorting of a product's rows. promises.tests checks their order then.
+fn as_listed(trial: Trial, rows: [Row]) -> List<Row> {
+  if not trial.is_sorted { return rows }
+  rows.sorted_by(row => trial.items.find(row.item) else panic("it's in the list"))
+}
+
 // Returns what the report says between a style's name and its first product.
 fn splits_in(report: Str, style: Str) -> List<Text> {
   lines = report.lines()
@@ -151,7 +162,7 @@ test "the report tells of each split, and the catalog has just those parts" (
   max_variants: VariantLimit,
   no_gaps: Bool,
 ) with scenarios {
-  trial = trials.run(seed, max_options, max_variants, no_gaps)
+  trial = trials.run(seed, max_options, max_variants, no_gaps, each(Mode.all))
   products = trial.rows.group_by(row => row.handle).values()
   var next = 0
   for items in styles_of(trial.items) {
@@ -160,7 +171,7 @@ test "the report tells of each split, and the catalog has just those parts" (
     groups = separate(trial, items, edit lines)
     for group in groups {
       for part in split(trial, Part { items: group, shares: [] }, max_variants, edit lines) {
-        rows = products[next]
+        rows = as_listed(trial, products[next])
         next += 1
         expect skus(rows.map(row => row.item)) == skus(part.items)
         expect rows[0].names.flat_map(option => attributes_in(option)).sorted()
@@ -186,7 +197,7 @@ fn shown(items: [Item], item: Item, column: Text) -> Text {
 fn respellings(items: [Item], column: Text) -> List<Text> {
   var lines = List<Text>()
   for item in items {
-    written = spelling(item, column)
+    written = item.cell(column).trim()
     label = shown(items, item, column)
     if not item.value(column).is_empty() and written != label {
       lines.push_unique("Showed the {column} \"{written}\" as \"{label}\".")
@@ -255,11 +266,11 @@ test "the report gives each product's compromises, and counts them all" (
   max_variants: VariantLimit,
   no_gaps: Bool,
 ) with scenarios {
-  trial = trials.run(seed, max_options, max_variants, no_gaps)
+  trial = trials.run(seed, max_options, max_variants, no_gaps, each(Mode.all))
   products = trial.rows.group_by(row => row.handle)
   for handle, rows in products {
     lines = trial.lines_about(handle)
-    account = account_of(rows)
+    account = account_of(as_listed(trial, rows))
     if lines.is_empty() and account.size == 1 { continue }  // Its style may have no compromises.
     expect lines.filter(line => not line.starts_with("Dropped")) == account
     for line in lines.filter(line => line.starts_with("Dropped")) { check_dropped(line, rows) }

@@ -2,7 +2,7 @@
 // checks that use it, shares code with the program.
 import csv
 import random
-import server/scenarios { read_file, run_command }
+import server/scenarios { read_file, run_command, write_file }
 import ./main
 
 // There are few values, so that items often agree. Some differ only in spelling, and some would
@@ -22,6 +22,15 @@ const values: List<Text> = [
   "not\tspecified",
 ]
 
+// In a sorted list, a column may have one of these in place of the values above.
+const scales: List<List<Text>> = [
+  ["L", "s", "2XL", "", "Small", "m", "S ", "xxl", "XS", "l", "Tall", "10"],
+  [
+    "10 ml", "9ML", "-2.5 ml", "", "9.0 ml", "9  ml", "-10ml", "10 ML", "9.75ml", "0 ml", "1 l",
+    "7",
+  ],
+]
+
 const styles: List<Text> = ["Tee", "tee ", "Tee 2", "Tee\u{a0} 2", "Tee-2", ""]
 
 const title_layouts: List<Text> = [
@@ -35,15 +44,30 @@ const header: List<Text> = ["sku", "style", "price", "quantity"] + optional_colu
 pub type OptionLimit = Int where 1 <= it <= 3
 pub type VariantLimit = Int where 1 <= it <= 30
 
-pub data Item { cells: List<Text> }
+pub type Mode = as_listed | sorted | with_values_file
+
+// Its words are its cells, as the values file has them.
+pub data Item { cells: List<Text>, words: List<Text> }
+
+// A row of the values file.
+pub data Entry { column: Text, value: Text, shown: Text }
 
 // A row of the catalog.
-pub data Row { handle: Text, title: Text, names: List<Text>, picks: List<Text>, item: Item }
+pub data Row {
+  handle: Text,
+  title: Text,
+  names: List<Text>,
+  picks: List<Text>,
+  positions: List<Text>,
+  item: Item,
+}
 
 pub data Trial {
   items: List<Item>,
   prefer: List<Text>,
   carry: List<Text>,
+  is_sorted: Bool = false,
+  entries: List<Entry> = [],
   rows: List<Row> = [],
   report: Text = "",
 }
@@ -56,7 +80,64 @@ pub fn Item.cell(self, column: Str) -> Text {
   @cells[header.find(column) else panic("that's a column")]
 }
 
-pub fn Item.value(self, column: Str) -> Text { plain(@cell(column)) }
+pub fn Item.word(self, column: Str) -> Text {
+  @words[header.find(column) else panic("that's a column")]
+}
+
+pub fn Item.value(self, column: Str) -> Text { plain(@word(column)) }
+
+// Returns the position of the first entry that shows this value.
+fn Trial.first_entry(self, column: Str, value: Str) -> Size? {
+  @entries.find_where(entry => entry.column == column and plain(entry.shown) == plain(value))
+}
+
+fn Trial.item(self, cells: [Text]) -> Item {
+  words = List<Text>.filled_by(cells.size, at => {
+    own = @entries.first_where(
+      entry => entry.column == header[at] and plain(entry.value) == plain(cells[at])
+    )
+    first = @first_entry(header[at], own?.shown else cells[at]) else return cells[at]
+    @entries[first].shown
+  })
+
+  Item { cells, words }
+}
+
+const letter_sizes: List<Text> = ["xxs", "xs", "s small", "m medium", "l large", "xl", "xxl 2xl"]
+
+// Tries each start of the value as a number, the longest first.
+fn number_and_unit(value: Str) -> (F64, Text)? {
+  for end in reverse 0..value.size + 1 {
+    if value[..end].to_float() is some(number) { return (number, value[end..].trim()) }
+  }
+
+  none
+}
+
+// Returns a style's values in the order that its menus and splits should have them.
+pub fn Trial.order_of(self, style: [Item], column: Text) -> List<Text> {
+  all = Set.of(style.map(item => item.value(column))).keys()
+  listed = all.filter(value => @first_entry(column, value) is not none)
+  var rest = all.filter(value => not value.is_empty() and not listed.has(value))
+  units = rest.map(value => number_and_unit(value).map(pair => pair.1))
+  if rest.all(value => letter_sizes.any(names => names.words().has(value))) {
+    rest = letter_sizes.flat_map(names => rest.filter(value => names.words().has(value)))
+  } else if units.all(unit => unit is not none and unit == units[0]) {
+    rest.sort_by(value => (number_and_unit(value) else panic("it's a number")).0)
+  }
+
+  listed.sorted_by(value => @first_entry(column, value) else panic("it's listed"))
+    + rest
+    + all.filter(value => value.is_empty())
+}
+
+pub fn Trial.style_of(self, item: Item) -> List<Item> {
+  if item.value("style").is_empty() {
+    [item]
+  } else {
+    @items.filter(other => agree(item, other, ["style"]))
+  }
+}
 
 pub fn agree(a: Item, b: Item, columns: [Text]) -> Bool {
   columns.all(name => a.value(name) == b.value(name))
@@ -108,9 +189,10 @@ pub fn Trial.designs(self, style: [Item]) -> List<List<Text>> {
   titles = style.map(item => "{item.cell("title").trim()}")
   if Set.of(titles.filter(title => not title.is_empty())).size <= 1 { return designs }
 
-  for column in @attributes().filter(name => not follows(style, name, [])) {
+  for column in @attributes() {
+    if Set.of(style.map(item => plain(item.cell(column)))).size == 1 { continue }
     shortened = List.filled_by(style.size, at => {
-      value = style[at].value(column)
+      value = plain(style[at].cell(column))
       if value.is_empty() or titles[at].is_empty() { return some(designs[at]) }
       if words_in(value).is_empty() { none } else { without_last(designs[at], words_in(value)) }
     })
@@ -121,33 +203,82 @@ pub fn Trial.designs(self, style: [Item]) -> List<List<Text>> {
   designs
 }
 
-fn random_items(edit rng: random.Rng) -> List<Item> {
+// Returns the values that each of the plain columns may have.
+fn random_pools(edit rng: random.Rng, mode: Mode) -> List<List<Text>> {
+  plain_columns.map(_ => if mode is :as_listed or rng.below(3) == 0 {
+    values
+  } else {
+    scales[rng.below(scales.size)]
+  })
+}
+
+// Leaves out each entry that would clash with an earlier one.
+fn random_entries(edit rng: random.Rng, column: Text, pool: [Text]) -> List<Entry> {
+  words = pool.filter(word => not word.is_empty()) + ["New"]
+  var entries = List<Entry>()
+  for _ in 0..rng.below(6) {
+    value = words[rng.below(words.size)]
+    shown = words[rng.below(words.size)]
+    others = entries.filter(entry => plain(entry.shown) != plain(shown))
+    taken = others.map(entry => plain(entry.value)) + others.map(entry => plain(entry.shown))
+    if not taken.has(plain(value)) and not taken.has(plain(shown)) {
+      entries.push(Entry { column, value, shown })
+    }
+  }
+
+  entries
+}
+
+fn random_rows(edit rng: random.Rng, pools: [List<Text>]) -> List<List<Text>> {
   style_count = 1 + rng.below(styles.size)
   spreads = plain_columns.map(_ => 1 + rng.below(1 + rng.below(values.size)))
   layouts = List.filled_by(1 + rng.below(4), _ => title_layouts[rng.below(title_layouts.size)])
   has_codes = rng.below(4) == 0  // Codes leave few lookalikes, so most lists have none.
   List.filled_by(rng.below(40), at => {
     fixed: List<Text> = ["0{at}", styles[rng.below(style_count)], "{at}.50", "{rng.below(9) - 1}"]
-    cells = spreads.map(spread => values[rng.below(spread)])
+    cells = List.filled_by(pools.size, n => pools[n][rng.below(spreads[n])])
     code: Text = if has_codes and rng.below(8) > 0 { "V{at}" } else { "N/A" }
     title = layouts[rng.below(layouts.size)].replace("SIZE", cells[0]).replace("COLOR", cells[2])
-    Item { cells: fixed + cells + [code, title] }
+    fixed + cells + [code, title]
   })
 }
 
-fn random_trial(seed: u64) -> Trial {
+fn random_trial(seed: u64, mode: Mode) -> Trial {
   var rng = random.new(seed), names = copy optional_columns
-  items = random_items(edit rng)
+  pools = random_pools(edit rng, mode)
+  rows = random_rows(edit rng, pools)
   rng.shuffle(edit names)
   most = rng.below(4)
-  Trial {
-    items,
+  var trial = Trial {
+    items: [],
     prefer: names.first_items(rng.below(1 + most)),
     carry: names.last_items(rng.below(1 + most)),
+    is_sorted: mode is not :as_listed,
   }
+
+  for n, column in plain_columns {
+    if mode is :with_values_file and trial.attributes().has(column) {
+      trial.entries.append(random_entries(edit rng, column, pools[n]))
+    }
+  }
+
+  rng.shuffle(edit trial.entries)
+  trial.items = rows.map(cells => trial.item(cells))
+  trial
 }
 
-fn read_row(cells: [Text]) -> Row {
+fn Trial.values_file(self) -> Text {
+  var writer = csv.Writer.for_programs(';')
+  writer.write_row(["column", "value", "shown"])
+  for entry in @entries {
+    shown: Text = if entry.shown == entry.value { "" } else { entry.shown }
+    writer.write_row([entry.column.upper_ascii(), entry.value, shown])
+  }
+
+  writer.take_text()
+}
+
+fn Trial.read_row(self, cells: [Text]) -> Row {
   var names = List<Text>(), picks = List<Text>()
   for at in [2, 4, 6] {
     expect cells[at].is_empty() == cells[at + 1].is_empty()
@@ -157,7 +288,15 @@ fn read_row(cells: [Text]) -> Row {
     }
   }
 
-  Row { handle: cells[0], title: cells[1], names, picks, item: Item { cells: cells[8..] } }
+  added = if @is_sorted { 11 } else { 8 }
+  Row {
+    handle: cells[0],
+    title: cells[1],
+    names,
+    picks,
+    positions: cells[8..added],
+    item: @item(cells[added..]),
+  }
 }
 
 pub fn run(
@@ -165,20 +304,24 @@ pub fn run(
   max_options: OptionLimit,
   max_variants: VariantLimit,
   no_gaps: Bool,
+  mode: Mode,
 ) -> Trial {
-  var trial = random_trial(seed), writer = csv.Writer.for_programs(',')
+  var trial = random_trial(seed, mode), writer = csv.Writer.for_programs(',')
   writer.write_row(header)
   for item in trial.items { writer.write_row(item.cells) }
 
   var command = "in -o new --max-options {max_options} --max-variants {max_variants}"
   if no_gaps { command.add(" --no-gaps") }
+  if mode is :sorted { command.add(" --sort") }
+  if mode is :with_values_file { command.add(" --values words") }
   for name in trial.prefer { command.add(" --prefer {name}") }
   for name in trial.carry { command.add(" --carry {name}") }
 
   scenarios.run(main.main, autostart: false, files: [("in", writer.take_text())], () => {
+    write_file("words", trial.values_file())
     expect run_command(command).exit_code == 0
     saved = read_file("new/catalog.csv") else panic("it was saved")
-    trial.rows = csv.rows(saved, ',')[1..].map(cells => read_row(cells))
+    trial.rows = csv.rows(saved, ',')[1..].map(cells => trial.read_row(cells))
     trial.report = read_file("new/report.txt") else panic("it was saved")
   })
 
