@@ -43,19 +43,51 @@ with open("in.csv", "w", newline="") as file:
             items[sku] = [sku, "designs", "9.00", "1", color, "", "", "", "", "N/A", title]
             writer.writerow(items[sku])
 
-subprocess.run([os.environ["PROGRAM"], "in.csv", "--out", "new"], check=True, timeout=120)
+# The values file renames every size, and puts the largest first.
+SHOWN = {("Size", str(size)): f"No. {size}" for size in reversed(range(20000))}
+with open("values.csv", "w", newline="") as file:
+    writer = csv.writer(file)
+    writer.writerow(["column", "value", "shown"])
+    writer.writerows((*cell, shown) for cell, shown in SHOWN.items())
 
-products = collections.defaultdict(list)
-with open("new/catalog.csv", newline="") as file:
-    for row in itertools.islice(csv.reader(file), 1, None):
-        assert items.pop(row[8]) == row[8:], row
-        assert row[1].split(" (")[0] == row[-1].split(" - ")[0], row
-        assert "Code" not in "".join(row[2:8:2]), row
-        cells = dict(zip(ATTRIBUTES, row[12:]))
-        for name, value in zip(row[2:8:2], row[3:8:2]):
-            assert value == " / ".join(cells[part] for part in name.split(" / ") if part), row
-        products[row[0]].append(tuple(row[3:8:2]))
 
-assert not items, f"{len(items)} items were lost"
-for handle, variants in products.items():
-    assert len(set(variants)) == len(variants) <= 100, handle
+# Returns the rows of each product.
+def check(flags, shown):
+    command = [os.environ["PROGRAM"], "in.csv", "--out", "new", *flags]
+    subprocess.run(command, check=True, timeout=120)
+
+    left = dict(items)
+    products = collections.defaultdict(list)
+    with open("new/catalog.csv", newline="") as file:
+        for row in itertools.islice(csv.reader(file), 1, None):
+            own = row[11 if flags else 8:]
+            assert left.pop(own[0]) == own, row
+            assert row[1].split(" (")[0] == row[-1].split(" - ")[0], row
+            assert "Code" not in "".join(row[2:8:2]), row
+            cells = {name: shown.get((name, cell), cell) for name, cell in zip(ATTRIBUTES, own[4:])}
+            for name, value in zip(row[2:8:2], row[3:8:2]):
+                assert value == " / ".join(cells[part] for part in name.split(" / ") if part), row
+            products[row[0]].append(row)
+
+    assert not left, f"{len(left)} items were lost"
+    for handle, rows in products.items():
+        assert len({tuple(row[3:8:2]) for row in rows}) == len(rows) <= 100, handle
+    return products.values()
+
+
+def check_order(products, long_menu):
+    for rows in products:
+        positions = [[int(cell) for cell in row[8:11] if cell] for row in rows]
+        assert positions == sorted(positions), rows
+        for n in range(3):
+            menu = {(int(row[8 + n]), row[3 + 2 * n]) for row in rows if row[2 + 2 * n]}
+            values = {value for _, value in menu}
+            assert sorted(position for position, _ in menu) == list(range(1, len(values) + 1)), rows
+
+    sizes = [row[3] for rows in products for row in rows if row[12] == "one long menu"]
+    assert sizes == long_menu
+
+
+check([], {})
+check_order(check(["--sort"], {}), [str(size) for size in range(20000)])
+check_order(check(["--values", "values.csv"], SHOWN), list(SHOWN.values()))

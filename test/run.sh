@@ -30,6 +30,15 @@ cp in before
 "$PROGRAM" in --out linked 2> err && exit 1
 cmp in before
 
+# Nor is the values file, even under another name.
+printf 'column,value,shown\nSize,M,Medium\n' > values
+expect_exit 0 "$PROGRAM" in --out new/worded --values values
+expect_text new/worded/catalog.csv 'tee,Tee,Size,Medium,,,,,1,,,B,Tee,9.50,0,M'
+ln -f values new/worded/report.txt
+cp values before
+expect_exit 2 "$PROGRAM" in --out new/worded --values values
+cmp new/worded/report.txt before
+
 expect_exit 2 "$PROGRAM" missing --out new
 expect_text err 'no such file or folder'
 
