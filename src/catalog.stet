@@ -78,7 +78,7 @@ fn Catalog.add_product(
   title: Str,
   piece: split.Piece,
   ranked: [Attribute],
-  order: Order,
+  edit order: Order,
 ) {
   proved require 0 < piece.items.size <= @limits.max_variants
     and has_no_lookalikes(piece.items, ranked)
@@ -92,7 +92,7 @@ fn Catalog.add_product(
   full_title: Text = if piece.shares.is_empty() { title } else { "{title} ({shares})" }
   wanted = titles.handle("{style} {shares}")
   handle = @handles.reserve(wanted, number => "{wanted}-{number}")
-  @products.push(product.build(handle, full_title, piece.items, ranked, @limits, order))
+  @products.push(product.build(handle, full_title, piece.items, ranked, @limits, edit order))
 }
 
 fn Catalog.add_style(edit self, items: [Item], layout: Layout, ranked: [Attribute]) {
@@ -104,7 +104,7 @@ fn Catalog.add_style(edit self, items: [Item], layout: Layout, ranked: [Attribut
 
   name = style_name(items[0], layout)
   start = @products.size
-  order = if @is_sorted { Order.sorted(items, ranked) } else { Order.as_listed() }
+  var order = if @is_sorted { Order.sorted(items) } else { Order.as_listed() }
   var splits = List<Split>()
   groups = split.separate_lookalikes(items, layout.title, ranked, edit splits)
   for at, group in groups {
@@ -114,7 +114,7 @@ fn Catalog.add_style(edit self, items: [Item], layout: Layout, ranked: [Attribut
     }
 
     title = title_of(group, layout, ranked) else name
-    pieces = split.fit(group, ranked, @limits, order, [], edit splits)
+    pieces = split.fit(group, ranked, @limits, edit order, [], edit splits)
     spec before = self
     for index, piece in pieces {
       invariant every item: Item {
@@ -122,7 +122,7 @@ fn Catalog.add_style(edit self, items: [Item], layout: Layout, ranked: [Attribut
       }
 
       own_title = if has_a_title(piece.items, layout) { title } else { name }
-      @add_product(name, own_title, piece, ranked, order)
+      @add_product(name, own_title, piece, ranked, edit order)
     }
   }
 

@@ -260,16 +260,15 @@ fn Menu.words(self, items: [Item]) -> List<List<Text>> {
 
 // Returns the position of each of the menu's values, from 1. They go by its first attribute, and
 // then by its next.
-pub fn Menu.positions(self, items: [Item], order: Order) -> List<Size> {
-  places =
-    @values.first_members().map(at => @parts.map(part => order.place(items[at], part.attribute)))
-  var positions = List<Size>.filled(places.size, 0)
-  for before, class in List<Size>
-      .filled_by(places.size, class => class)
-      .sorted_by(class => places[class][..]) {
-    positions[class] = before + 1
-  }
+pub fn Menu.positions(self, items: [Item], edit order: Order) -> List<Size> {
+  part_places = @parts.map(part => order.places(part, items))
+  places = @values.first_members().map(at => {
+    List.filled_by(@parts.size, index => part_places[index][@parts[index].values.classes[at]])
+  })
 
+  in_order = List<Size>.filled_by(places.size, class => class).sorted_by(class => places[class][..])
+  var positions = List<Size>.filled(places.size, 0)
+  for before, class in in_order { positions[class] = before + 1 }
   positions
 }
 

@@ -1,48 +1,48 @@
 // Orders each attribute's values once for a whole style, so that all of its products agree.
-import ./attributes { Attribute }
+import ./attributes
 import ./scales
 import ./sheet { Item }
 import ./spelling
+import ./varying { Varying }
 
 pub type Order {
   pub readonly is_sorted: Bool,
-  places: Map<Size, Map<Text, Size>>,  // For a column, the place of each spelling of its values.
+  style: List<Item>,
+  // For a column, the place of each value's key. Most columns never need this, so it's filled late.
+  known: Map<Size, Map<Text, Size>>,
 }
 
 // All values tie in this order, so whatever is sorted by it stays as it was listed.
-pub fn Order.as_listed() -> Order { Order { is_sorted: false, places: Map() } }
+pub fn Order.as_listed() -> Order { Order { is_sorted: false, style: [], known: Map() } }
+
+pub fn Order.sorted(style: [Item]) -> Order { Order { is_sorted: true, style, known: Map() } }
 
 // The values that the values file has come first, and a blank comes last.
-fn places_in(items: [Item], column: Size) -> Map<Text, Size> {
-  var keys = Map<Text, Text>(), rows = Map<Text, Size>(), others = Set<Text>()
-  for item in items {
-    cell = item.cells[column]
-    if keys.has(cell) { continue }
-    key = spelling.key(item.value_in(column))
-    if item.term(column) is some(term) {
-      rows[key] = term.row
+fn places_in(style: [Item], column: Size) -> Map<Text, Size> {
+  var listed = List<(Size, Text)>(), others = List<Text>()
+  for at in attributes.values_in(style, column).first_members() {
+    key = spelling.key(style[at].value_in(column))
+    if style[at].term(column) is some(term) {
+      listed.push((term.row, key))
     } else if not key.is_empty() {
-      others.add(key)
+      others.push(key)
     }
-
-    keys[cell] = key
   }
 
-  listed = rows.entry_list().sorted_by(entry => entry.value).map(entry => entry.key)
-  in_order = listed + scales.sorted(others.keys()) + [""]
+  in_order = listed.sorted().map(((_, key)) => key) + scales.sorted(others) + [""]
   var places = Map<Text, Size>()
-  for place, key in in_order { places[key] = place }
-  Map.of_pairs(keys.map((cell, key) => (cell, places.get(key) else panic("each key has a place"))))
+  for place, key in take in_order { places[key] = place }
+  places
 }
 
-pub fn Order.sorted(style: [Item], ranked: [Attribute]) -> Order {
-  places = Map.of(ranked, attribute => (attribute.column, places_in(style, attribute.column)))
-  Order { is_sorted: true, places }
-}
+// Returns a place for each of the values that some of the style's items have. The lowest goes
+// first.
+pub fn Order.places(edit self, part: Varying, items: [Item]) -> List<Size> {
+  if not @is_sorted { return List.filled(part.values.count, 0) }
 
-// A value with a lower place goes first.
-pub fn Order.place(self, item: Item, attribute: Attribute) -> Size {
-  if not @is_sorted { return 0 }
-  @places.get(attribute.column)?.get(item.cells[attribute.column])
-    else panic("it's one of the style's items")
+  column = part.attribute.column
+  edit places = @known.get_or_insert_by(column, () => places_in(@style, column))
+  part.values.first_members().map(at => {
+    places.get(spelling.key(items[at].value_in(column))) else panic("the style has that value")
+  })
 }

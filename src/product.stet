@@ -136,9 +136,9 @@ fn in_menu_order(
   take variants: List<Variant>,
   arranged: [Menu],
   items: [Item],
-  order: Order,
+  edit order: Order,
 ) -> List<Variant> {
-  positions = arranged.map(menu => menu.positions(items, order))
+  positions = arranged.map(menu => menu.positions(items, edit order))
   for at, edit variant in variants {
     variant.positions =
       List.filled_by(arranged.size, n => positions[n][arranged[n].values.classes[at]])
@@ -154,7 +154,7 @@ pub fn build(
   items: [Item],
   ranked: [Attribute],
   limits: Limits,
-  order: Order,
+  edit order: Order,
 ) -> Product {
   proved require items.size > 0 and has_no_lookalikes(items, ranked)
   claim if limits.no_gaps { has_no_gaps(result.variants, result.options) }
@@ -197,6 +197,11 @@ pub fn build(
   var compromises: List<Compromise> = choice.dropped.map(each => Compromise.dropped(each))
   compromises.append(menu_compromises(arranged, items))
   for each in renamed { compromises.push(:renamed(each)) }
-  rows = if order.is_sorted { in_menu_order(variants, arranged, items, order) } else { variants }
+  rows = if order.is_sorted {
+    in_menu_order(variants, arranged, items, edit order)
+  } else {
+    variants
+  }
+
   Product { handle, title, options, variants: rows, compromises }
 }

@@ -134,10 +134,8 @@ data Division {
 }
 
 // Fills each share with as many values as fit. A value with too many items gets a share to itself.
-fn divide(by: Varying, items: [Item], order: Order, max_variants: VariantLimit) -> Division {
-  values = by.values.first_members()
-    .sorted_by(at => order.place(items[at], by.attribute))
-    .map(at => by.values.classes[at])
+fn divide(by: Varying, places: [Size], max_variants: VariantLimit) -> Division {
+  values = List<Size>.filled_by(places.size, value => value).sorted_by(value => places[value])
   var value_sizes = List.filled(by.values.count, 0)
   for value in by.values.classes { value_sizes[value] += 1 }
 
@@ -176,12 +174,24 @@ fn Division.share_names(self, items: [Item]) -> List<Text> {
     .map(run => share_name(run))
 }
 
+// Returns the items of each share.
+fn Division.groups(self, items: [Item]) -> List<List<Item>> {
+  shares = @by.values.classes.map(value => @share_of_value[value])
+  by_share = Partition.by(items.size, at => shares[at])
+  firsts = by_share.first_members()
+  groups = by_share.groups(items)
+  List
+    .filled_by(groups.size, at => (shares[firsts[at]], groups[at]))
+    .sorted_by(((share, _)) => share)
+    .map(((_, group)) => group)
+}
+
 // Splits items into pieces that are small enough.
 pub fn fit(
   items: [Item],
   ranked: [Attribute],
   limits: Limits,
-  order: Order,
+  edit order: Order,
   shares: [Text],
   edit splits: List<Split>,
 ) -> List<Piece> {
@@ -198,8 +208,8 @@ pub fn fit(
 
   if items.size <= limits.max_variants { return [Piece { items, shares }] }
 
-  divisions =
-    varying.choose(items, ranked).kept.map(by => divide(by, items, order, limits.max_variants))
+  divisions = varying.choose(items, ranked).kept
+    .map(by => divide(by, order.places(by, items), limits.max_variants))
 
   // There's always something to split by, since the first two items aren't lookalikes.
   prove not look_alike(items[1], items[0], ranked) and divisions.size > 0
@@ -209,10 +219,7 @@ pub fn fit(
 
   // A share that's still too large has just one value of that attribute, so the recursion goes no
   // deeper than the number of attributes.
-  groups = Partition
-    .by(items.size, at => best.share_of_value[best.by.values.classes[at]])
-    .groups(items)
-    .sorted_by(group => order.place(group[0], best.by.attribute))
+  groups = best.groups(items)
   var pieces = List<Piece>()
   for at, group in groups {
     invariant every item: Item {
@@ -220,7 +227,7 @@ pub fn fit(
     }
 
     prove has_no_lookalikes(group, ranked)
-    pieces.append(fit(group, ranked, limits, order, shares + [names[at]], edit splits))
+    pieces.append(fit(group, ranked, limits, edit order, shares + [names[at]], edit splits))
   }
 
   pieces

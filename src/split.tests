@@ -4,8 +4,8 @@ import ./samples { grid, one_style }
 fn pieces(columns: Str, rows: [Text], max_variants: VariantLimit) -> List<Text> {
   list = one_style(columns, rows)
   ranked = attributes.ranked(list, attributes.Wishes {})
-  var splits = List<Split>()
-  fit(list.items, ranked, Limits { max_variants }, Order.as_listed(), [], edit splits)
+  var splits = List<Split>(), order = Order.as_listed()
+  fit(list.items, ranked, Limits { max_variants }, edit order, [], edit splits)
     .map(piece => "{piece.shares.join("; ")}: {piece.items.size}")
 }
 
