@@ -29,6 +29,10 @@ pub type Catalog {
   claim every each in @products {
     if @limits.no_gaps { product.has_no_gaps(each.variants, each.options) }
   }
+  // If it's sorted, each menu's positions run from 1 with no gaps, one for each of its values.
+  claim every each in @products {
+    if @is_sorted { product.are_positioned(each.variants, each.options) }
+  }
   // No two products share a handle, or the storefront would merge them.
   claim @products.all_distinct(each => each.handle)
   claim every each in @products { @handles.is_taken(each.handle) }
@@ -82,6 +86,8 @@ fn Catalog.add_product(
 ) {
   proved require 0 < piece.items.size <= @limits.max_variants
     and has_no_lookalikes(piece.items, ranked)
+  proved require order.is_sorted == @is_sorted
+  claim order.is_sorted == old order.is_sorted
   claim @limits == old @limits and @is_sorted == old @is_sorted
   claim if (old self).chooses_from(ranked) { @chooses_from(ranked) }
   claim every item: Item {

@@ -37,6 +37,8 @@ pub fn refuse_reserved_columns(columns: [Text], is_sorted: Bool) {
 }
 
 fn position_cell(variant: Variant, n: Size) -> Text {
+  claim result == if n < variant.positions.size { "{variant.positions[n]}" } else { "" }
+
   if variant.positions.get(n) is some(position) { "{position}" } else { "" }
 }
 

@@ -258,18 +258,55 @@ fn Menu.words(self, items: [Item]) -> List<List<Text>> {
   })
 }
 
+// True if the positions run from 1 with no gaps, in some order, and none is repeated.
+pub spec fn run_from_one(positions: [Size]) -> Bool {
+  every position in positions { 1 <= position <= positions.size }
+    and every position in 1..=positions.size { positions.has(position) }
+    and positions.all_distinct(position => position)
+}
+
+// Returns the position that each key would have if they were sorted, from 1.
+fn positions_of(keys: [List<Size>]) -> List<Size> {
+  claim result.size == keys.size and run_from_one(result)
+
+  in_order = List<Size>.filled_by(keys.size, at => at).sorted_by(at => keys[at][..])
+  var positions = List<Size>.filled(keys.size, 0)
+  for before, at in in_order {
+    invariant positions.size == keys.size
+    invariant every done in 0..before { positions[in_order[done]] == done + 1 }
+
+    positions[at] = before + 1
+  }
+
+  positions
+}
+
 // Returns the position of each of the menu's values, from 1. They go by its first attribute, and
 // then by its next.
-pub fn Menu.positions(self, items: [Item], edit order: Order) -> List<Size> {
+fn Menu.positions(self, items: [Item], edit order: Order) -> List<Size> {
+  claim result.size == @values.count and run_from_one(result)
+
   part_places = @parts.map(part => order.places(part, items))
   places = @values.first_members().map(at => {
     List.filled_by(@parts.size, index => part_places[index][@parts[index].values.classes[at]])
   })
 
-  in_order = List<Size>.filled_by(places.size, class => class).sorted_by(class => places[class][..])
-  var positions = List<Size>.filled(places.size, 0)
-  for before, class in in_order { positions[class] = before + 1 }
-  positions
+  positions_of(places)
+}
+
+pub fn positions_in(menus: [Menu], items: [Item], edit order: Order) -> List<List<Size>> {
+  claim result.size == menus.size
+  claim every n, own in result { own.size == menus[n].values.count and run_from_one(own) }
+
+  var all = List<List<Size>>()
+  for at, menu in menus {
+    invariant all.size == at
+    invariant every n, own in all { own.size == menus[n].values.count and run_from_one(own) }
+
+    all.push(menu.positions(items, edit order))
+  }
+
+  all
 }
 
 pub fn Menu.attribute_names(self) -> List<Text> { @parts.map(part => part.attribute.name) }

@@ -86,6 +86,22 @@ spec fn are_described(variants: [Variant], options: [Option]) -> Bool {
   }
 }
 
+// True if each menu's positions run from 1 with no gaps, and there's one for each of its values.
+pub spec fn are_positioned(variants: [Variant], options: [Option]) -> Bool {
+  opaque
+  every variant in variants { variant.positions.size == options.size }
+    and every n, option in options {
+      every a in variants {
+        1 <= a.positions[n] <= option.labels.size and every b in variants {
+          (a.positions[n] == b.positions[n]) == (a.values.get(n) == b.values.get(n))
+        }
+      }
+        and every position in 1..=option.labels.size {
+          any variant in variants { variant.positions[n] == position }
+        }
+    }
+}
+
 pub spec fn Product.items(self) -> [Item] { @variants.map(variant => variant.item) }
 
 // Notes the cells that aren't shown as they were written.
@@ -118,34 +134,36 @@ fn menu_compromises(arranged: [Menu], items: [Item]) -> List<Compromise> {
   compromises
 }
 
-fn variants_of(items: [Item], arranged: [Menu], options: [Option]) -> List<Variant> {
+// `positions` has those of each menu's values, or is empty if the menus aren't sorted.
+fn variants_of(
+  items: [Item],
+  arranged: [Menu],
+  options: [Option],
+  positions: [List<Size>],
+) -> List<Variant> {
   proved require options.size == arranged.size
   proved require every n, option in options { option.shows(arranged[n], items) }
   claim result.map(variant => variant.item) == items
   claim are_labeled(result, arranged, options)
   claim are_described(result, options)
+  claim have_positions(result, arranged, positions)
 
   List.filled_by(items.size, at => Variant {
     item: items[at],
     values: List.filled_by(options.size, n => options[n].labels[arranged[n].values.classes[at]]),
+    positions: List.filled_by(positions.size, n => positions[n][arranged[n].values.classes[at]]),
   })
 }
 
-// Gives the variants their positions, and sorts them by the first menu, then the second and so on.
-fn in_menu_order(
-  take variants: List<Variant>,
-  arranged: [Menu],
-  items: [Item],
-  edit order: Order,
-) -> List<Variant> {
-  positions = arranged.map(menu => menu.positions(items, edit order))
-  for at, edit variant in variants {
-    variant.positions =
-      List.filled_by(arranged.size, n => positions[n][arranged[n].values.classes[at]])
-  }
+// Sorts the variants by the first menu, then the second, and then the third.
+fn Product.sort_variants(edit self) {
+  claim @handle == old @handle and identical(@options, old @options)
+  claim is_permutation(@items(), (old self).items())
+  claim if has_no_gaps(old @variants, @options) { has_no_gaps(@variants, @options) }
+  claim if are_positioned(old @variants, @options) { are_positioned(@variants, @options) }
 
-  variants.sort_by(variant => variant.positions[..])
-  variants
+  @variants.sort_by(variant => variant.positions[..])
+  proof descriptions_ignore_order(old @variants, @variants, @options)
 }
 
 pub fn build(
@@ -159,7 +177,14 @@ pub fn build(
   proved require items.size > 0 and has_no_lookalikes(items, ranked)
   claim if limits.no_gaps { has_no_gaps(result.variants, result.options) }
   claim result.handle == handle
-  claim result.items() == items
+  claim order.is_sorted == old order.is_sorted
+  claim is_permutation(result.items(), items)
+  claim if order.is_sorted {
+    are_positioned(result.variants, result.options)
+  } else {
+    result.items() == items
+  }
+
   claim result.options.size <= limits.max_options
   claim every option in result.options { option.is_named_from(ranked) }
 
@@ -169,7 +194,15 @@ pub fn build(
 
   var renamed = List<Renamed>()
   options = menus.options(arranged, items, edit renamed)
-  variants = variants_of(items, arranged, options)
+  prove every option in options { option.is_named_from(ranked) }
+
+  positions: List<List<Size>> = if order.is_sorted {
+    menus.positions_in(arranged, items, edit order)
+  } else {
+    []
+  }
+
+  variants = variants_of(items, arranged, options, positions)
 
   // Any two items differ in an attribute that was kept, so in its menu, and so in their labels.
   prove every i in 0..items.size {
@@ -187,6 +220,10 @@ pub fn build(
 
   proof labels_are_used(variants, arranged, options)
 
+  prove if order.is_sorted { are_positioned(variants, options) } by {
+    positions_follow_labels(variants, arranged, options, positions)
+  }
+
   // The menus were combined until there were as many items as combinations.
   prove if limits.no_gaps { has_no_gaps(variants, options) } by {
     prove options.map(option => option.labels.size) == menus.sizes_of(arranged)
@@ -197,11 +234,7 @@ pub fn build(
   var compromises: List<Compromise> = choice.dropped.map(each => Compromise.dropped(each))
   compromises.append(menu_compromises(arranged, items))
   for each in renamed { compromises.push(:renamed(each)) }
-  rows = if order.is_sorted {
-    in_menu_order(variants, arranged, items, edit order)
-  } else {
-    variants
-  }
-
-  Product { handle, title, options, variants: rows, compromises }
+  var product = Product { handle, title, options, variants, compromises }
+  if order.is_sorted { product.sort_variants() }
+  product
 }

@@ -175,11 +175,23 @@ fn Division.share_names(self, items: [Item]) -> List<Text> {
 }
 
 // Returns the items of each share.
-fn Division.groups(self, items: [Item]) -> List<List<Item>> {
+fn Division.groups(self, items: [Item], ranked: ProofOnly<List<Attribute>>) -> List<List<Item>> {
+  claim if has_no_lookalikes(items, ranked) {
+    every group in result { group.size > 0 and has_no_lookalikes(group, ranked) }
+  }
+
+  claim every item: Item {
+    result.sum(group => group.count_of(item)) == items.count_of(item)
+  }
+
   shares = @by.values.classes.map(value => @share_of_value[value])
   by_share = Partition.by(items.size, at => shares[at])
   firsts = by_share.first_members()
   groups = by_share.groups(items)
+  prove if has_no_lookalikes(items, ranked) {
+    every group in groups { has_no_lookalikes(group, ranked) }
+  }
+
   List
     .filled_by(groups.size, at => (shares[firsts[at]], groups[at]))
     .sorted_by(((share, _)) => share)
@@ -203,6 +215,8 @@ pub fn fit(
 
   claim every item: Item { copies_in(result, item) == items.count_of(item) }
 
+  claim order.is_sorted == old order.is_sorted
+
   // What fits isn't split.
   claim if items.size <= limits.max_variants { result.size == 1 }
 
@@ -219,7 +233,7 @@ pub fn fit(
 
   // A share that's still too large has just one value of that attribute, so the recursion goes no
   // deeper than the number of attributes.
-  groups = best.groups(items)
+  groups = best.groups(items, proof_only(ranked))
   var pieces = List<Piece>()
   for at, group in groups {
     invariant every item: Item {

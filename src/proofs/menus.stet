@@ -1,4 +1,4 @@
-// Lemmas about how many combinations some menus have.
+// Lemmas about how many combinations some menus have, and what their labels describe.
 part of menus
 
 proof fn product_without(counts: [Int], at: Int) {
@@ -18,5 +18,22 @@ proof fn product_ignores_order(a: [Int], b: [Int]) {
   if a.last() is some(last) and b.find_where(count => count == last) is some(at) {
     product_without(b, at)
     product_ignores_order(a[..a.size - 1], b.without(at))
+  }
+}
+
+pub proof fn more_items_describe_too(
+  option: Option,
+  label: Text,
+  item: Item,
+  items: [Item],
+  more: [Item],
+) {
+  require option.describes(label, item, items), every other in items { more.has(other) }
+  claim option.describes(label, item, more)
+
+  prove every word: Text {
+    every column: Size {
+      if is_value_of(word, item, column, items) { is_value_of(word, item, column, more) }
+    }
   }
 }

@@ -40,6 +40,40 @@ proof fn labels_are_used(variants: [Variant], arranged: [Menu], options: [Option
   }
 }
 
+// True if each variant has the positions of its item's classes.
+spec fn have_positions(variants: [Variant], arranged: [Menu], positions: [List<Size>]) -> Bool {
+  every at, variant in variants {
+    variant.positions.size == positions.size and every n, own in positions {
+      n < arranged.size
+        and at < arranged[n].values.classes.size
+        and own.get(arranged[n].values.classes[at]) == variant.positions[n]
+    }
+  }
+}
+
+proof fn positions_follow_labels(
+  variants: [Variant],
+  arranged: [Menu],
+  options: [Option],
+  positions: [List<Size>],
+) {
+  require are_labeled(variants, arranged, options), have_positions(variants, arranged, positions)
+  require positions.size == arranged.size
+  require every n, menu in arranged {
+    menu.values.classes.size == variants.size
+      and positions[n].size == menu.values.count
+      and menus.run_from_one(positions[n])
+  }
+
+  claim are_positioned(variants, options)
+
+  prove every n, own in positions {
+    every class, position in own {
+      variants[arranged[n].values.firsts[class]].positions[n] == position
+    }
+  }
+}
+
 proof fn some_menu_differs(arranged: [Menu], size: Int, i: Int, j: Int) {
   require every menu in arranged { menu.values.classes.size == size }, 0 <= i < size, 0 <= j < size
   require menus.differences_in(arranged, i, j) > 0
@@ -137,4 +171,22 @@ proof fn enough_variants_leave_no_gaps(variants: [Variant], options: [Option]) {
   }
 
   pigeonhole(variants, variant => variant.values, all_picks(options))
+}
+
+proof fn descriptions_ignore_order(before: [Variant], after: [Variant], options: [Option]) {
+  require is_permutation(after, before), are_described(before, options)
+  claim are_described(after, options)
+
+  items = before.map(each => each.item)
+  others = after.map(each => each.item)
+  prove every item in items { others.has(item) }
+  prove every variant in before {
+    every n, option in options {
+      variant.values.get(n) is some(value) and option.describes(value, variant.item, others)
+    }
+  } by {
+    if variant.values.get(n) is some(label) {
+      menus.more_items_describe_too(option, label, variant.item, items, others)
+    }
+  }
 }
