@@ -12,6 +12,64 @@ pub type Glossary {
   pub readonly entries: List<Entry>,
   terms: Map<(Text, Text), Frozen<Term>>,  // By the keys of a column and a value.
 }
+  claim every column: Text {
+    every key: Text {
+      is_term_for(@terms.get((column, key)), column, key, @entries)
+    }
+  }
+
+spec fn Entry.is_about(self, column: Text, key: Text) -> Bool {
+  spelling.key(@column) == column and (spelling.key(@value) == key or spelling.key(@shown) == key)
+}
+
+// True if the term is what an entry says for the column and value that have these keys, or if it's
+// none and no entry says anything.
+spec fn is_term_for(term: Frozen<Term>?, column: Text, key: Text, entries: [Entry]) -> Bool {
+  match term {
+    some(found) => any entry in entries {
+      entry.is_about(column, key) and spelling.key(entry.shown) == spelling.key(found.shown)
+    }
+    none => every entry in entries { not entry.is_about(column, key) }
+  }
+}
+
+// True if each of the item's cells has just the term that the file gives it.
+pub spec fn Glossary.words(self, item: Item, columns: [Text]) -> Bool {
+  opaque
+  every at, name in columns {
+    if item.cells.get(at) is some(cell) {
+      is_term_for(item.terms.get(at) else none, spelling.key(name), spelling.key(cell), @entries)
+    }
+  }
+}
+
+spec fn is_under(cell: Text, heading: Str, cells: [Text], header: [Text]) -> Bool {
+  sheet.find_column(header, heading) is some(at) and cells.get(at) == cell
+}
+
+spec fn Entry.is_read_from(self, cells: [Text], header: [Text]) -> Bool {
+  is_under(@column, "column", cells, header)
+    and is_under(@value, "value", cells, header)
+    and any cell in cells {
+      is_under(cell, "shown", cells, header)
+        and @shown == if sheet.is_blank(cell) { @value } else { cell }
+    }
+}
+
+spec fn Glossary.has_rows(self, rows: [Item], text: [u8], separator: u8) -> Bool {
+  opaque
+  sheet.are_filled_rows(rows.map(row => row.cells), text, separator)
+    and rows.size == 1 + @entries.size
+    and every at, entry in @entries { entry.is_read_from(rows[1 + at].cells, rows[0].cells) }
+}
+
+// True if the entries are the text's rows, apart from its header and the empty ones.
+pub spec fn Glossary.is_read_from(self, text: [u8]) -> Bool {
+  opaque
+  any separator: u8 {
+    any rows: List<Item> { @has_rows(rows, text, separator) }
+  }
+}
 
 pub type Problem =
   | blank(row: Size, heading: Text)
@@ -49,6 +107,8 @@ fn Glossary.first_mention(self, column: Text, word: Text) -> Entry {
 
 // A shown value stands for itself too, so neither it nor the value may be shown as anything else.
 fn Glossary.add(edit self, entry: Entry) {
+  claim if succeeds { @entries == old @entries + [entry] }
+
   column = spelling.key(entry.column)
   value = spelling.key(entry.value)
   shown = spelling.key(entry.shown)
@@ -72,19 +132,38 @@ fn entry_in(row: Item, layout: [Size]) -> Entry {
 }
 
 pub fn read(text: Str) -> Glossary {
-  rows = sheet.filled_rows(text, sheet.separator_of(text, headings))
+  claim if succeeds { result.is_read_from(text) }
+
+  separator = sheet.separator_of(text, headings)
+  rows = sheet.filled_rows(text, separator)
   header = rows.first() else fail sheet.Problem.empty
   sheet.refuse_repeated_columns(header.cells)
   layout = headings.map(name => sheet.required_column(header.cells, name))
   sheet.refuse_wrong_lengths(rows[1..], header.cells.size)
 
   var glossary = Glossary.empty()
-  for row in rows[1..] { glossary.add(entry_in(row, layout)) }
+  for at, row in rows[1..] {
+    invariant glossary.entries.size == at
+    invariant every n, entry in glossary.entries {
+      entry.is_read_from(rows[1 + n].cells, header.cells)
+    }
+
+    glossary.add(entry_in(row, layout))
+  }
+
+  prove glossary.has_rows(rows, text, separator)
   glossary
 }
 
 // Gives each of the list's cells its term, if it has one.
 pub fn Glossary.reword(self, edit list: Sheet) {
+  proved require every item in list.items { item.terms.size == 0 }
+  claim every item in list.items { @words(item, list.columns) }
+
+  // No cell changes.
+  claim identical(list, Sheet { ..old list, items: list.items })
+  claim list.items.map(item => item.cells) == (old list.items).map(item => item.cells)
+
   if @entries.is_empty() { return }
 
   keys = list.columns.map(column => spelling.key(column))

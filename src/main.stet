@@ -48,13 +48,15 @@ data Results { catalog: Text, report: Text, summary: Text }
 
 type Failure = bad_list(Text) | bad_command(Text) | not_saved(Text)
 
-// True if `saved` is the CSV of a catalog that has just the items in `text`, and keeps to the
-// options. The claims on Catalog and Product say what else is true of every catalog.
-spec fn is_catalog_for(saved: [u8], text: [u8], options: Options) -> Bool {
+// True if `saved` is the CSV of a catalog that has just the items in `text`, words them as
+// `values` does and keeps to the options. The claims on Catalog and Product say what else is true
+// of every catalog.
+spec fn is_catalog_for(saved: [u8], text: [u8], values: Glossary, options: Options) -> Bool {
   opaque
   any list: Sheet {
     any regrouped: Catalog {
       is_list_in(list, text, options)
+        and every item in list.items { values.words(item, list.columns) }
         and export.is_csv_of(saved, regrouped, list)
         and every item: Item { regrouped.copies_of(item) == list.items.count_of(item) }
         and regrouped.limits.max_options == options.max_options
@@ -80,7 +82,7 @@ spec fn is_list_in(list: Sheet, text: [u8], options: Options) -> Bool {
 }
 
 fn convert(text: Str, values: Glossary, options: Options) -> Results {
-  claim if succeeds { is_catalog_for(result.catalog, text, options) }
+  claim if succeeds { is_catalog_for(result.catalog, text, values, options) }
 
   headings = Headings {
     sku: options.sku_column,
@@ -93,7 +95,10 @@ fn convert(text: Str, values: Glossary, options: Options) -> Results {
   is_sorted = options.sort or options.values is not none
   var list = sheet.read(text, headings)
   export.refuse_reserved_columns(list.columns, is_sorted)
+  spec as_read = list
   values.reword(edit list)
+  proof sheet.only_cells_are_read(as_read, list, text, headings)
+
   ranked = attributes.ranked(list, Wishes { prefer: options.prefer, carry: options.carry })
   values.check_columns(list.columns, ranked)
   limits = Limits {
@@ -103,6 +108,8 @@ fn convert(text: Str, values: Glossary, options: Options) -> Results {
   }
 
   regrouped = catalog.regroup(list, ranked, limits, is_sorted)
+  prove is_list_in(list, text, options)
+  prove every item in list.items { values.words(item, list.columns) }
   Results {
     catalog: export.to_csv(regrouped, list),
     report: report.write(regrouped, list, ranked),
@@ -178,6 +185,15 @@ fn report_error(exit_code: u8, message: Str) -> u8 {
   io.report(exit_code, "variants: {system.unquoted_line(message)}")
 }
 
+spec fn is_glossary_for(values: Glossary, options: Options) -> Bool {
+  match options.values {
+    some(file) => any io.read(from, _) returned text {
+      from == file.path() and values.is_read_from(text)
+    }
+    none => values.entries.size == 0
+  }
+}
+
 spec fn is_not_the_list(path: Path) -> Bool {
   any cli.read<Options>(_, _, _, _, _) returned options {
     io.is_same_file(first: options.items.path(), second: path) returned false
@@ -193,13 +209,15 @@ spec fn is_not_the_values_file(path: Path) -> Bool {
 }
 
 fn main() -> u8 {
-  // Apart from the report, all that's saved is a catalog for the list and the options that were
-  // given.
+  // Apart from the report, all that's saved is a catalog for the list, the values file and the
+  // options that were given.
   claim before io.save(path, saved, _) {
     any cli.read<Options>(_, _, _, _, _) returned options {
       path == report_in(options.out.path())
         or path == catalog_in(options.out.path()) and any io.read(from, _) returned text {
-          from == options.items.path() and is_catalog_for(saved, text, options)
+          from == options.items.path() and any values: Glossary {
+            is_glossary_for(values, options) and is_catalog_for(saved, text, values, options)
+          }
         }
     }
   }

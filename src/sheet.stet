@@ -200,7 +200,7 @@ pub fn separator_of(text: Str, names: [Text]) -> csv.Separator {
 }
 
 // True if `table` is the text's rows, apart from the empty ones.
-spec fn are_filled_rows(table: [List<Text>], text: [u8], separator: u8) -> Bool {
+pub spec fn are_filled_rows(table: [List<Text>], text: [u8], separator: u8) -> Bool {
   any rows: List<Row> {
     spells(csv.without_bom(text, true), separator, cells_of(rows))
       and table == cells_of(without_empty_rows(rows))
@@ -210,6 +210,10 @@ spec fn are_filled_rows(table: [List<Text>], text: [u8], separator: u8) -> Bool 
 pub fn filled_rows(text: Str, separator: csv.Separator) -> List<Item> {
   claim if succeeds {
     are_filled_rows(result.map(row => row.cells), text, separator)
+  }
+
+  claim if succeeds {
+    every row in result { row.terms.size == 0 }
   }
 
   var reader = csv.reader(text, separator), filled = List<Item>()
@@ -242,10 +246,20 @@ pub spec fn Sheet.is_read_from(self, text: [u8], headings: Headings) -> Bool {
     and are_filled_rows([@columns] + @items.map(item => item.cells), text, @separator)
 }
 
+pub proof fn only_cells_are_read(before: Sheet, after: Sheet, text: [u8], headings: Headings) {
+  require before.is_read_from(text, headings),
+    identical(after, Sheet { ..before, items: after.items })
+  require after.items.map(item => item.cells) == before.items.map(item => item.cells)
+  claim after.is_read_from(text, headings)
+}
+
 pub fn read(text: Str, headings: Headings = Headings {}) -> Sheet {
   // A list is only accepted if no two of its items have the same stock code.
   claim if succeeds { all_differ_in(result.items, result.layout.sku) }
   claim if succeeds { result.is_read_from(text, headings) }
+  claim if succeeds {
+    every item in result.items { item.terms.size == 0 }
+  }
 
   separator = separator_of(text, [headings.sku, headings.style, headings.price, headings.quantity])
   rows = filled_rows(text, separator)
