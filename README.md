@@ -48,11 +48,41 @@ Titles are compared with the style's values taken out as above. So if one title 
 **The catalog** has a row for each variant: `product_handle`, `product_title`, `option1_name`,
 `option1_value` and so on up to option 3, and then all of the item's own columns.
 
+**With `--sort`,** each attribute's values are put in order, once for each style. Those in the values
+file come first, and a blank comes last. The rest go between:
+- by size, if all are letter sizes, in any case: XXS, XS, S or Small, M or Medium, L or Large, XL, XXL
+  or 2XL, XXXL or 3XL, 4XL, 5XL;
+- or else by number, if all are a number followed by the same text, or all are bare numbers. Case and
+  a gap after the number don't count, so "250ml" precedes "1000 ML".
+
+That's all that it knows. **Other values, and ties, stay as they first appear in the style.** So do
+"500 ml" and "1 l", and all of a style's sizes if one of them is "Tall". A values file can order those.
+
+A combined menu goes by its first attribute, then its next. A split fills and names its parts in this
+order, and a product's rows go by its first menu, then its second, then its third. Rows can't show the
+order when the first color lacks a size, so `option1_position`, `option2_position` and
+`option3_position` follow `option3_value`. Each is the value's place in that product's menu, from 1,
+or blank with no menu.
+
+**A values file** is CSV, read like the list:
+
+    column,value,shown
+    Size,Sm,S
+    Size,Small,S
+    Color,Blue,
+
+This shows Sm and Small as S, and puts S and Blue first in their menus. A blank `shown` means the value
+itself, and each shown value's first row gives its place and spelling. Sm, Small and S are now one
+value, so items that differ only in those are lookalikes. The report gives each spelling that a menu
+shows otherwise. Titles are still searched for each item's own cell, and its cells are copied unchanged.
+
 | Option | What it does |
 |-|-|
 | `--max-options N` | Allows a product N options, from 1 to 3. The default is 3. |
 | `--max-variants N` | Allows a product N variants. The default is 100. |
 | `--no-gaps` | Combines options until every combination of the menus was sold. Use it if the storefront offers them all, and not just the listed variants. |
+| `--sort` | Puts menus, rows and split parts in order, and adds the position columns. |
+| `--values FILE` | Shows and orders values as this file says. It implies `--sort`. |
 | `--prefer COLUMN` | Picks this column as an option ahead of others. It can be repeated. |
 | `--carry COLUMN` | Copies this column, but never makes it an option. It can be repeated. |
 | `--sku-column NAME` | Names the column of stock codes. There are also `--style-column`, `--price-column`, `--quantity-column` and `--title-column`. |
@@ -61,9 +91,13 @@ It exits with 1 if the list is refused, 2 for a wrong command or a list that can
 the results couldn't be saved. If it saved them but couldn't print its summary, it exits with 101, or
 with 141 for a closed pipe.
 
+It also exits with 2 if the values file can't be read, is malformed, would be overwritten, has a blank
+`column` or `value`, shows one value as two, or shows a shown value as another. Otherwise, if that file
+names a column that the list lacks, or that can't be an option, the list is refused.
+
 ## How far it's checked
 **Proved,** of every catalog that's saved. The claims on `main` tie its bytes to those of the list
-and to the command's options.
+and any values file, and to the command's options.
 - It's CSV with a header and a row for each of the list's rows that isn't empty, with all its cells
   unchanged. It has no other rows, and no stock code twice, even with other spaces around it.
 - No product has more options or variants than the limits that were given, and no two products share
@@ -73,6 +107,10 @@ and to the command's options.
 - Each option is named after its columns, none of which is carried or is the stock code, style, price
   or quantity. A variant's value is its own item's cells in those columns, as some item of the
   product spells them, with "Not specified" for a blank. A name or a value may have a number added.
+- Where the values file has a cell's value, and only there, what it says is used in the cell's place,
+  apart from case and spacing.
+- If it's sorted, a menu's positions run from 1 with no gaps, one for each of its values. That they're
+  in the right order is only tested.
 - Every value in a menu is some variant's. With `--no-gaps`, so is every combination of the menus.
 - No menu is settled by the others: two of the product's variants differ in that menu alone.
 
@@ -86,22 +124,25 @@ and to the command's options.
 - It saves nothing but the catalog and the report, and removes nothing but an earlier report. It
   exits with 0 only if it saved both or was asked for help. The two files' names are only tested.
 - It changes no file until the list is accepted, and never replaces or removes a file without first
-  finding that it isn't the list.
+  finding that it isn't the list or the values file.
 
 **Where the proofs stop.** They don't say that a good list is accepted, or that a run ends without a
 panic. Indexes and sums are checked as it runs, and a failure there would stop it before it saved
 anything. They take on trust what Stet's libraries do: parsing the command line, what counts as CSV,
 case and white space, and whether two paths are one file. The function that uses them to say which
-texts differ only in case or spacing is only tested. Another program that moves the list during a run
-isn't covered.
+texts differ only in case or spacing is only tested. Another program that moves the list or the values
+file during a run isn't covered.
 
-**Only tested,** on examples and on generated lists with titles, `--prefer` and `--carry`:
+**Only tested,** on examples and on generated lists with titles, `--prefer`, `--carry`, `--sort` and
+`--values`:
 - that good lists are accepted, with any separator and empty rows, that a product's items are of one
   style, and that a style is split only when it has to be;
 - which columns are details, weights or serial numbers, and which attributes are dropped or split by;
 - that a number is added to a value only when it clashes, and which spelling is shown;
+- the order of values, rows and split parts;
 - the titles, the names of split parts, and the report.
 
 **Only tested,** on examples: refusing a list for anything but a repeated
-stock code or a row's length; which menus are combined; the names of options that clash or have a
-nameless column; the handles' words and numbers; and saving, with failures and with two runs at once.
+stock code or a row's length; refusing a values file; which menus are combined; the names of options
+that clash or have a nameless column; the handles' words and numbers; and saving, with failures and
+with two runs at once.
