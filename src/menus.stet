@@ -272,7 +272,6 @@ fn positions_of(keys: [List<Size>]) -> List<Size> {
   in_order = List<Size>.filled_by(keys.size, at => at).sorted_by(at => keys[at][..])
   var positions = List<Size>.filled(keys.size, 0)
   for before, at in in_order {
-    invariant positions.size == keys.size
     invariant every done in 0..before { positions[in_order[done]] == done + 1 }
 
     positions[at] = before + 1
@@ -301,7 +300,6 @@ pub fn positions_in(menus: [Menu], items: [Item], edit order: Order) -> List<Lis
   var all = List<List<Size>>()
   for at, menu in menus {
     invariant all.size == at
-    invariant every n, own in all { own.size == menus[n].values.count and run_from_one(own) }
 
     all.push(menu.positions(items, edit order))
   }

@@ -208,7 +208,6 @@ pub fn build(
   prove every i in 0..items.size {
     every j in 0..i { variants[i].values != variants[j].values }
   } by {
-    prove not varying.all_alike(choice.kept, i, j)
     some_menu_differs(arranged, items.size, i, j)
     picks_follow_classes(variants, arranged, options, i, j)
   }
@@ -226,8 +225,6 @@ pub fn build(
 
   // The menus were combined until there were as many items as combinations.
   prove if limits.no_gaps { has_no_gaps(variants, options) } by {
-    prove options.map(option => option.labels.size) == menus.sizes_of(arranged)
-    prove arranged.size == 0 or arranged[0].values.classes.size == items.size
     enough_variants_leave_no_gaps(variants, options)
   }
 

@@ -30,10 +30,4 @@ pub proof fn more_items_describe_too(
 ) {
   require option.describes(label, item, items), every other in items { more.has(other) }
   claim option.describes(label, item, more)
-
-  prove every word: Text {
-    every column: Size {
-      if is_value_of(word, item, column, items) { is_value_of(word, item, column, more) }
-    }
-  }
 }

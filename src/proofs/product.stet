@@ -179,7 +179,6 @@ proof fn descriptions_ignore_order(before: [Variant], after: [Variant], options:
 
   items = before.map(each => each.item)
   others = after.map(each => each.item)
-  prove every item in items { others.has(item) }
   prove every variant in before {
     every n, option in options {
       variant.values.get(n) is some(value) and option.describes(value, variant.item, others)
