@@ -1,11 +1,11 @@
 # Notes
 
 ## Open questions
-- Does "a number followed by the same text, or by none" allow a mix, as in "500" and "1 l"? It's taken
-  not to, since their units may differ. So they stay as they first appear.
-- If a style's only colors are "Light Grey" and "Light Gray", and the values file shows them alike,
-  are they still taken out of its titles? They are, as without the file. Otherwise its title would be
-  "Tee Light", and the two spellings would count as two designs.
+- What if cutting makes two of a menu's values alike? Rules 2 and 11 outrank the plain cut, so the
+  later one is cut further and gets a number. At 15, "Midnight Heather Blue" and "Midnight Heather
+  Green" become "Midnight Heathe" and "Midnight He (2)". A values file can give them better names.
+- Is a number that a value already has part of "the value as the menu would show it"? It's taken to
+  be, so at 15, "Not specified (2)" is cut to "Not specified (".
 
 ## Rules that must always hold
 1. Every stock code appears exactly once, with its price and quantity unchanged.
@@ -24,9 +24,12 @@
 11. No menu has two values that differ only in case or in the kind or length of a gap between words.
 12. A split part's name gives only values that it has, and counts the rest correctly.
 13. A menu's positions run from 1 with no gaps, one for each of its values.
-14. A variant shows only its own cell's value, or what my values file says for it. That file is never
-    overwritten.
-15. Without `--sort` or `--values`, both results are exactly as they were before those options.
+14. A variant shows only its own cell's value, or what my values file says for it, which only
+    `--max-length` may cut. That file is never overwritten.
+15. Without `--sort`, `--values` or `--max-length`, both results are exactly as they were before
+    those options.
+16. With `--max-length N`, no option value in the catalog has more than N characters.
+17. Without `--max-length`, both results are exactly as they were before that option.
 
 ## Other rules
 **The list**
@@ -105,6 +108,8 @@
 **Sorting**
 - Whether values are all sizes or all numbers is judged over the whole style, leaving out blanks and
   those in the values file. So all of a style's products agree on the order.
+- Numbers are sorted only if all have the same unit or all have none. So "500" and "1 l" stay as they
+  first appear.
 - Numbers are compared exactly, however long they are. "8", "08" and "8.0" tie, as "S" and "Small" do,
   but they're still different values. ".5" and "+5" aren't numbers, and "1,5" is 1 followed by ",5".
 - Styles, and the products that lookalikes make, keep their order. Spellings, titles and the numbers
@@ -120,7 +125,19 @@
   detail or the title and isn't preferred. A nameless column can't be named.
 - A value that's shown as "Not specified" is still different from a blank.
 - A split part's name and handle have the shown values.
-- An attribute is looked for in titles if its own cells vary, even if they're all shown alike.
+- An attribute is looked for in titles if its own cells vary, even if they're all shown alike. So
+  "Tee Light Grey" and "Tee Light Gray" give "Tee", and are one design.
+
+**Cutting values**
+- A value that fits is never changed. So at 15, "Organic Cotton Jersey" becomes "Organic Cot (2)" if
+  its menu also has "Organic Cotton", whichever comes first.
+- Of the values that are cut alike, whatever their case and spacing, the first in the list keeps the
+  plain cut, even if the menus are sorted. The rest are cut to leave room for a number, which never
+  makes them another of the menu's values, whole or cut.
+- Those numbers count up from 2, in one run for all of a menu's values that have the same first
+  N - 10 characters.
+- A value that's cut and numbered is one compromise, and its "Shortened" line has the number. Those
+  lines come last under their product, menu by menu, in the list's order.
 
 **Saving**
 - An earlier catalog and report in the folder are replaced. A run that's cut short may leave a whole
