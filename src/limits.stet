@@ -4,6 +4,7 @@ pub const most_options = 3  // This limit comes from the spec.
 
 pub type OptionLimit = Int where 1 <= it <= most_options
 pub type VariantLimit = Int where it >= 1
+pub type LengthLimit = Int where it >= 15  // This limit comes from the shop's owner.
 
 pub data Limits {
   max_options: OptionLimit = most_options,

@@ -22,8 +22,16 @@ pub spec fn is_among(name: Text, all: [Text]) -> Bool {
   any other in all { spelling.key(other) == spelling.key(name) }
 }
 
+// Takes a name, so that it's never handed out.
+pub fn Names.set_aside(edit self, name: Str) { @taken.add(spelling.key(name)) }
+
 // Returns `wanted` if it's free, and otherwise the first free name that `numbered` makes from 2 on.
 pub fn Names.reserve(edit self, wanted: Str, numbered: fn(Int) -> Text) -> Text {
+  @reserve_in(wanted, wanted, numbered)
+}
+
+// Like `reserve`, but its numbers go on from the last that was tried in this series.
+pub fn Names.reserve_in(edit self, series: Str, wanted: Str, numbered: fn(Int) -> Text) -> Text {
   claim result == wanted or any number: Int { result == numbered(number) }
   claim result == wanted or not @is_spoken_for(result)
   claim @spoken_for == old @spoken_for
@@ -39,7 +47,7 @@ pub fn Names.reserve(edit self, wanted: Str, numbered: fn(Int) -> Text) -> Text 
   while @taken.has(spelling.key(name)) or (name != wanted and @spoken_for.has(spelling.key(name))) {
     invariant if latest is some(earlier) { name == numbered(earlier) } else { name == wanted }
 
-    edit number = @last_numbers.get_or_insert(spelling.key(wanted), 1)
+    edit number = @last_numbers.get_or_insert(spelling.key(series), 1)
     number += 1
     name = numbered(number)
     spec latest = number
