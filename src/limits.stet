@@ -9,5 +9,6 @@ pub type LengthLimit = Int where it >= 15  // This limit comes from the shop's o
 pub data Limits {
   max_options: OptionLimit = most_options,
   max_variants: VariantLimit = 100,
+  max_length: LengthLimit? = none,  // The most code points that an option's value may have.
   no_gaps: Bool = false,  // It offers every combination of the menus, whatever variants are listed.
 }

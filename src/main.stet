@@ -9,7 +9,7 @@ import ./attributes { Attribute, Wishes }
 import ./catalog { Catalog }
 import ./export
 import ./glossary { Glossary }
-import ./limits { Limits, OptionLimit, VariantLimit }
+import ./limits { LengthLimit, Limits, OptionLimit, VariantLimit }
 import ./report
 import ./sheet { Headings, Item, Sheet }
 
@@ -19,6 +19,7 @@ data Options {
   out: cli.File,  // the folder for catalog.csv and report.txt
   max_options: OptionLimit = 3,  // the most options that a product may have
   max_variants: VariantLimit = 100,  // the most variants that a product may have
+  max_length: LengthLimit?,  // cut each option value to this many characters
   no_gaps: Bool,  // combine options until every combination of the menus was sold
   sort: Bool,  // put each menu's values in order, and add their positions to the catalog
   values: cli.File?,  // sort, and show values as this CSV file says (column,value,shown)
@@ -104,6 +105,7 @@ fn convert(text: Str, values: Glossary, options: Options) -> Results {
   limits = Limits {
     max_options: options.max_options,
     max_variants: options.max_variants,
+    max_length: options.max_length,
     no_gaps: options.no_gaps,
   }
 

@@ -184,6 +184,19 @@ test "a bad command exits with 2, and a failed save with 3" with scenarios {
   })
 }
 
+test "--max-length takes only a whole number from 15 up" with scenarios {
+  with_tool(() => {
+    for length in ["14", "0", "-15", "15.0", "long", `""`, ""] {
+      outcome = run_command("in -o new --max-length {length}")
+      expect (length, outcome.exit_code, outcome.stdout) == (length, 2, "")
+      expect outcome.stderr.contains("max-length")
+    }
+
+    expect saved_files() == (none, none)
+    expect run_command("in -o new --max-length {Int.max_value()}").exit_code == 0
+  })
+}
+
 test "options that contradict each other don't blame the list" with scenarios {
   with_tool(() => {
     expect run_command("in -o new --prefer Hex --carry hex")

@@ -3,7 +3,8 @@ part proofs/menus
 
 import unicode
 import ./attributes { Attribute, agree }
-import ./limits { Limits, most_options }
+import ./lengths { Shortened }
+import ./limits { LengthLimit, Limits, most_options }
 import ./names { Names }
 import ./order { Order }
 import ./partition { Partition }
@@ -24,6 +25,9 @@ pub data Option { name: Text, labels: List<Text>, attributes: ProofOnly<List<Att
 
 // A name or label that needed a number, since another one looked the same.
 pub data Renamed { wanted: Text, given: Text }
+
+// The names and labels that aren't shown as they were wanted.
+pub data Changes { renamed: List<Renamed> = [], shortened: List<Shortened> = [] }
 
 fn Menu.column(self) -> Size { @parts[0].attribute.column }
 
@@ -320,28 +324,44 @@ pub spec fn Option.shows(self, menu: Menu, items: [Item]) -> Bool {
     and every at, item in items { @describes(@labels[menu.values.classes[at]], item, items) }
 }
 
-fn Menu.option(self, name: Text, items: [Item], edit renamed: List<Renamed>) -> Option {
+fn Menu.option(
+  self,
+  name: Text,
+  items: [Item],
+  max_length: LengthLimit?,
+  edit changes: Changes,
+) -> Option {
   proved require @describes(items)
   proved require is_form_of(name, @attributes().map(attribute => attribute.name).join(" / "))
   claim result.shows(self, items)
 
   words = @words(items)
-  labels = told_apart(words.map(each => each.join(" / ")), edit renamed)
+  var labels = told_apart(words.map(each => each.join(" / ")), edit changes.renamed)
+  if max_length is some(limit) {
+    labels = lengths.shorten(labels, limit, edit changes.shortened)
+  }
+
   Option { name, labels, attributes: proof_only(@attributes()) }
 }
 
-pub fn options(menus: [Menu], items: [Item], edit renamed: List<Renamed>) -> List<Option> {
+pub fn options(
+  menus: [Menu],
+  items: [Item],
+  max_length: LengthLimit?,
+  edit changes: Changes,
+) -> List<Option> {
   proved require every menu in menus { menu.describes(items) }
   claim result.size == menus.size
   claim every n, option in result { option.shows(menus[n], items) }
 
-  option_names = told_apart(menus.map(menu => menu.attribute_names().join(" / ")), edit renamed)
+  option_names =
+    told_apart(menus.map(menu => menu.attribute_names().join(" / ")), edit changes.renamed)
   var shown = List<Option>()
   for at, menu in menus {
     invariant shown.size == at and every n, option in shown { option.shows(menus[n], items) }
 
     prove menu.attribute_names() == menu.attributes().map(attribute => attribute.name)
-    shown.push(menu.option(option_names[at], items, edit renamed))
+    shown.push(menu.option(option_names[at], items, max_length, edit changes))
   }
 
   shown

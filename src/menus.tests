@@ -5,8 +5,8 @@ import ./samples { grid, one_style }
 fn shown(columns: Str, rows: [Text], limits: Limits = Limits {}) -> List<Text> {
   list = one_style(columns, rows)
   choice = varying.choose(list.items, attributes.ranked(list, attributes.Wishes {}))
-  var renamed = List<Renamed>()
-  options(arrange(choice.kept, limits), list.items, edit renamed)
+  var changes = Changes {}
+  options(arrange(choice.kept, limits), list.items, limits.max_length, edit changes)
     .map(option => "{option.name}: {option.labels.join(", ")}")
 }
 

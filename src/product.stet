@@ -3,6 +3,7 @@ part proofs/product
 
 import unicode
 import ./attributes { Attribute, has_no_lookalikes }
+import ./lengths { Shortened }
 import ./limits { Limits }
 import ./menus { Menu, Option, Renamed }
 import ./names
@@ -20,6 +21,7 @@ pub type Compromise =
   | blank(attribute: Text, items: Size)
   | respelled(attribute: Text, written: Text, shown: Text)
   | renamed(Renamed)
+  | shortened(Shortened)
   | gaps(sold: Size, possible: i128)
 
 pub type Product {
@@ -192,8 +194,8 @@ pub fn build(
   arranged = menus.arrange(choice.kept, limits)
   prove every menu in arranged { menu.describes(items) } by { prove menu.parts[0].describes(items) }
 
-  var renamed = List<Renamed>()
-  options = menus.options(arranged, items, edit renamed)
+  var changes = menus.Changes {}
+  options = menus.options(arranged, items, limits.max_length, edit changes)
   prove every option in options { option.is_named_from(ranked) }
 
   positions: List<List<Size>> = if order.is_sorted {
@@ -230,7 +232,8 @@ pub fn build(
 
   var compromises: List<Compromise> = choice.dropped.map(each => Compromise.dropped(each))
   compromises.append(menu_compromises(arranged, items))
-  for each in renamed { compromises.push(:renamed(each)) }
+  for each in changes.renamed { compromises.push(:renamed(each)) }
+  for each in changes.shortened { compromises.push(:shortened(each)) }
   var product = Product { handle, title, options, variants, compromises }
   if order.is_sorted { product.sort_variants() }
   product

@@ -31,6 +31,7 @@ fn describe(compromise: Compromise) -> Text {
     :blank(attribute, items) => "Showed a blank {attribute} as \"{menus.blank_label}\" for {items.with_noun("item", "items")}."
     :respelled(attribute, written, shown) => "Showed the {attribute} \"{written}\" as \"{shown}\"."
     :renamed(renamed) => "Renamed \"{renamed.wanted}\" to \"{renamed.given}\", since it was taken."
+    :shortened(shortened) => "Shortened \"{shortened.whole}\" to \"{shortened.given}\"."
     :gaps(sold, possible) =>
       "Listed only {sold} of the menus' {possible} combinations, since the rest aren't in the list."
   }

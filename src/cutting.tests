@@ -1,0 +1,130 @@
+// Runs the whole command with --max-length, and checks its menus and its report.
+import csv
+import server/scenarios { read_file, run_command, write_file }
+import ./main
+import ./samples { grid }
+
+// Returns the summary, each product's title and variants, and the compromises under the products.
+// The items are all of the style Tee. If they're sorted, each value comes after its position.
+fn results(columns: Str, items: [Text], flags: Str, values: Str = "") -> List<Text> {
+  var list = "sku,style,price,quantity,{columns}\n", lines = List<Text>()
+  for at, item in items { list.add("T{at + 1},Tee,19.00,4,{item}\n") }
+
+  scenarios.run(main.main, autostart: false, files: [("items.csv", list)], () => {
+    write_file("values.csv", "column,value,shown\n{values}")
+    outcome = run_command("items.csv --out new {flags}")
+    expect (outcome.exit_code, outcome.stderr) == (0, "")
+    lines.push(outcome.stdout.trim_suffix("\n"))
+
+    rows = csv.rows(read_file("new/catalog.csv") else panic("it was saved"), ',')
+    added = rows[0].find("sku") else panic("that's a column")
+    expect rows.map(row => copy row[added..]).sorted() == csv.rows(list, ',').sorted()
+    for _, variants in rows[1..].group_by(row => row[0]) {
+      lines.push("{variants[0][1]}: {variants.map(row => describe(row[..added])).join(", ")}")
+    }
+
+    report = read_file("new/report.txt") else panic("it was saved")
+    for line in report.lines() {
+      if line.strip_prefix("    ") is some(compromise) { lines.push(compromise) }
+    }
+  })
+
+  lines
+}
+
+fn describe(row: [Text]) -> Text {
+  picks = List<Text>.filled_by(3, n => {
+    if row.get(8 + n) is some(position) { "{position} {row[3 + 2 * n]}" } else { row[3 + 2 * n] }
+  })
+
+  picks.filter(pick => not pick.is_blank()).join("|")
+}
+
+test "a long value is cut once for its menu, and only with --max-length" with scenarios {
+  tees = grid([["Midnight Heather Blue", "Red"], ["S", "M"]])
+  expect results("Color,Size", tees, "--max-length 15") == [
+    "4 items in 1 style became 1 product, with 1 compromise.",
+    "Tee: Midnight Heathe|S, Midnight Heathe|M, Red|S, Red|M",
+    `Shortened "Midnight Heather Blue" to "Midnight Heathe".`,
+  ]
+  expect results("Color,Size", tees, "") == [
+    "4 items in 1 style became 1 product, with 0 compromises.",
+    "Tee: Midnight Heather Blue|S, Midnight Heather Blue|M, Red|S, Red|M",
+  ]
+}
+
+test "a character is a code point, and a space that's left at the end goes" with scenarios {
+  finishes: List<Text> = ["Crème Brûlée XL", "Antique Bronze Matte", "Rosé Pâle Métallisé"]
+  expect results("Finish", finishes, "--max-length 15") == [
+    "3 items in 1 style became 1 product, with 2 compromises.",
+    "Tee: Crème Brûlée XL, Antique Bronze, Rosé Pâle Métal",
+    `Shortened "Antique Bronze Matte" to "Antique Bronze".`,
+    `Shortened "Rosé Pâle Métallisé" to "Rosé Pâle Métal".`,
+  ]
+}
+
+test "a combined value is cut as a whole" with scenarios {
+  tees = grid([["Red", "Blue"], ["Short", "Three Quarter"]])
+  expect results("Color,Sleeve", tees, "--max-options 1 --max-length 15") == [
+    "4 items in 1 style became 1 product, with 3 compromises.",
+    "Tee: Red / Short, Red / Three Qua, Blue / Short, Blue / Three Qu",
+    "Combined Color and Sleeve into one option.",
+    `Shortened "Red / Three Quarter" to "Red / Three Qua".`,
+    `Shortened "Blue / Three Quarter" to "Blue / Three Qu".`,
+  ]
+}
+
+test "a value is cut as the values file shows it" with scenarios {
+  colors: List<Text> = ["Red", "Midnight Heather Blue", "NVY"]
+  values = "Color,NVY,Deep Navy Heather\nColor,Midnight Heather Blue,Midnight\n"
+  expect results("Color", colors, "--values values.csv --max-length 15", values) == [
+    "3 items in 1 style became 1 product, with 3 compromises.",
+    "Tee: 1 Deep Navy Heath, 2 Midnight, 3 Red",
+    `Showed the Color "Midnight Heather Blue" as "Midnight".`,
+    `Showed the Color "NVY" as "Deep Navy Heather".`,
+    `Shortened "Deep Navy Heather" to "Deep Navy Heath".`,
+  ]
+}
+
+test "each part of a split cuts its own menus, and nothing else" with scenarios {
+  tees = grid([
+    ["Tee,Midnight Heather Blue", "Tee,Red"],
+    ["Organic Cotton Jersey,Machine wash when needed", "Linen,Hand wash and dry flat"],
+  ])
+  expect results("title,Color,Material,Care", tees, "--max-variants 2 --max-length 15") == [
+    "4 items in 1 style became 2 products, with 5 compromises.",
+    "Tee (Midnight Heather Blue): Organic Cotton, Linen",
+    "Tee (Red): Organic Cotton, Linen",
+    "Dropped Care, which follows from Material.",
+    `Shortened "Organic Cotton Jersey" to "Organic Cotton".`,
+    "Dropped Care, which follows from Material.",
+    `Shortened "Organic Cotton Jersey" to "Organic Cotton".`,
+  ]
+}
+
+test "a value that's in two menus is two compromises" with scenarios {
+  colors: List<Text> = ["Midnight Heather Blue", "Red"]
+  expect results("Color,Trim", grid([colors, colors]), "--max-length 20")[2..]
+    == List<Text>.filled(2, `Shortened "Midnight Heather Blue" to "Midnight Heather Blu".`)
+}
+
+test "values that are cut alike stay apart, and are sorted whole" with scenarios {
+  colors: List<Text> = ["Midnight Heather Blue", "Midnight Heather Green"]
+  values = "Color,Midnight Heather Green,\n"
+  expect results("Color", colors, "--values values.csv --max-length 15", values) == [
+    "2 items in 1 style became 1 product, with 2 compromises.",
+    "Tee: 1 Midnight He (2), 2 Midnight Heathe",
+    `Shortened "Midnight Heather Blue" to "Midnight Heathe".`,
+    `Shortened "Midnight Heather Green" to "Midnight He (2)".`,
+  ]
+}
+
+test "a number that a value already has counts toward its length" with scenarios {
+  expect results("Size", ["Not specified", ""], "--max-length 15") == [
+    "2 items in 1 style became 1 product, with 3 compromises.",
+    "Tee: Not specified, Not specified (",
+    `Showed a blank Size as "Not specified" for 1 item.`,
+    `Renamed "Not specified" to "Not specified (2)", since it was taken.`,
+    `Shortened "Not specified (2)" to "Not specified (".`,
+  ]
+}
