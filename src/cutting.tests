@@ -3,6 +3,7 @@ import csv
 import server/scenarios { read_file, run_command, write_file }
 import ./main
 import ./samples { grid }
+import ./trials { LengthLimit, Mode, OptionLimit, Row, VariantLimit, plain, printed }
 
 // Returns the summary, each product's title and variants, and the compromises under the products.
 // The items are all of the style Tee. If they're sorted, each value comes after its position.
@@ -127,4 +128,74 @@ test "a number that a value already has counts toward its length" with scenarios
     `Renamed "Not specified" to "Not specified (2)", since it was taken.`,
     `Shortened "Not specified (2)" to "Not specified (".`,
   ]
+}
+
+fn plain_cut(value: Str, length: Int) -> Text {
+  var kept = value.char_list()
+  kept.truncate(length)
+  while kept.last() is some(last) and last.is_space() { _ = kept.pop() }
+  kept.map(c => "{c}").join("")
+}
+
+// A menu is given as each of its values, whole and as it's shown, in the list's order.
+fn check_menu(menu: [(Text, Text)], limit: LengthLimit) {
+  expect Set.of(menu.map(((_, shown)) => plain(shown))).size == menu.size
+  wholes = menu.map(((whole, _)) => whole)
+  var taken = wholes.filter(whole => whole.char_count() <= limit).map(whole => plain(whole))
+  for (whole, shown) in menu {
+    expect shown.char_count() <= limit
+    cut = plain_cut(whole, limit)
+    if whole.char_count() <= limit {
+      expect shown == whole
+    } else if not taken.has(plain(cut)) {
+      expect shown == cut
+      taken.push(plain(cut))
+    } else {
+      suffixes = List.filled_by(menu.size, n => " ({n + 2})")
+      expect suffixes.any(suffix => shown == plain_cut(whole, limit - suffix.size) + suffix)
+    }
+  }
+}
+
+// Returns the report's compromises, apart from the values that were cut.
+fn other_compromises(report: Str) -> List<Str> {
+  report.lines().filter(line => {
+    line.starts_with("  ")
+      and not (line.starts_with("  Product") or line.starts_with("    Shortened"))
+  })
+}
+
+test "cutting changes only the long values, keeps them apart and reports each" (
+  seed: u64,
+  max_options: OptionLimit,
+  max_variants: VariantLimit,
+  no_gaps: Bool,
+  limit: LengthLimit,
+) with scenarios {
+  mode = each(Mode.all)
+  before = trials.run(seed, max_options, max_variants, no_gaps, mode)
+  after = trials.run(seed, max_options, max_variants, no_gaps, mode, limit)
+  expect after.rows.map(row => Row { ..row, picks: [] })
+    == before.rows.map(row => Row { ..row, picks: [] })
+  expect other_compromises(after.report) == other_compromises(before.report)
+
+  pairs = List
+    .filled_by(before.rows.size, at => (before.rows[at], after.rows[at]))
+    .sorted_by(((row, _)) => before.items.find(row.item) else panic("it's in the list"))
+  var count = other_compromises(before.report).size
+  for handle, rows in pairs.group_by(((row, _)) => row.handle) {
+    var lines = List<Text>()
+    for n in 0..rows[0].0.names.size {
+      menu = Set.of(rows.map(((whole, cut)) => (whole.picks[n], cut.picks[n]))).keys()
+      check_menu(menu, limit)
+      for (whole, shown) in menu {
+        if shown != whole { lines.push(printed("Shortened \"{whole}\" to \"{shown}\".")) }
+      }
+    }
+
+    expect after.lines_about(handle).filter(line => line.starts_with("Shortened")) == lines
+    count += lines.size
+  }
+
+  expect after.report.lines()[0].ends_with(" {count.with_noun("compromise", "compromises")}.")
 }

@@ -2,13 +2,12 @@
 // has just those and that the catalog makes them.
 import server/scenarios
 import ./trials {
-  Item, Mode, OptionLimit, Row, Trial, VariantLimit, agree, attributes_in, follows, words_in,
+  Item, Mode, OptionLimit, Row, Trial, VariantLimit, agree, attributes_in, follows, printed,
+  words_in,
 }
 
 // The items of one product, and the values that it was split off by.
 data Part { items: List<Item>, shares: List<Text> }
-
-fn printed(line: Str) -> Text { line.replace("\n", "\u{fffd}").replace("\t", "\u{fffd}") }
 
 fn spelling(item: Item, column: Str) -> Text {
   if item.value(column).is_empty() { "Not specified" } else { item.word(column).trim() }

@@ -43,6 +43,7 @@ const header: List<Text> = ["sku", "style", "price", "quantity"] + optional_colu
 
 pub type OptionLimit = Int where 1 <= it <= 3
 pub type VariantLimit = Int where 1 <= it <= 30
+pub type LengthLimit = Int where 15 <= it <= 24
 
 pub type Mode = as_listed | sorted | with_values_file
 
@@ -305,6 +306,7 @@ pub fn run(
   max_variants: VariantLimit,
   no_gaps: Bool,
   mode: Mode,
+  max_length: LengthLimit? = none,
 ) -> Trial {
   var trial = random_trial(seed, mode), writer = csv.Writer.for_programs(',')
   writer.write_row(header)
@@ -312,6 +314,7 @@ pub fn run(
 
   var command = "in -o new --max-options {max_options} --max-variants {max_variants}"
   if no_gaps { command.add(" --no-gaps") }
+  if max_length is some(limit) { command.add(" --max-length {limit}") }
   if mode is :sorted { command.add(" --sort") }
   if mode is :with_values_file { command.add(" --values words") }
   for name in trial.prefer { command.add(" --prefer {name}") }
@@ -327,6 +330,9 @@ pub fn run(
 
   trial
 }
+
+// Returns a line as the report prints it.
+pub fn printed(line: Str) -> Text { line.replace("\n", "\u{fffd}").replace("\t", "\u{fffd}") }
 
 // Returns a product's heading in the report, and the lines under it.
 pub fn Trial.lines_about(self, handle: Str) -> List<Text> {

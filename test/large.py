@@ -88,6 +88,28 @@ def check_order(products, long_menu):
     assert sizes == long_menu
 
 
+# One huge menu's values are cut alike in hundreds, and all of those compete for the same numbers.
+def check_cutting():
+    colors = [f"Midnight H {number:06}" for number in range(200000)]
+    with open("long.csv", "w", newline="") as file:
+        writer = csv.writer(file)
+        writer.writerow(["sku", "style", "price", "quantity", "Color"])
+        writer.writerows([sku, "Tee", "9.00", "1", color] for sku, color in enumerate(colors))
+
+    limits = ["--max-variants", str(len(colors)), "--max-length", "15"]
+    command = [os.environ["PROGRAM"], "long.csv", "--out", "new", *limits]
+    subprocess.run(command, check=True, timeout=120)
+
+    with open("new/catalog.csv", newline="") as file:
+        rows = list(csv.reader(file))[1:]
+    assert [row[-1] for row in rows] == colors
+    assert len({row[3] for row in rows}) == len(rows) and all(len(row[3]) <= 15 for row in rows)
+    with open("new/report.txt") as file:
+        lines = [line.strip() for line in file if line.startswith("    ")]
+    assert lines == [f'Shortened "{row[-1]}" to "{row[3]}".' for row in rows]
+
+
+check_cutting()
 check([], {})
 check_order(check(["--sort"], {}), [str(size) for size in range(20000)])
 check_order(check(["--values", "values.csv"], SHOWN), list(SHOWN.values()))
