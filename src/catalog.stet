@@ -25,6 +25,9 @@ pub type Catalog {
   claim every each in @products {
     each.options.size <= @limits.max_options and each.variants.size <= @limits.max_variants
   }
+  claim every each in @products {
+    every option in each.options { option.keeps_to(@limits.max_length) }
+  }
   // If the storefront offers every combination of a product's menus, each of them was sold.
   claim every each in @products {
     if @limits.no_gaps { product.has_no_gaps(each.variants, each.options) }

@@ -8,6 +8,7 @@ import ./catalog { Catalog }
 import ./limits { Limits, most_options }
 import ./product { Product, Variant }
 import ./sheet { Item, Sheet }
+import ./lengths
 
 const added_columns: List<Text> = [
   "product_handle", "product_title",
@@ -95,6 +96,11 @@ spec fn make_a_product(rows: [List<Text>], limits: Limits) -> Bool {
     and rows.all_distinct(cells => picks_in(cells))
     and every cells in rows {
       every at in 2 + 2 * limits.max_options..added_columns.size { cells.get(at) == "" }
+    }
+    and every cells in rows {
+      every n in 0..most_options {
+        cells.get(3 + 2 * n) is some(value) and lengths.fits(value, limits.max_length)
+      }
     }
 }
 

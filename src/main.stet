@@ -62,6 +62,7 @@ spec fn is_catalog_for(saved: [u8], text: [u8], values: Glossary, options: Optio
         and every item: Item { regrouped.copies_of(item) == list.items.count_of(item) }
         and regrouped.limits.max_options == options.max_options
         and regrouped.limits.max_variants == options.max_variants
+        and regrouped.limits.max_length == options.max_length
         and regrouped.limits.no_gaps == options.no_gaps
         and regrouped.is_sorted == (options.sort or options.values is not none)
         and any ranked: List<Attribute> {

@@ -21,7 +21,12 @@ pub type Menu { pub readonly parts: List<Varying>, pub readonly values: Partitio
   claim every part in @parts { part.values.classes.size == @values.classes.size }
 
 // A menu as the shopper sees it. It has a label for each class of the menu's values.
-pub data Option { name: Text, labels: List<Text>, attributes: ProofOnly<List<Attribute>> }
+pub data Option {
+  name: Text,
+  labels: List<Text>,
+  attributes: ProofOnly<List<Attribute>>,
+  max_length: ProofOnly<LengthLimit?>,
+}
 
 // A name or label that needed a number, since another one looked the same.
 pub data Renamed { wanted: Text, given: Text }
@@ -183,12 +188,20 @@ pub spec fn are_values_of(words: [Text], item: Item, among: [Attribute], items: 
     and every k, word in words { is_value_of(word, item, among[k].column, items) }
 }
 
-// True if the label gives the item's own value of each of the option's attributes.
+// True if the label gives the item's own value of each of the option's attributes, as far as
+// there's room.
 pub spec fn Option.describes(self, label: Text, item: Item, items: [Item]) -> Bool {
   opaque
   any words: List<Text> {
-    are_values_of(words, item, @attributes, items) and is_form_of(label, words.join(" / "))
+    are_values_of(words, item, @attributes, items) and any whole: Text {
+      is_form_of(whole, words.join(" / ")) and lengths.is_fitted(label, whole, @max_length)
+    }
   }
+}
+
+// True if the option was made for this length, and all of its labels fit.
+pub spec fn Option.keeps_to(self, max_length: LengthLimit?) -> Bool {
+  @max_length == max_length and every label in @labels { lengths.fits(label, max_length) }
 }
 
 // True if the option has attributes, all of which are among these, and it's named after them.
@@ -333,7 +346,7 @@ fn Menu.option(
 ) -> Option {
   proved require @describes(items)
   proved require is_form_of(name, @attributes().map(attribute => attribute.name).join(" / "))
-  claim result.shows(self, items)
+  claim result.shows(self, items) and result.keeps_to(max_length)
 
   words = @words(items)
   var labels = told_apart(words.map(each => each.join(" / ")), edit changes.renamed)
@@ -341,7 +354,7 @@ fn Menu.option(
     labels = lengths.shorten(labels, limit, edit changes.shortened)
   }
 
-  Option { name, labels, attributes: proof_only(@attributes()) }
+  Option { name, labels, attributes: proof_only(@attributes()), max_length: proof_only(max_length) }
 }
 
 pub fn options(
@@ -353,6 +366,7 @@ pub fn options(
   proved require every menu in menus { menu.describes(items) }
   claim result.size == menus.size
   claim every n, option in result { option.shows(menus[n], items) }
+  claim every option in result { option.keeps_to(max_length) }
 
   option_names =
     told_apart(menus.map(menu => menu.attribute_names().join(" / ")), edit changes.renamed)

@@ -15,6 +15,14 @@ pub spec fn Names.is_spoken_for(self, name: Text) -> Bool { @spoken_for.has(spel
 
 pub spec fn Names.is_taken(self, name: Text) -> Bool { @taken.has(spelling.key(name)) }
 
+pub spec fn Names.last_number(self, series: Text) -> Int? {
+  @last_numbers.get(spelling.key(series))
+}
+
+pub spec fn Names.has_taken_all_of(self, earlier: Names) -> Bool {
+  every key in earlier.taken { @taken.has(key) }
+}
+
 // True if no two of the names are the same, even ignoring case and spacing.
 pub spec fn all_differ(names: [Text]) -> Bool { names.all_distinct(name => spelling.key(name)) }
 
@@ -26,35 +34,30 @@ pub spec fn is_among(name: Text, all: [Text]) -> Bool {
 pub fn Names.set_aside(edit self, name: Str) { @taken.add(spelling.key(name)) }
 
 // Returns `wanted` if it's free, and otherwise the first free name that `numbered` makes from 2 on.
-pub fn Names.reserve(edit self, wanted: Str, numbered: fn(Int) -> Text) -> Text {
-  @reserve_in(wanted, wanted, numbered)
-}
-
-// Like `reserve`, but its numbers go on from the last that was tried in this series.
-pub fn Names.reserve_in(edit self, series: Str, wanted: Str, numbered: fn(Int) -> Text) -> Text {
-  claim result == wanted or any number: Int { result == numbered(number) }
+// Names that are given the same `series` share one run of numbers.
+pub fn Names.reserve(
+  edit self,
+  wanted: Str,
+  numbered: fn(Int) -> Text,
+  series: Str? = none,
+) -> Text {
+  claim result == wanted
+    or @last_number(series else wanted) is some(last) and result == numbered(last)
   claim result == wanted or not @is_spoken_for(result)
   claim @spoken_for == old @spoken_for
 
   // No name is handed out twice.
   claim not (old self).is_taken(result) and @is_taken(result)
-  claim every name: Text {
-    if (old self).is_taken(name) { @is_taken(name) }
-  }
+  claim @has_taken_all_of(old self)
 
   var name: Text = wanted
-  spec var latest: Int? = none
-  while @taken.has(spelling.key(name)) or (name != wanted and @spoken_for.has(spelling.key(name))) {
-    invariant if latest is some(earlier) { name == numbered(earlier) } else { name == wanted }
-
-    edit number = @last_numbers.get_or_insert(spelling.key(series), 1)
-    number += 1
-    name = numbered(number)
-    spec latest = number
-  }
-
-  prove name == wanted or any number: Int { name == numbered(number) } by {
-    prove if latest is some(last) { name == numbered(last) }
+  if @taken.has(spelling.key(name)) {
+    edit number = @last_numbers.get_or_insert(spelling.key(series else wanted), 1)
+    loop {
+      number += 1
+      name = numbered(number)
+      if not @taken.has(spelling.key(name)) and not @spoken_for.has(spelling.key(name)) { break }
+    }
   }
 
   @taken.add(spelling.key(name))

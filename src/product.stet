@@ -188,6 +188,7 @@ pub fn build(
   }
 
   claim result.options.size <= limits.max_options
+  claim every option in result.options { option.keeps_to(limits.max_length) }
   claim every option in result.options { option.is_named_from(ranked) }
 
   choice = varying.choose(items, ranked)

@@ -43,5 +43,6 @@ proof fn rows_go_by_handle(products: [Product], handle: Text, is_sorted: Bool) {
 
 proof fn product_rows_fit(parent: Product, limits: Limits, is_sorted: Bool) {
   require parent.options.size <= limits.max_options, parent.variants.size <= limits.max_variants
+  require every option in parent.options { option.keeps_to(limits.max_length) }
   claim make_a_product(parent.variants.map(variant => row_of(parent, variant, is_sorted)), limits)
 }
