@@ -48,7 +48,7 @@ fn reserve_cut(edit used: Names, whole: Text, limit: LengthLimit) -> Text {
   proved require not fits(whole, limit)
   claim fits(result, limit) and is_fitted(result, whole, limit)
   claim not (old used).is_taken(result) and used.is_taken(result)
-  claim spelling.key(result) returns _
+  claim spelling.key(result) returns _  // A caller's proof needs this to use `is_taken`.
   claim used.has_taken_all_of(old used)
 
   series = whole.first_chars(limit - room_for_numbers)
@@ -95,7 +95,6 @@ pub fn shorten(labels: [Text], limit: LengthLimit, edit shortened: List<Shortene
     given = reserve_cut(edit used, whole, limit)
     shortened.push(Shortened { whole, given })
     prove every other in shown { not fits(other, limit) or used.is_taken(other) }
-    prove used.is_taken(given)
     shown[at] = given
   }
 
