@@ -76,10 +76,20 @@ itself, and each shown value's first row gives its place and spelling. Sm, Small
 value, so items that differ only in those are lookalikes. The report gives each spelling that a menu
 shows otherwise. Titles are still searched for each item's own cell, and its cells are copied unchanged.
 
+**With `--max-length N`,** a menu's value that has more than N characters (Unicode code points) is cut
+to its first N, less any white space then left at its end, and the report lists it. This happens last,
+to the value as the menu would otherwise show it, so grouping, splitting and sorting go by whole
+values. Titles, handles, option names and the items' own cells aren't cut.
+
+If a cut value would look like another in its menu, it's cut further and gets a number. So at 15,
+"Midnight Heather Blue" and "Midnight Heather Green" become "Midnight Heathe" and "Midnight He (2)".
+That keeps the import valid, but tells a shopper little. A values file can give them shorter names.
+
 | Option | What it does |
 |-|-|
 | `--max-options N` | Allows a product N options, from 1 to 3. The default is 3. |
 | `--max-variants N` | Allows a product N variants. The default is 100. |
+| `--max-length N` | Cuts option values to N characters, where N is at least 15. By default, none is cut. |
 | `--no-gaps` | Combines options until every combination of the menus was sold. Use it if the storefront offers them all, and not just the listed variants. |
 | `--sort` | Puts menus, rows and split parts in order, and adds the position columns. |
 | `--values FILE` | Shows and orders values as this file says. It implies `--sort`. |
@@ -102,6 +112,7 @@ and any values file, and to the command's options.
   unchanged. It has no other rows, and no stock code twice, even with other spaces around it.
 - No product has more options or variants than the limits that were given, and no two products share
   a handle.
+- With `--max-length N`, no option value has more than N characters, counting any number added to it.
 - No two variants of a product have the same option values, and no menu has two values that differ
   only in case or spacing.
 - Each option is named after its columns, none of which is carried or is the stock code, style, price
@@ -109,6 +120,8 @@ and any values file, and to the command's options.
   product spells them, with "Not specified" for a blank. A name or a value may have a number added.
 - Where the values file has a cell's value, and only there, what it says is used in the cell's place,
   apart from case and spacing.
+- With `--max-length N`, such a value is cut only if it's too long. What's shown is then its first N
+  characters, or as many as leave room for a number, less any white space around them.
 - If it's sorted, a menu's positions run from 1 with no gaps, one for each of its values. That they're
   in the right order is only tested.
 - Every value in a menu is some variant's. With `--no-gaps`, so is every combination of the menus.
@@ -121,6 +134,7 @@ and any values file, and to the command's options.
   equal, unless that title has lookalikes of its own. Finding them is only tested, and so is which
   product they join.
 - The step that numbers a clashing value never makes it another of that menu's real values.
+- The step that cuts a menu's values leaves each one that fits as it is.
 - It saves nothing but the catalog and the report, and removes nothing but an earlier report. It
   exits with 0 only if it saved both or was asked for help. The two files' names are only tested.
 - It changes no file until the list is accepted, and never replaces or removes a file without first
@@ -133,16 +147,17 @@ case and white space, and whether two paths are one file. The function that uses
 texts differ only in case or spacing is only tested. Another program that moves the list or the values
 file during a run isn't covered.
 
-**Only tested,** on examples and on generated lists with titles, `--prefer`, `--carry`, `--sort` and
-`--values`:
+**Only tested,** on examples and on generated lists with titles, `--prefer`, `--carry`, `--sort`,
+`--values` and `--max-length`:
 - that good lists are accepted, with any separator and empty rows, that a product's items are of one
   style, and that a style is split only when it has to be;
 - which columns are details, weights or serial numbers, and which attributes are dropped or split by;
 - that a number is added to a value only when it clashes, and which spelling is shown;
+- which of the values that are cut alike keeps the plain cut, and that cutting changes nothing else;
 - the order of values, rows and split parts;
 - the titles, the names of split parts, and the report.
 
 **Only tested,** on examples: refusing a list for anything but a repeated
 stock code or a row's length; refusing a values file; which menus are combined; the names of options
-that clash or have a nameless column; the handles' words and numbers; and saving, with failures and
-with two runs at once.
+that clash or have a nameless column; the handles' words and numbers; which number a cut value gets;
+and saving, with failures and with two runs at once.
