@@ -133,7 +133,8 @@ and any values file, and to the command's options.
 - The step that puts lookalikes in products keeps items together if their titles were found to be
   equal, unless that title has lookalikes of its own. Finding them is only tested, and so is which
   product they join.
-- The step that numbers a clashing value never makes it another of that menu's real values.
+- The step that numbers a clashing value, before any is cut, never makes it another of that menu's
+  real values.
 - The step that cuts a menu's values leaves each one that fits as it is.
 - It saves nothing but the catalog and the report, and removes nothing but an earlier report. It
   exits with 0 only if it saved both or was asked for help. The two files' names are only tested.
