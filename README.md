@@ -106,47 +106,51 @@ It also exits with 2 if the values file can't be read, is malformed, would be ov
 names a column that the list lacks, or that can't be an option, the list is refused.
 
 ## How far it's checked
-**Proved,** of every catalog that's saved. The claims on `main` tie its bytes to those of the list
-and any values file, and to the command's options.
-- It's CSV with a header and a row for each of the list's rows that isn't empty, with all its cells
-  unchanged. It has no other rows, and no stock code twice, even with other spaces around it.
-- No product has more options or variants than the limits that were given, and no two products share
-  a handle.
+**Proved** of every catalog that's saved, for the list, values file and options that you gave:
+- It's CSV with a header and one row for each item, with all of that item's cells unchanged. It has no
+  other rows, and no stock code twice, even with other spaces around it.
+- No product has more options or variants than your limits, and no two products share a handle.
 - With `--max-length N`, no option value has more than N characters, counting any number added to it.
 - No two variants of a product have the same option values, and no menu has two values that differ
   only in case or spacing.
 - Each option is named after its columns, none of which is carried or is the stock code, style, price
-  or quantity. A variant's value is its own item's cells in those columns, as some item of the
-  product spells them, with "Not specified" for a blank. A name or a value may have a number added.
-- Where the values file has a cell's value, and only there, what it says is used in the cell's place,
-  apart from case and spacing.
-- With `--max-length N`, such a value is cut only if it's too long. What's shown is then its first N
-  characters, or as many as leave room for a number, less any white space around them.
+  or quantity.
+- A variant shows its own item's cells in those columns, or what the values file says for them if it
+  has them. Case and spacing may differ, and a blank is "Not specified".
+- Beyond that, a value can only get a number, as in "(2)", or be cut by `--max-length`. A cut keeps as
+  much of the value's start as there's room for. An option's name can get a number too.
 - If it's sorted, a menu's positions run from 1 with no gaps, one for each of its values. That they're
   in the right order is only tested.
 - Every value in a menu is some variant's. With `--no-gaps`, so is every combination of the menus.
 - No menu is settled by the others: two of the product's variants differ in that menu alone.
 
-**Proved** of the command:
-- Splitting a style always finds an attribute to split by.
-- The step that separates lookalikes leaves a style whole if it has none.
-- The step that puts lookalikes in products keeps items together if their titles were found to be
-  equal, unless that title has lookalikes of its own. Finding them is only tested, and so is which
-  product they join.
-- The step that numbers a clashing value, before any is cut, never makes it another of that menu's
-  real values.
-- The step that cuts a menu's values leaves each one that fits as it is.
+**Proved** of your files:
 - It saves nothing but the catalog and the report, and removes nothing but an earlier report. It
   exits with 0 only if it saved both or was asked for help. The two files' names are only tested.
 - It changes no file until the list is accepted, and never replaces or removes a file without first
   finding that it isn't the list or the values file.
 
-**Where the proofs stop.** They don't say that a good list is accepted, or that a run ends without a
-panic. Indexes and sums are checked as it runs, and a failure there would stop it before it saved
-anything. They take on trust what Stet's libraries do: parsing the command line, what counts as CSV,
-case and white space, and whether two paths are one file. The function that uses them to say which
-texts differ only in case or spacing is only tested. Another program that moves the list or the values
-file during a run isn't covered.
+**Proved of one step,** and only tested of the finished catalog:
+- A style with too many items always has an attribute to split it by.
+- Separating lookalikes leaves a style whole if it has none.
+- It also keeps items together if their titles were found to be equal, unless that title has lookalikes
+  of its own. Finding them is only tested, and so is which product they join.
+- Numbering a clashing value, before any is cut, never makes it another of that menu's real values.
+- Cutting leaves a value as it is if it fits. But a number that it got before then counts toward its
+  length, and can make it too long.
+
+**Where the proofs stop**
+- They don't say that a good list is accepted, or that a run ends without a crash. Indexes and sums are
+  checked as it runs, and a failure there would stop it before it saved anything.
+- They don't say that a cut value still means the same. At 15, "Pack of bolts 500" is shown as "Pack of
+  bolts 5". Each menu is cut by itself, so two parts of a split style can show different values alike.
+  Read the report's "Shortened" lines.
+- Which texts differ only in case or spacing is only tested. Turkish capitals aren't matched, so
+  "KIRMIZI" and "Kırmızı" count as two values.
+- They trust Stet's libraries for the command line, for what counts as CSV, case and white space, and
+  for whether two paths are one file.
+- They don't cover another program moving the list or the values file during a run. And if catalog.csv
+  is a link to some other file in its folder, that file is the one that's replaced.
 
 **Only tested,** on examples and on generated lists with titles, `--prefer`, `--carry`, `--sort`,
 `--values` and `--max-length`:
@@ -158,7 +162,7 @@ file during a run isn't covered.
 - the order of values, rows and split parts;
 - the titles, the names of split parts, and the report.
 
-**Only tested,** on examples: refusing a list for anything but a repeated
-stock code or a row's length; refusing a values file; which menus are combined; the names of options
-that clash or have a nameless column; the handles' words and numbers; which number a cut value gets;
-and saving, with failures and with two runs at once.
+**Only tested,** on examples: refusing a list for anything but a repeated stock code or a row's
+length; refusing a values file; which menus are combined; the names of options that clash or have a
+nameless column; the handles' words and numbers; which number a cut value gets; and saving, with
+failures and with two runs at once.
