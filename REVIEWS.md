@@ -87,3 +87,84 @@ These follow the written rules, or fall in a gap that they name, but could hurt.
   yes-or-blank column for each model, it made 4,020 products where 60 would do, and took 93 s.
 - **A result that's a link to another file in its folder replaces that file.** If catalog.csv is a link
   to report.txt, the run exits with 0 and leaves no catalog.
+
+## 2027-01-06, at ca86fe9
+A second review of the same code, which looked where the first didn't. I found five more bugs: two mix
+designs, one leaves a compromise out of the report, and two are in titles. The five above still stand.
+
+**What I tried**
+- 4,000 random lists against a separate model of ranks, lookalikes, drops, splits, part names, combined
+  menus and sorting, with `--prefer`, `--carry` and a values file. All agreed.
+- About 130 small lists by hand: what a split hides, sizes and other scripts' punctuation in titles,
+  cost columns, placeholders, invisible characters and reordered rows.
+- Lists that are cut short, other line endings, row numbers in messages, 21 forms of `--out`, the
+  results' permissions, and a save that fails partway. That left the earlier catalog whole.
+- Eight large shapes, such as 200 filled columns, 40,000 designs in a style, 46,656 clashing handles
+  and a values file of 300,000 rows. Each took under 6 s.
+
+### Bugs, worst first
+As above, each list is one style, ST, with no option but `--out`. The numbers go on from there.
+
+**6. A size such as "30/32" in the titles mixes designs.**
+
+    sku,style,title,Waist,Inseam,price,quantity
+    A1,ST,Slim Jean 30/32,30,32,9,1
+    A2,ST,Loose Jean 30/32,30,32,9,1
+    A3,ST,Loose Jean 34/32,34,32,9,1
+    A4,ST,Slim Jean 34/32,34,32,9,1
+
+By rule 10, A1 goes with A4 and A2 with A3, as they do with "30 / 32". NOTES.md says that a separator
+parts a value from the next word, and excepts only a hyphen between digits. It gave two products called
+"Jean", A1 with A3 and A2 with A4, so choosing a waist changes the cut. Likewise "Phone 8/128 GB" and
+"Phone 8/256 GB", with Storage 128 GB and 256 GB, gave "Phone GB" and not "Phone 8". A test keeps the
+fraction in "Pipe 1/2 in" whole, which should stay so, though no written rule says it.
+
+**7. A split drops an attribute without reporting it.** Take Color, Material and Size, with Red Wool
+and Blue Silk in 60 sizes each. It gave "ST (Red)" and "ST (Blue)", each with only a Size menu, and
+1 compromise. Material isn't in any menu, title or line of the report. By SPEC.md and rule 6, the report
+should say "Dropped Material, which follows from Color", as it does with 2 sizes each. Titles don't
+save it: with 2 sizes and `--max-variants 2`, "Wool Scarf Red S" and its like gave "Scarf (Red)".
+
+**8. Chinese and Japanese separators aren't taken as separators,** so designs are mixed and titles
+lost. Take the titles 猫杯，红色; 狗杯，红色; 狗杯，蓝色; 猫杯，蓝色, each with its last two characters as
+its Color. These are README.md's cat and dog mugs, and should give 猫杯 and 狗杯, as they do with an
+ASCII comma. It gave two products called "ST", each with a cat and a dog. So it did with ／, 、, ： and
+・, though full-width brackets do part words.
+
+**9. A title loses a minus that ends a word,** with nothing in the report. (Bug 1 is about one that
+starts a word.) With Color Red and Blue, "Bracelet Type O- (Red)" and "Bracelet Type O- (Blue)" share
+"Bracelet Type O-", but gave "Bracelet Type O". So did "Red Bracelet Type O-" and its Blue, where
+nothing was taken from beside it. "O+" keeps its sign.
+
+**10. A title keeps half a pair of quotes.** With Color Red and Blue, `Mug 'Red Cat'` and
+`Mug 'Blue Cat'` gave `Mug Cat'`, and so it is with ‘ ’ and „ “. It should be `Mug Cat`, as with
+double quotes, since the ticket of af210f5 asks for no stray punctuation left by what went.
+
+### For the owner to decide
+These follow the written rules, or no rule covers them, but they could hurt.
+- **A split can sell a boot with no size.** Ten colors in ten sizes, and then "Boot Pink 36", gave a
+  "Boot (Pink)" with no menu. Its size is in neither its title nor the report. Should a part be named
+  by the values that it no longer has a menu for?
+- **The shop's cost can become the menu.** Only a column called just "cost" is a detail. With two
+  styles at the same costs, "Cost per item" replaced both Storage and Memory, so shoppers would pick
+  from 100, 120, 130 and 150. The report lists ordinary drops. `--carry` prevents it.
+- **Case can be what matters.** A "1 MΩ" resistor was shown as "1 mΩ", with a "Showed" line. With just
+  those two, in different tolerances, Resistance was no menu at all and the report was silent.
+- **A handle can lead to another product on the next run.** Moving one row swapped st and st-2 between
+  Cat Mug and Dog Mug. And a split of TEE took tee-red, so the style TEE-RED got tee-red-2, unreported.
+  That matters if the storefront updates products by their handles.
+- **A supplier's code stops designs from being separated.** The cat and dog mugs with a Vendor SKU
+  column became one "Mug", sold as V1 to V4, with Color dropped.
+- **The order of columns can mix designs.** "Cat Tee Red-S" and its like are kept apart if Size comes
+  before Color, but mixed if Color comes first.
+- **A size can be taken for a unit.** "Dog Leash M, 2 m" and "Dog Leash L, 2 m" gave "Dog Leash M, 2".
+  Lookalikes with such titles are mixed.
+- **A placeholder for a style joins strangers.** A red mug and a blue umbrella with the style "N/A"
+  became one product with a Color menu, and 0 compromises.
+- **Sorting can spoil an order.** A values file with only `Size,Sm,S` gave S, XS, M, L. And "250 g",
+  "500 g", "1.000 g", with a point for thousands, put the last first.
+- **A zero-width space makes a second "Red"** in a menu, which looks just like the first.
+- **A list that's cut short can be accepted.** One cut inside its last quantity gives the shorter
+  number. One with only its header replaces the earlier catalog with an empty one, and exits with 0.
+- **A private report doesn't stay private.** With both results at mode 600, the next run kept that for
+  the catalog, but made the report 644.
