@@ -384,3 +384,35 @@ test "a part's name gives only values that it has, and counts the rest" (
     title
   })
 }
+
+test "choosing a waist doesn't change a jean's cut" with scenarios {
+  list = """
+    sku,style,title,Waist,Inseam,price,quantity
+    A1,JEAN,Slim Jean 30/32,30,32,19.00,4
+    A2,JEAN,Loose Jean 30/32,30,32,19.00,4
+    A3,JEAN,Loose Jean 34/32,34,32,19.00,4
+    A4,JEAN,Slim Jean 34/32,34,32,19.00,4
+    """
+  expect contents(list) == [
+    "4 items in 1 style became 2 products, with 2 compromises.",
+    "Slim Jean 32: A1 A4",
+    "Loose Jean 32: A2 A3",
+  ]
+}
+
+test "a slash parts a phone's memory from its storage, but not a half" with scenarios {
+  list = """
+    sku,style,title,Storage,Pack,Color,price,quantity
+    A1,PHONE,Phone 8/128 GB,128 GB,,,19.00,4
+    A2,PHONE,Phone 8/256 GB,256 GB,,,19.00,4
+    A3,PIPE,Pipe 1/2 in Red,,1,Red,19.00,4
+    A4,PIPE,Pipe 1/2 in Blue,,1,Blue,19.00,4
+    A5,PIPE,Pipe 1/2 in Red,,2,Red,19.00,4
+    A6,PIPE,Pipe 1/2 in Blue,,2,Blue,19.00,4
+    """
+  expect storefront(list) == [
+    "6 items in 2 styles became 2 products, with 0 compromises.",
+    "Phone 8: Storage",
+    "Pipe 1/2 in: Pack, Color",
+  ]
+}
