@@ -416,3 +416,39 @@ test "a slash parts a phone's memory from its storage, but not a half" with scen
     "Pipe 1/2 in: Pack, Color",
   ]
 }
+
+const size_layouts: List<Text> = [
+  "NAME WAIST/INSEAM",
+  "NAME INSEAM/WAIST",
+  "WAIST/INSEAM NAME",
+  "NAME(WAIST/INSEAM)",
+  "NAME-WAIST/INSEAM",
+  "NAME/WAIST/INSEAM",
+  "NAME WAIST / INSEAM",
+  "NAME, WAIST, INSEAM",
+]
+
+test "each design is one product with its own name, however its sizes are written" (seed: u64)
+    with scenarios {
+  var rng = random.new(seed)
+  layout = size_layouts[each(0..size_layouts.size)]
+
+  // An inseam has at least two digits, so no size is a fraction such as "1/2".
+  waists = List.filled_by(2, n => "{1 + n + 2 * rng.below(8)}")
+  inseams = List.filled_by(2, n => "{10 + n * (1 + rng.below(200))}")
+  var rows = grid([["Slim Jean", "Loose Jean", "501 Jean"], waists, inseams])
+  rng.shuffle(edit rows)
+  var list = "sku,style,price,quantity,notes,Waist,Inseam,title\n"
+  for at, row in rows {
+    cells = row.split(',').list()
+    title = layout.replace("NAME", cells[0]).replace("WAIST", cells[1]).replace("INSEAM", cells[2])
+    list.add("J{at},JEAN,1,1,{row},\"{title}\"\n")
+  }
+
+  made = products(list, "", variants => {
+    expect variants.all(row => row[1] == row[12])
+    variants[0][1]
+  })
+
+  expect made[1..].size == 3
+}
