@@ -99,6 +99,8 @@
   isn't found in "Tee_Red" or "Tee.Red". Nor is it in "Red-Tee".
 - A hyphen in a title parts words only if an attribute's values aren't all found otherwise. It never
   does between digits, and the first word of "2-Pack" or "Long-Sleeve" isn't a value by itself.
+- An attribute's values are looked for with hyphens parting words, then with slashes parting digits,
+  and only then with both. Only the digits that touch a slash count, so "8.5/9" is never parted.
 - Only attributes' values are taken out of titles, so those of a carried column or a detail aren't.
 - Where words went from the middle of a title, one separator stays, as in "Tee - Cotton". Brackets
   go if they lost their first or last word, so "Tee (Red, S)" and "Tee (Red, M)" give "Tee Red".

@@ -40,6 +40,10 @@ words that they all share, or else the style. So "Shampoo 250 ml" and "Shampoo 5
 A title that spells a value differently from its column may keep a piece of it, as those would if
 their sizes were "250ml" and "500ml".
 
+A slash between digits parts them if an attribute's values aren't all found otherwise, so a waist is
+found in "Jean 30/32". It never does with just one digit on each side, as in "1/2". This is a guess:
+"5/16" can be parted, if an attribute such as a pack's size is 5 or 16.
+
 **Lookalikes,** which no attribute tells apart, go in separate products, and their titles decide which
 items go with them. So red and blue cat and dog mugs of one style become a Cat Mug and a Dog Mug.
 Titles are compared with the style's values taken out as above. So if one title calls its Blue item

@@ -11,8 +11,8 @@ pub type Phrase { chars: List<Char>, is_gone: List<Bool> }
 // A word that's all punctuation, such as "&", has an empty key.
 data Word { start: Size, end: Size, key: Text }
 
-// Whether a hyphen makes one word of the two around it.
-pub type Hyphens = join | part
+// Whether hyphens, and slashes between digits, part the words around them. Usually they join them.
+pub data Parting { hyphens: Bool = false, slashes: Bool = false }
 
 fn is_separator(c: Char) -> Bool {
   c is ',' | ';' | ':' | '-' | '/' | '|' | '–' | '—' | '·' | '•'
@@ -54,13 +54,22 @@ fn Phrase.is_minus(self, at: Size) -> Bool {
 
 fn Phrase.separates(self, at: Size) -> Bool { is_separator(@chars[at]) and not @is_minus(at) }
 
+fn Phrase.is_digit(self, at: Size) -> Bool { @chars.get(at) is some(c) and c.is_digit() }
+
+fn Phrase.is_between_digits(self, at: Size) -> Bool {
+  at > 0 and @is_digit(at - 1) and @is_digit(at + 1)
+}
+
 // True for punctuation that parts two words even with no space, as in "Blue/S" or "Tee(Red)". It
-// doesn't in "Men's" or "1/2".
-fn Phrase.parts_words(self, at: Size, hyphens: Hyphens) -> Bool {
+// may in "30/32", but never does in "Men's" or "1/2".
+fn Phrase.parts_words(self, at: Size, parting: Parting) -> Bool {
   c = @chars[at]
-  is_in_number =
-    0 < at < @chars.size - 1 and @chars[at - 1].is_digit() and @chars[at + 1].is_digit()
-  is_bracket(c) or (is_separator(c) and (c != '-' or hyphens is :part) and not is_in_number)
+  if is_bracket(c) { return true }
+  if @is_between_digits(at) {
+    return c == '/' and parting.slashes and ((at > 1 and @is_digit(at - 2)) or @is_digit(at + 2))
+  }
+
+  is_separator(c) and (c != '-' or parting.hyphens)
 }
 
 // Returns the words that remain from `from` up to `to`, without the separators that follow them.
@@ -85,14 +94,14 @@ fn Phrase.words_in(self, from: Size, to: Size, is_break: fn(Size) -> Bool) -> Li
 fn Phrase.words(self) -> List<Word> { @words_in(0, @chars.size, at => @is_space(at)) }
 
 // A value is found by these, since any punctuation may be around it.
-fn Phrase.smallest_words(self, hyphens: Hyphens) -> List<Word> {
-  @words_in(0, @chars.size, at => @is_space(at) or @parts_words(at, hyphens))
+fn Phrase.smallest_words(self, parting: Parting) -> List<Word> {
+  @words_in(0, @chars.size, at => @is_space(at) or @parts_words(at, parting))
     .filter(word => not word.key.is_empty())
 }
 
 // Returns the words that remain, in order, without their case or the marks around them.
-pub fn Phrase.keys(self, hyphens: Hyphens) -> List<Text> {
-  @smallest_words(hyphens).map(word => word.key)
+pub fn Phrase.keys(self, parting: Parting) -> List<Text> {
+  @smallest_words(parting).map(word => word.key)
 }
 
 // Takes out the words from `first` to `last`, with their own brackets and the separators that touch
@@ -117,9 +126,9 @@ fn Phrase.begins_compound(self, word: Word) -> Bool {
 }
 
 // Takes out the last place that has `value` as whole words. Returns false if there's none.
-pub fn Phrase.take_out_last(edit self, value: Str, hyphens: Hyphens) -> Bool {
-  wanted = Phrase(value).keys(hyphens)
-  words = @smallest_words(hyphens)
+pub fn Phrase.take_out_last(edit self, value: Str, parting: Parting) -> Bool {
+  wanted = Phrase(value).keys(parting)
+  words = @smallest_words(parting)
   keys = words.map(word => word.key)
   if wanted.is_empty() { return false }
   for end in reverse wanted.size..keys.size + 1 {

@@ -2,9 +2,18 @@
 import unicode
 import ./attributes { Attribute }
 import ./partition { Partition }
-import ./phrase { Hyphens, Phrase, is_mark }
+import ./phrase { Parting, Phrase, is_mark }
 import ./sheet { Item }
 import ./spelling
+
+// The ways to look for an attribute's values, in order. Marks join words if they can, so that
+// "White Tee, Off-White Trim" loses its first "White".
+const partings = [
+  Parting {},
+  Parting { hyphens: true },
+  Parting { slashes: true },
+  Parting { hyphens: true, slashes: true },
+]
 
 // Takes each item's value of an attribute out of its title, provided that every title has it.
 // Returns false if one doesn't.
@@ -12,13 +21,13 @@ fn take_out_values(
   edit phrases: List<Phrase>,
   items: [Item],
   column: Size,
-  hyphens: Hyphens,
+  parting: Parting,
 ) -> Bool {
   var shortened = List<Phrase>()
   for at, item in items {
     shortened.push(phrases[at])
     value = item.cells[column]
-    if not sheet.is_blank(value) and not shortened[at].take_out_last(value, hyphens) {
+    if not sheet.is_blank(value) and not shortened[at].take_out_last(value, parting) {
       return false
     }
   }
@@ -50,9 +59,9 @@ fn without_values(items: [Item], column: Size, ranked: [Attribute]) -> List<Phra
 
   columns = ranked.map(attribute => attribute.column).sorted()
   for varied in columns.filter(each => cells_vary(items, each)) {
-    // Hyphens join words if they can, so that "White Tee, Off-White Trim" loses its first "White".
-    _ = take_out_values(edit phrases, titled, varied, :join)
-      or take_out_values(edit phrases, titled, varied, :part)
+    for parting in partings {
+      if take_out_values(edit phrases, titled, varied, parting) { break }
+    }
   }
 
   phrases
@@ -82,7 +91,7 @@ pub fn equal_titles(items: [Item], title_column: Size?, ranked: [Attribute]) -> 
   var words = List.filled(items.size, List<Text>()), next = 0
   for at, item in items {
     if sheet.is_blank(item.cells[column]) { continue }
-    words[at] = phrases[next].keys(:join)
+    words[at] = phrases[next].keys(Parting {})
     next += 1
   }
 

@@ -85,6 +85,12 @@ test "a hyphen only parts words if the values aren't found without that" {
   expect title_in("title,Size,Color", ["Boot-8-Red,8,Red", "Boot-9-Red,9,Red"]) == "Boot Red"
 }
 
+test "a slash only parts digits if the values aren't found without that" {
+  expect title_in("title,Pack", ["16 Bolts 5/16 in,16", "5 Bolts 5/16 in,5"]) == "Bolts 5/16 in"
+  expect title_in("title,Pack", ["Bolts-16 5/16 in,16", "Bolts-5 5/16 in,5"]) == "Bolts 5/16 in"
+  expect title_in("title,Pack", ["Bolts 5/16 in,16", "Big Bolts 5/16 in,5"]) == "Bolts in"
+}
+
 test "a title that's nothing but its values shares no word" {
   expect title_in("title,Size", ["250 ml,250 ml", "(500 ml),500 ml"]) is none
   expect title_in("title,Size", ["Gel 250 ml,250 ml", "500 ml,500 ml"]) is none
