@@ -83,3 +83,50 @@ test "a value with another gap is shown as it was first spelled, and that's repo
     `    Showed the Color "Light Blue" as "Light  Blue".`,
   ]
 }
+
+test "a split that hides an attribute says so under each part" {
+  text = """
+    sku,style,title,Color,Material,Size,price,quantity
+    A1,SCARF,Scarf,Red,Wool,S,19.00,4
+    A2,SCARF,Scarf,Red,Wool,M,19.00,4
+    A3,SCARF,Scarf,Blue,Silk,S,19.00,4
+    A4,SCARF,Scarf,Blue,Silk,M,19.00,4
+    """
+  expect report_on(text, Limits { max_variants: 2 }) == """
+    4 items in 1 style became 2 products, with 3 compromises.
+    A product may have 3 options and 2 variants.
+    Copied, but never an option: title.
+
+    Style SCARF
+      Split 4 items by Color into "Red", "Blue", since they're too many.
+      Product scarf-red: 2 variants by Size (2)
+        Hid Material, which is always "Wool" here.
+      Product scarf-blue: 2 variants by Size (2)
+        Hid Material, which is always "Silk" here.
+
+    """
+}
+
+test "a value that's blank throughout a part isn't said to be hidden" {
+  text = """
+    sku,style,title,Color,Size,Lining,price,quantity
+    A1,BOOT,Boot,Red,36,Fur,19.00,4
+    A2,BOOT,Boot,Red,37,Fur,19.00,4
+    A3,BOOT,Boot,Blue,36,Fur,19.00,4
+    A4,BOOT,Boot,Blue,37,Fur,19.00,4
+    A5,BOOT,Boot,Pink,36,,19.00,4
+    """
+  expect report_on(text, Limits { max_variants: 4 }) == """
+    5 items in 1 style became 2 products, with 3 compromises.
+    A product may have 3 options and 4 variants.
+    Copied, but never an option: title.
+
+    Style BOOT
+      Split 5 items by Color into "Red, Blue", "Pink", since they're too many.
+      Product boot-red-blue: 4 variants by Color (2), Size (2)
+        Hid Lining, which is always "Fur" here.
+      Product boot-pink: 1 variant
+        Hid Size, which is always "36" here.
+
+    """
+}
