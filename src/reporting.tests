@@ -2,12 +2,12 @@
 // has just those and that the catalog makes them.
 import server/scenarios
 import ./trials {
-  Item, Mode, OptionLimit, Row, Trial, VariantLimit, agree, attributes_in, follows, printed,
+  Item, Mode, OptionLimit, Row, Trial, VariantLimit, agree, attributes_in, follows, plain, printed,
   words_in,
 }
 
-// The items of one product, and the values that it was split off by.
-data Part { items: List<Item>, shares: List<Text> }
+// The items of one product, and the values and columns that it was split off by.
+data Part { items: List<Item>, shares: List<Text> = [], split_by: List<Text> = [] }
 
 fn spelling(item: Item, column: Str) -> Text {
   if item.value(column).is_empty() { "Not specified" } else { item.word(column).trim() }
@@ -94,7 +94,12 @@ fn split(trial: Trial, whole: Part, limit: Int, edit lines: List<Text>) -> List<
 
   var parts = List<Part>()
   for at, run in runs {
-    part = Part { items: in_run(items, column, run), shares: whole.shares + [names[at]] }
+    part = Part {
+      items: in_run(items, column, run),
+      shares: whole.shares + [names[at]],
+      split_by: whole.split_by + [column],
+    }
+
     parts.append(split(trial, part, limit, edit lines))
   }
 
@@ -141,6 +146,27 @@ fn check_title(title: Str, part: Part, style: Str) {
   expect not base.is_blank()
 }
 
+// Returns the lines about the attributes that varied in `whole`, and that the split has hidden.
+fn hidden_in(trial: Trial, part: Part, whole: [Item]) -> List<Text> {
+  first = part.items[0]
+  trial.attributes()
+    .filter(name => not follows(whole, name, []) and follows(part.items, name, []))
+    .filter(name => not first.value(name).is_empty() and not part.split_by.has(name))
+    .map(name => printed("Hid {name}, which is always \"{spelling(first, name)}\" here."))
+}
+
+// Whatever varied before the split is still in the part's menus, its name or the report, unless
+// it's blank there.
+fn check_nothing_is_lost(trial: Trial, rows: [Row], whole: [Item]) {
+  menus = rows[0].names.flat_map(option => attributes_in(option))
+  lines = trial.lines_about(rows[0].handle)
+  for name in trial.attributes().filter(each => not follows(whole, each, [])) {
+    expect menus.has(name)
+      or lines.any(line => line.contains(" {name}, which "))
+      or rows.all(row => plain(rows[0].title).contains(row.item.value(name)))
+  }
+}
+
 // Undoes any sorting of a product's rows. promises.tests checks their order then.
 fn as_listed(trial: Trial, rows: [Row]) -> List<Row> {
   if not trial.is_sorted { return rows }
@@ -169,13 +195,20 @@ test "the report tells of each split, and the catalog has just those parts" (
     var lines = List<Text>()
     groups = separate(trial, items, edit lines)
     for group in groups {
-      for part in split(trial, Part { items: group, shares: [] }, max_variants, edit lines) {
+      for part in split(trial, Part { items: group }, max_variants, edit lines) {
         rows = as_listed(trial, products[next])
         next += 1
         expect skus(rows.map(row => row.item)) == skus(part.items)
         expect rows[0].names.flat_map(option => attributes_in(option)).sorted()
           == options_for(trial, part.items).sorted()
         check_title(rows[0].title, part, style)
+        check_nothing_is_lost(trial, rows, group)
+
+        // The lines about what's hidden come first, and there are no others.
+        hidden = hidden_in(trial, part, group)
+        told = trial.lines_about(rows[0].handle)
+        expect told.filter(line => line.starts_with("Hid")) == hidden
+        expect hidden.is_empty() or told[1..=hidden.size] == hidden
       }
     }
 
@@ -212,7 +245,8 @@ fn respellings(items: [Item], column: Text) -> List<Text> {
   lines
 }
 
-// Returns a product's heading, and its compromises apart from the attributes that were dropped.
+// Returns a product's heading, and its compromises apart from attributes that are dropped or
+// hidden.
 fn account_of(rows: [Row]) -> List<Text> {
   items = rows.map(row => row.item)
   var menus = List<Text>(), lines = List<Text>(), renamed = List<Text>(), offered = 1
@@ -268,7 +302,7 @@ test "the report gives each product's compromises, and counts them all" (
   trial = trials.run(seed, max_options, max_variants, no_gaps, each(Mode.all))
   products = trial.rows.group_by(row => row.handle)
   for handle, rows in products {
-    lines = trial.lines_about(handle)
+    lines = trial.lines_about(handle).filter(line => not line.starts_with("Hid"))
     account = account_of(as_listed(trial, rows))
     if lines.is_empty() and account.size == 1 { continue }  // Its style may have no compromises.
     expect lines.filter(line => not line.starts_with("Dropped")) == account
