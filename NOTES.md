@@ -30,6 +30,8 @@
     those options.
 16. With `--max-length N`, no option value in the catalog has more than N characters.
 17. Without `--max-length`, both results are exactly as they were before that option.
+18. A varying attribute that a split leaves out of a part's menus and name is in the report, unless
+    it's blank throughout that part.
 
 ## Other rules
 **The list**
@@ -87,6 +89,8 @@
   better-ranked. That isn't always the fewest possible. Each part gets its own options.
 - A part of a split style adds its values to the style's title, as in "Tee (Red, Blue)". The style's
   title is found before the split, but a part whose items have no titles goes by the style.
+- A "Hid" line spells its value as a menu would, but never cuts it. Those lines come first under their
+  product, in the columns' order. Separating lookalikes isn't a split, so it gives none.
 - A part with more than three values is named by its first two and a count of the rest, as in
   "Jean (30, 40 and 2 more)". So it is in the handle and the report.
 - One title among blanks names the product, with its values left in. So "Tee Red" also names a product

@@ -49,6 +49,11 @@ items go with them. So red and blue cat and dog mugs of one style become a Cat M
 Titles are compared with the style's values taken out as above. So if one title calls its Blue item
 "Navy", the colors stay in them all, and the designs can still be mixed.
 
+**A split can hide an attribute.** If red scarves are wool and blue ones silk, a split by color leaves
+Material out of every menu and title. So the report says `Hid Material, which is always "Wool" here.`
+It does that for each attribute that varied before any split but has one value throughout a part,
+unless that value is blank or the part was split by that attribute.
+
 **The catalog** has a row for each variant: `product_handle`, `product_title`, `option1_name`,
 `option1_value` and so on up to option 3, and then all of the item's own columns.
 

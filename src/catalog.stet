@@ -10,6 +10,7 @@ import ./sheet { Item, Layout, Sheet }
 import ./spelling
 import ./split { Split }
 import ./titles
+import ./varying { Varying }
 
 // A style became the catalog's products from `start` up to `end`.
 pub data Style { name: Text, splits: List<Split>, start: Size, end: Size }
@@ -84,6 +85,7 @@ fn Catalog.add_product(
   style: Str,
   title: Str,
   piece: split.Piece,
+  varied: [Varying],
   ranked: [Attribute],
   edit order: Order,
 ) {
@@ -97,11 +99,14 @@ fn Catalog.add_product(
     @copies_of(item) == (old self).copies_of(item) + piece.items.count_of(item)
   }
 
-  shares = piece.shares.join("; ")
+  shares = piece.name()
   full_title: Text = if piece.shares.is_empty() { title } else { "{title} ({shares})" }
   wanted = titles.handle("{style} {shares}")
   handle = @handles.reserve(wanted, number => "{wanted}-{number}")
-  @products.push(product.build(handle, full_title, piece.items, ranked, @limits, edit order))
+  hidden = piece.hidden(varied)
+  @products.push(
+    product.build(handle, full_title, piece.items, hidden, ranked, @limits, edit order)
+  )
 }
 
 fn Catalog.add_style(edit self, items: [Item], layout: Layout, ranked: [Attribute]) {
@@ -124,6 +129,7 @@ fn Catalog.add_style(edit self, items: [Item], layout: Layout, ranked: [Attribut
 
     title = title_of(group, layout, ranked) else name
     pieces = split.fit(group, ranked, @limits, edit order, [], edit splits)
+    varied: List<Varying> = if pieces.size > 1 { varying.find(group, ranked) } else { [] }
     spec before = self
     for index, piece in pieces {
       invariant every item: Item {
@@ -131,7 +137,7 @@ fn Catalog.add_style(edit self, items: [Item], layout: Layout, ranked: [Attribut
       }
 
       own_title = if has_a_title(piece.items, layout) { title } else { name }
-      @add_product(name, own_title, piece, ranked, edit order)
+      @add_product(name, own_title, piece, varied, ranked, edit order)
     }
   }
 

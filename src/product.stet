@@ -9,6 +9,7 @@ import ./menus { Menu, Option, Renamed }
 import ./names
 import ./order { Order }
 import ./sheet { Item }
+import ./split { Hidden }
 import ./varying { Dropped, Varying }
 
 // An item, with its value for each of the product's options. If the menus are sorted, it also has
@@ -16,6 +17,7 @@ import ./varying { Dropped, Varying }
 pub data Variant { item: Item, values: List<Text>, positions: List<Size> = [] }
 
 pub type Compromise =
+  | hidden(Hidden)
   | dropped(Dropped)
   | combined(attributes: List<Text>)
   | blank(attribute: Text, items: Size)
@@ -172,6 +174,7 @@ pub fn build(
   handle: Str,
   title: Str,
   items: [Item],
+  hidden: [Hidden],
   ranked: [Attribute],
   limits: Limits,
   edit order: Order,
@@ -231,7 +234,8 @@ pub fn build(
     enough_variants_leave_no_gaps(variants, options)
   }
 
-  var compromises: List<Compromise> = choice.dropped.map(each => Compromise.dropped(each))
+  var compromises: List<Compromise> = hidden.map(each => Compromise.hidden(each))
+  for each in choice.dropped { compromises.push(:dropped(each)) }
   compromises.append(menu_compromises(arranged, items))
   for each in changes.renamed { compromises.push(:renamed(each)) }
   for each in changes.shortened { compromises.push(:shortened(each)) }

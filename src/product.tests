@@ -3,7 +3,8 @@ import ./samples { one_style }
 fn tee(columns: Str, rows: [Text], limits: Limits = Limits {}) -> Product {
   list = one_style(columns, rows)
   var order = Order.as_listed()
-  build("tee", "Tee", list.items, attributes.ranked(list, attributes.Wishes {}), limits, edit order)
+  ranked = attributes.ranked(list, attributes.Wishes {})
+  build("tee", "Tee", list.items, [], ranked, limits, edit order)
 }
 
 test "each item becomes a variant with its own values" {

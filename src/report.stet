@@ -25,6 +25,7 @@ fn describe_split(reason: Split, layout: Layout) -> Text {
 
 fn describe(compromise: Compromise) -> Text {
   match compromise {
+    :hidden(hidden) => "Hid {hidden.name}, which is always \"{hidden.value}\" here."
     :dropped(dropped) =>
       "Dropped {dropped.name}, which follows from {dropped.follows_from.join(" and ")}."
     :combined(names) => "Combined {names.join(" and ")} into one option."

@@ -18,7 +18,7 @@ test "the report has each compromise, and leaves out the styles that needed none
     C1,Cap,1,1,Red,S,f00,6,
     """
   expect report_on(text, Limits { max_options: 1, max_variants: 3 }) == """
-    6 items in 2 styles became 4 products, with 6 compromises.
+    6 items in 2 styles became 4 products, with 8 compromises.
     A product may have 1 option and 3 variants.
     Copied, but never an option: Barcode, column 9.
 
@@ -31,6 +31,8 @@ test "the report has each compromise, and leaves out the styles that needed none
         Showed the Color "RED" as "Red".
         Showed a blank Size as "Not specified" for 1 item.
       Product tee-green: 1 variant
+        Hid Size, which is always "S" here.
+        Hid Hex, which is always "0f0" here.
       Product tee: 1 variant
 
     """

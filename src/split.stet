@@ -1,4 +1,5 @@
 // Splits a style whose items can't all be variants of one product.
+import unicode
 import ./attributes { Attribute, has_no_lookalikes, look_alike }
 import ./limits { Limits, VariantLimit }
 import ./menus
@@ -6,6 +7,7 @@ import ./order { Order }
 import ./partition { Partition }
 import ./placement { Placement }
 import ./sheet { Item }
+import ./spelling
 import ./titles
 import ./varying { Varying }
 
@@ -13,8 +15,33 @@ pub type Split =
   | lookalikes(items: List<Item>)
   | too_many(within: List<Text>, size: Size, attribute: Text, shares: List<Text>)
 
-// The items of one product. Its shares say which part of the style it has, as in "Red, Blue".
-pub data Piece { items: List<Item>, shares: List<Text> }
+// Some of the values of the column that a style was split by, named as in "Red, Blue".
+pub data Share { column: Size, name: Text }
+
+// The items of one product. Its shares say which part of the style it has.
+pub data Piece { items: List<Item>, shares: List<Share> }
+
+// An attribute that varied before any split, but has just this value in a piece.
+pub data Hidden { name: Text, value: Text }
+
+pub fn Piece.name(self) -> Text { @shares.map(share => share.name).join("; ") }
+
+// Returns which of the attributes that varied have one value here, in the columns' order. A blank
+// isn't hidden, and nor is a value that the piece is named by.
+pub fn Piece.hidden(self, varied: [Varying]) -> List<Hidden> {
+  var found = List<Hidden>()
+  for attribute in varied.map(each => each.attribute).sorted_by(each => each.column) {
+    if @shares.any(share => share.column == attribute.column) { continue }
+    value = unicode.trim(@items[0].value_in(attribute.column))
+    key = spelling.key(value)
+    if not value.is_empty()
+        and @items.all(item => spelling.key(item.value_in(attribute.column)) == key) {
+      found.push(Hidden { name: attribute.name, value })
+    }
+  }
+
+  found
+}
 
 pub spec fn copies_in(pieces: [Piece], item: Item) -> Int {
   pieces.sum(piece => piece.items.count_of(item))
@@ -204,7 +231,7 @@ pub fn fit(
   ranked: [Attribute],
   limits: Limits,
   edit order: Order,
-  shares: [Text],
+  shares: [Share],
   edit splits: List<Split>,
 ) -> List<Piece> {
   proved require items.size > 0 and has_no_lookalikes(items, ranked)
@@ -229,7 +256,8 @@ pub fn fit(
   prove not look_alike(items[1], items[0], ranked) and divisions.size > 0
   best = divisions.min_by(division => division.cost(limits.max_variants)) else never
   names = best.share_names(items)
-  splits.push(:too_many(shares, items.size, best.by.attribute.name, names))
+  within = shares.map(share => share.name)
+  splits.push(:too_many(within, items.size, best.by.attribute.name, names))
 
   // A share that's still too large has just one value of that attribute, so the recursion goes no
   // deeper than the number of attributes.
@@ -241,7 +269,8 @@ pub fn fit(
     }
 
     prove has_no_lookalikes(group, ranked)
-    pieces.append(fit(group, ranked, limits, edit order, shares + [names[at]], edit splits))
+    share = Share { column: best.by.attribute.column, name: names[at] }
+    pieces.append(fit(group, ranked, limits, edit order, shares + [share], edit splits))
   }
 
   pieces

@@ -6,7 +6,7 @@ fn pieces(columns: Str, rows: [Text], max_variants: VariantLimit) -> List<Text> 
   ranked = attributes.ranked(list, attributes.Wishes {})
   var splits = List<Split>(), order = Order.as_listed()
   fit(list.items, ranked, Limits { max_variants }, edit order, [], edit splits)
-    .map(piece => "{piece.shares.join("; ")}: {piece.items.size}")
+    .map(piece => "{piece.name()}: {piece.items.size}")
 }
 
 test "a style that just fits stays whole, and one more item splits it" {
