@@ -452,3 +452,37 @@ test "each design is one product with its own name, however its sizes are writte
 
   expect made[1..].size == 3
 }
+
+// Returns the title of a red item and its blue twin.
+fn title_of_twins(red: Str) -> Text {
+  var writer = csv.Writer.for_programs(',')
+  writer.write_row(["sku", "style", "title", "Color", "price", "quantity"])
+  writer.write_row(["A1", "S1", red, "Red", "19.00", "4"])
+  writer.write_row(["A2", "S1", red.replace("Red", "Blue"), "Blue", "19.00", "4"])
+  made = products(writer.take_text(), "", variants => variants[0][1])
+  expect made[0] == "2 items in 1 style became 1 product, with 0 compromises."
+  made[1]
+}
+
+test "a title keeps its signs and symbols" with scenarios {
+  expect title_of_twins("(-5°C, Red) Bag") == "-5°C Bag"
+  expect title_of_twins("-.50 Lens Red") == "-.50 Lens"
+  expect title_of_twins("Red Bracelet O-") == "Bracelet O-"
+  expect title_of_twins("Red Case S24 +") == "Case S24 +"
+  expect title_of_twins("Card 50 € Red") == "Card 50 €"
+  expect title_of_twins("< 0.5% Ale Red") == "< 0.5% Ale"
+  expect title_of_twins(`Pan 10"/Red`) == `Pan 10"`
+}
+
+test "a title loses the marks that only served its color" with scenarios {
+  red = each(
+    "Tee - Red",
+    "Tee- Red",
+    "Tee + Red",
+    "Red * Tee",
+    "Tee ~ Red",
+    `Tee "Red"`,
+    "Tee Red!",
+  )
+  expect title_of_twins(red) == "Tee"
+}
