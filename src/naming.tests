@@ -113,6 +113,70 @@ test "a number keeps its minus sign, wherever it is among the values" {
   expect title.contains("-5°C")
 }
 
+// Each item's title is the layout with its own color. They have no size.
+fn title_in_colors(layout: Str, colors: List<Text> = ["Red", "Blue"]) -> Text {
+  title_for(colors.map(color => {
+    cells: List<Text> = [layout.replace("COLOR", color), color, ""]
+    cells
+  }))
+}
+
+const color_layouts: List<Text> = [
+  "NAME COLOR", "NAME - COLOR", "NAME, COLOR", "NAME/COLOR", "NAME (COLOR)", "NAME(COLOR).",
+  "COLOR NAME", "COLOR | NAME", "COLOR/NAME", "[COLOR] NAME", "(NAME, COLOR)", "[COLOR / NAME]",
+  "NAME + COLOR", "COLOR ~ NAME", "NAME ' COLOR '", "NAME * ( COLOR )",
+]
+
+test "a name keeps any symbol, whichever side of it a value was on" {
+  symbol = each("€", "$", "%", "<", "≥", "#", "°", "™", "★★", "±", "−", "++", "!", "\"")
+  name = each("Card 50 X", "Card 50X", "X 50 Card", "Card (X)", "Card (50 X)").replace("X", symbol)
+  for layout in color_layouts {
+    expect (layout, title_in_colors(layout.replace("NAME", name))) == (layout, name)
+  }
+}
+
+test "a name keeps a mark that could be a separator, unless it's beside what went" {
+  name = each("Bracelet O-", "Case S24 +", "Offer *", "Tea ~", "Salt &", "Bracelet O (-)")
+  layout =
+    each("COLOR NAME", "COLOR - NAME", "(COLOR, NAME)", "NAME, COLOR", "NAME - COLOR", "NAME/COLOR")
+  expect title_in_colors(layout.replace("NAME", name)) == name
+}
+
+test "a mark goes with the value that it's part of" {
+  colors = each(["25 €", "50 €"], ["€ 25", "€ 50"], ["< 5 kg", "< 9 kg"], ["5 ★ ★", "9 ★ ★"])
+  for layout in color_layouts {
+    title = title_in_colors(layout.replace("NAME", "Card"), colors.map(color => "{color}"))
+    expect (layout, title) == (layout, "Card")
+  }
+}
+
+test "a title doesn't end in a mark that only some of its items have" {
+  (own, other) = each((" €", " $"), ("-", "+"), (" +", ""), (" ★★", " ★★★"), (",", ""), (" -", ""))
+  layout = each("COLOR NAME", "COLOR - NAME", "NAME, COLOR", "(COLOR, NAME)")
+  expect title_for([
+    [layout.replace("COLOR", "Red").replace("NAME", "T-Shirt O{own}"), "Red", ""],
+    [layout.replace("COLOR", "Blue").replace("NAME", "T-Shirt O{other}"), "Blue", ""],
+  ]) == "T-Shirt O"
+}
+
+test "a number keeps its minus sign, whatever is around it" (seed: u64) {
+  var rng = random.new(seed)
+  betweens: List<Text> = [
+    " ", " - ", ", ", "/", ",", "|", " + ", " (", ") ", "[", "]", " \"", "\" ",
+  ]
+  number = each("-5°C", "–5°C", "-.50", "-1,5", "-$5", "-2")
+
+  // The first item's size is 2, which mustn't be mistaken for -2.
+  var parts: List<Text> = ["Bag", "COLOR", "SIZE", number]
+  rng.shuffle(edit parts)
+  layout = parts.map(part => betweens[rng.below(betweens.size)] + part).join("")
+  title = title_for([
+    [layout.replace("COLOR", "Red").replace("SIZE", "2"), "Red", "2"],
+    [layout.replace("COLOR", "Blue").replace("SIZE", "2 XL"), "Blue", "2 XL"],
+  ])
+  expect title.contains(number)
+}
+
 const marks = " -,/()[]\"—"
 
 fn words_in(title: Str) -> List<Text> {
