@@ -32,6 +32,7 @@
 17. Without `--max-length`, both results are exactly as they were before that option.
 18. A varying attribute that a split leaves out of a part's menus and name is in the report, unless
     it's blank throughout that part.
+19. A number that stays in a title keeps the minus sign that all its items' titles give it.
 
 ## Other rules
 **The list**
@@ -105,6 +106,9 @@
   does between digits, and the first word of "2-Pack" or "Long-Sleeve" isn't a value by itself.
 - An attribute's values are looked for with hyphens parting words, then with slashes parting digits,
   and only then with both. Only the digits that touch a slash count, so "8.5/9" is never parted.
+- A dash is a minus if a number such as "5", ".50" or "$5" follows it, and it starts the title or
+  follows a space, a separator, a bracket or an opening quote. So "Mark-5" has none, but "(Red)-5" has.
+- A value of 2 is only found in "-2", or the other way round, if the title has it nowhere else.
 - Only attributes' values are taken out of titles, so those of a carried column or a detail aren't.
 - Where words went from the middle of a title, one separator stays, as in "Tee - Cotton". Brackets
   go if they lost their first or last word, so "Tee (Red, S)" and "Tee (Red, M)" give "Tee Red".

@@ -18,6 +18,8 @@ fn is_separator(c: Char) -> Bool {
   c is ',' | ';' | ':' | '-' | '/' | '|' | '–' | '—' | '·' | '•'
 }
 
+fn is_dash(c: Char) -> Bool { c is '-' | '–' }
+
 // Most characters are plain letters and digits, which needn't be looked up.
 pub fn is_mark(c: Char) -> Bool {
   c is not 'a'..='z' | 'A'..='Z' | '0'..='9' and unicode.is_punctuation_or_symbol(c)
@@ -44,12 +46,35 @@ fn Phrase.erase(edit self, start: Size, end: Size) {
 
 fn Phrase.is_space(self, at: Size) -> Bool { @chars[at].is_space() }
 
-// True for the dash in "-5°C" or "S/-5°C", but not for the one in "Mark-5".
+// A straight quote only opens at the start of a word, since elsewhere it may mean inches.
+fn Phrase.opens(self, at: Size) -> Bool {
+  openers.has(@chars[at]) and (@chars[at] != '"' or at == 0 or @is_space(at - 1))
+}
+
+// True at the start of "5", ".50", "$5" or "½".
+fn Phrase.starts_number(self, start: Size) -> Bool {
+  var at = start
+  if @chars.get(at) is some(c) and unicode.category(c) is :currency_symbol { at += 1 }
+  if @chars.get(at) is some('.' | ',') { at += 1 }
+  @chars.get(at) is some(digit) and unicode.category(digit) is :decimal_number | :other_number
+}
+
+// True for the dash in "-5°C", "S/-5°C" or "(-.50)", but not for the one in "Mark-5".
 fn Phrase.is_minus(self, at: Size) -> Bool {
-  @chars[at] is '-' | '–'
-    and @chars.get(at + 1) is some(next)
-    and next.is_digit()
-    and (at == 0 or @is_space(at - 1) or is_separator(@chars[at - 1]))
+  if not is_dash(@chars[at]) or not @starts_number(at + 1) { return false }
+  if at == 0 { return true }
+
+  before = @chars[at - 1]
+  before.is_space() or is_separator(before) or is_bracket(before) or @opens(at - 1)
+}
+
+// A minus may be just before the word, if dashes part words.
+fn Phrase.is_negative(self, word: Word) -> Bool {
+  for at in max(word.start - 1, 0)..word.end {
+    if @is_minus(at) { return true }
+  }
+
+  false
 }
 
 fn Phrase.separates(self, at: Size) -> Bool { is_separator(@chars[at]) and not @is_minus(at) }
@@ -125,21 +150,35 @@ fn Phrase.begins_compound(self, word: Word) -> Bool {
     and (word.start == 0 or @chars[word.start - 1] != '-')
 }
 
-// Takes out the last place that has `value` as whole words. Returns false if there's none.
-pub fn Phrase.take_out_last(edit self, value: Str, parting: Parting) -> Bool {
-  wanted = Phrase(value).keys(parting)
-  words = @smallest_words(parting)
-  keys = words.map(word => word.key)
-  if wanted.is_empty() { return false }
-  for end in reverse wanted.size..keys.size + 1 {
-    if wanted.size == 1 and @begins_compound(words[end - 1]) { continue }
-    if keys[end - wanted.size..end] == wanted {
-      @take_out(words[end - wanted.size], words[end - 1])
-      return true
-    }
+fn have_same_keys(words: [Word], others: [Word]) -> Bool {
+  for at, word in words {
+    if word.key != others[at].key { return false }
   }
 
-  false
+  true
+}
+
+// Takes out the last place that has `value` as whole words, though a 2 is only taken for a -2 if
+// there's no other. Returns false if there's no such place.
+pub fn Phrase.take_out_last(edit self, value: Str, parting: Parting) -> Bool {
+  own = Phrase(value)
+  wanted = own.smallest_words(parting)
+  if wanted.is_empty() { return false }
+
+  words = @smallest_words(parting)
+  var found: Size? = none
+  for end in reverse wanted.size..words.size + 1 {
+    start = end - wanted.size
+    if wanted.size == 1 and @begins_compound(words[start]) { continue }
+    if not have_same_keys(words[start..end], wanted) { continue }
+    has_same_sign = @is_negative(words[start]) == own.is_negative(wanted[0])
+    if has_same_sign or found is none { found = start }
+    if has_same_sign { break }
+  }
+
+  first = found else return false
+  @take_out(words[first], words[first + wanted.size - 1])
+  true
 }
 
 pub fn Phrase.keep_shared_with(edit self, other: Phrase) {
@@ -167,7 +206,7 @@ fn Phrase.tidy_brackets(edit self) {
     c = @chars[at]
     if unclosed.find_last_where(open => openers.find(@chars[open]) == closers.find(c)) is some(n) {
       @tidy_pair(unclosed.remove(n), at)
-    } else if openers.has(c) and (c != '"' or at == 0 or @is_space(at - 1)) {
+    } else if @opens(at) {
       unclosed.push(at)
     } else if c == ')' {
       @erase(at, at + 1)

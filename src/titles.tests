@@ -38,6 +38,11 @@ test "a title keeps its minus sign" {
   expect title_in("title,Size", ["-5°C Bag S,S", "-5°C Bag M,M"]) == "-5°C Bag"
 }
 
+test "a number with another sign is only taken for a value if nothing else can be" {
+  expect title_in("title,Pack", ["2 Lenses -2,2", "3 Lenses -2,3"]) == "Lenses -2"
+  expect title_in("title,Size", ["Gel -250 ml,250 ml", "Gel -500 ml,500 ml"]) == "Gel"
+}
+
 test "titles that are all the same keep their values" {
   expect title_in("title,Color", ["Red or Blue Tee,Red", "Red or Blue Tee ,Blue", ",Green"])
     == "Red or Blue Tee"
