@@ -118,10 +118,14 @@ fn Phrase.words_in(self, from: Size, to: Size, is_break: fn(Size) -> Bool) -> Li
 
 fn Phrase.words(self) -> List<Word> { @words_in(0, @chars.size, at => @is_space(at)) }
 
+// Returns the smallest words that remain, along with the marks that stand alone among them.
+fn Phrase.pieces(self, parting: Parting) -> List<Word> {
+  @words_in(0, @chars.size, at => @is_space(at) or @parts_words(at, parting))
+}
+
 // A value is found by these, since any punctuation may be around it.
 fn Phrase.smallest_words(self, parting: Parting) -> List<Word> {
-  @words_in(0, @chars.size, at => @is_space(at) or @parts_words(at, parting))
-    .filter(word => not word.key.is_empty())
+  @pieces(parting).filter(word => not word.key.is_empty())
 }
 
 // Returns the words that remain, in order, without their case or the marks around them.
@@ -129,10 +133,10 @@ pub fn Phrase.keys(self, parting: Parting) -> List<Text> {
   @smallest_words(parting).map(word => word.key)
 }
 
-// Takes out the words from `first` to `last`, with their own brackets and the separators that touch
+// Takes out the words from `from` up to `to`, with their own brackets and the separators that touch
 // them.
-fn Phrase.take_out(edit self, first: Word, last: Word) {
-  var start = first.start, end = last.end
+fn Phrase.take_out(edit self, from: Size, to: Size) {
+  var start = from, end = to
   while start > 0 and (is_separator(@chars[start - 1]) or openers.has(@chars[start - 1])) {
     start -= 1
   }
@@ -158,26 +162,51 @@ fn have_same_keys(words: [Word], others: [Word]) -> Bool {
   true
 }
 
-// Takes out the last place that has `value` as whole words, though a 2 is only taken for a -2 if
-// there's no other. Returns false if there's no such place.
-pub fn Phrase.take_out_last(edit self, value: Str, parting: Parting) -> Bool {
-  own = Phrase(value)
-  wanted = own.smallest_words(parting)
-  if wanted.is_empty() { return false }
+// True for a lone mark that the value has and `found` still lacks, such as the € of "25 €".
+fn Phrase.completes(self, piece: Word, found: [Char], value: Phrase) -> Bool {
+  piece.key.is_empty() and @chars[piece.start..piece.end].any(c => {
+    not is_separator(c) and value.chars.count(each => each == c) > found.count(each => each == c)
+  })
+}
 
-  words = @smallest_words(parting)
+// Returns where `words` last have the value's, which are `wanted`. A 2 is only taken for a -2 if
+// there's no other.
+fn Phrase.find_last(self, words: [Word], value: Phrase, wanted: [Word]) -> Size? {
   var found: Size? = none
   for end in reverse wanted.size..words.size + 1 {
     start = end - wanted.size
     if wanted.size == 1 and @begins_compound(words[start]) { continue }
     if not have_same_keys(words[start..end], wanted) { continue }
-    has_same_sign = @is_negative(words[start]) == own.is_negative(wanted[0])
-    if has_same_sign or found is none { found = start }
-    if has_same_sign { break }
+    if @is_negative(words[start]) == value.is_negative(wanted[0]) { return start }
+    if found is none { found = start }
   }
 
-  first = found else return false
-  @take_out(words[first], words[first + wanted.size - 1])
+  found
+}
+
+// Takes out the last place that has `value` as whole words. Returns false if there's none.
+pub fn Phrase.take_out_last(edit self, value: Str, parting: Parting) -> Bool {
+  own = Phrase(value)
+  wanted = own.smallest_words(parting)
+  if wanted.is_empty() { return false }
+
+  pieces = @pieces(parting)
+  words = pieces.filter(word => not word.key.is_empty())
+  first = @find_last(words, own, wanted) else return false
+  var start = words[first].start, end = words[first + wanted.size - 1].end
+  for next in pieces {
+    if next.start < end { continue }
+    if not @completes(next, @chars[start..end], own) { break }
+    end = next.end
+  }
+
+  for previous in reverse pieces {
+    if previous.end > start { continue }
+    if not @completes(previous, @chars[start..end], own) { break }
+    start = previous.start
+  }
+
+  @take_out(start, end)
   true
 }
 
@@ -185,7 +214,7 @@ pub fn Phrase.keep_shared_with(edit self, other: Phrase) {
   keys = Set.of(other.words().map(word => word.key))
   words = @words()
   for word in words {
-    if not keys.has(word.key) { @take_out(word, word) }
+    if not keys.has(word.key) { @take_out(word.start, word.end) }
   }
 }
 
