@@ -112,6 +112,13 @@
 - Only attributes' values are taken out of titles, so those of a carried column or a detail aren't.
 - Where words went from the middle of a title, one separator stays, as in "Tee - Cotton". Brackets
   go if they lost their first or last word, so "Tee (Red, S)" and "Tee (Red, M)" give "Tee Red".
+- A lone &, +, * or ~, or a dash that ends a word, isn't beside what went if a separator comes between
+  it and the value after it. So "Bracelet O-, Red" and "Case S24 +/Red" keep their signs.
+- A repeated mark is one sign, so "++" isn't a lone +, and "★★" isn't shared with "★★★".
+- A lone mark goes with a value that has it, as in "25 €". The stop in "Tee (Red)." goes with the
+  bracket.
+- A mark that isn't shared goes from the title's ends and from beside what went. Between two words
+  that stay, a lone one stays if each other title has some lone mark, as "Salt + Pepper" does.
 - A handle is the style and those values, in lower case with hyphens, and a number if it's taken.
   That number never makes it another style's own handle.
 

@@ -44,6 +44,12 @@ A slash between digits parts them if an attribute's values aren't all found othe
 found in "Jean 30/32". It never does with just one digit on each side, as in "1/2". This is a guess:
 "5/16" can be parted, if an attribute such as a pack's size is 5 or 16.
 
+A mark that all the titles share stays, as in "-5°C Bag" and "Card 50 €", unless it's part of a value or
+word that went. Brackets and paired quotes go if they lost their first or last word. So does a
+separator (`, ; : - / | – — · •`), or a lone `&`, `+`, `*` or `~`, beside what went, but a minus that
+starts a number is never a separator. This is a guess too: "Bracelet O- Red" loses its minus, since
+it looks like "Tee- Red". And a mark that's not in that list stays, so "Tee > Red" gives "Tee >".
+
 **Lookalikes,** which no attribute tells apart, go in separate products, and their titles decide which
 items go with them. So red and blue cat and dog mugs of one style become a Cat Mug and a Dog Mug.
 Titles are compared with the style's values taken out as above. So if one title calls its Blue item

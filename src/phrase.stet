@@ -1,5 +1,7 @@
 // A title that words are taken out of. It remembers where they were, so that the punctuation that
 // only served them can go too.
+part signs
+
 import unicode
 
 // Each opening bracket or quote is in the same position as the one that closes it.
@@ -25,7 +27,11 @@ pub fn is_mark(c: Char) -> Bool {
   c is not 'a'..='z' | 'A'..='Z' | '0'..='9' and unicode.is_punctuation_or_symbol(c)
 }
 
-fn is_bracket(c: Char) -> Bool { c != '"' and (openers.has(c) or closers.has(c)) }
+fn is_opening_bracket(c: Char) -> Bool { c != '"' and openers.has(c) }
+
+fn is_closing_bracket(c: Char) -> Bool { c != '"' and closers.has(c) }
+
+fn is_bracket(c: Char) -> Bool { is_opening_bracket(c) or is_closing_bracket(c) }
 
 pub fn Phrase.new(text: Str) -> Phrase {
   chars = text.char_list()
@@ -137,11 +143,10 @@ pub fn Phrase.keys(self, parting: Parting) -> List<Text> {
 // them.
 fn Phrase.take_out(edit self, from: Size, to: Size) {
   var start = from, end = to
-  while start > 0 and (is_separator(@chars[start - 1]) or openers.has(@chars[start - 1])) {
-    start -= 1
-  }
-
-  while end < @chars.size and (@separates(end) or closers.has(@chars[end])) { end += 1 }
+  while start > 0 and is_opening_bracket(@chars[start - 1]) { start -= 1 }
+  while start > 0 and is_separator(@chars[start - 1]) and not @ends_word(start - 1) { start -= 1 }
+  while end < @chars.size and is_closing_bracket(@chars[end]) { end += 1 }
+  while end < @chars.size and @separates(end) { end += 1 }
   @erase(start, end)
 }
 
@@ -210,17 +215,52 @@ pub fn Phrase.take_out_last(edit self, value: Str, parting: Parting) -> Bool {
   true
 }
 
+// True if the mark remains somewhere, other than as a hyphen.
+fn Phrase.has_mark(self, mark: Char) -> Bool {
+  for at, c in @chars {
+    if c == mark and not @is_gone[at] and (c != '-' or @ends_word(at)) { return true }
+  }
+
+  false
+}
+
+// A mark that stands alone is left for `tidied` to judge, if the other title has it or has any such
+// mark.
 pub fn Phrase.keep_shared_with(edit self, other: Phrase) {
   keys = Set.of(other.words().map(word => word.key))
   words = @words()
   for word in words {
-    if not keys.has(word.key) { @take_out(word.start, word.end) }
+    if keys.has(word.key) or (word.key.is_empty() and other.has_mark(@chars[word.start])) {
+      continue
+    }
+
+    @take_out(word.start, word.end)
   }
 }
 
+// Returns the words that remain from `from` up to `to`, each with any signs that end it. `stays`
+// says which characters are in signs.
+fn Phrase.signed_words(self, from: Size, to: Size, stays: [Bool]) -> List<Word> {
+  var words = @words_in(from, to, at => @is_space(at))
+  for edit word in words {
+    while word.end < to and stays[word.end] and is_separator(@chars[word.end]) { word.end += 1 }
+  }
+
+  words
+}
+
+// True for a word, or for a sign that stands alone. The "!" of "(Red)!" only ended what went.
+fn Phrase.says_something(self, word: Word, stays: [Bool]) -> Bool {
+  if not word.key.is_empty() { return true }
+  is_stop = word.start > 0
+    and closers.has(@chars[word.start - 1])
+    and @chars[word.start..word.end].all(c => c is '.' | '!' | '?' or is_separator(c))
+  stays[word.start..word.end].has(true) and not is_stop
+}
+
 // Erases a pair of brackets that has no words left, or has lost something at either end.
-fn Phrase.tidy_pair(edit self, open: Size, close: Size) {
-  words = @words_in(open + 1, close, at => @is_space(at)).filter(word => not word.key.is_empty())
+fn Phrase.tidy_pair(edit self, open: Size, close: Size, stays: [Bool]) {
+  words = @signed_words(open + 1, close, stays).filter(word => @says_something(word, stays))
   (some(first), some(last)) = (words.first(), words.last()) else return @erase(open, close + 1)
   if @has_gap(open, first.start) or @has_gap(last.end, close + 1) {
     @erase(open, first.start)
@@ -229,12 +269,12 @@ fn Phrase.tidy_pair(edit self, open: Size, close: Size) {
 }
 
 // Of the marks that never had a partner, only round brackets go, since a quote may mean inches.
-fn Phrase.tidy_brackets(edit self) {
+fn Phrase.tidy_brackets(edit self, stays: [Bool]) {
   var unclosed = List<Size>()
   for at in 0..@chars.size {
     c = @chars[at]
     if unclosed.find_last_where(open => openers.find(@chars[open]) == closers.find(c)) is some(n) {
-      @tidy_pair(unclosed.remove(n), at)
+      @tidy_pair(unclosed.remove(n), at, stays)
     } else if @opens(at) {
       unclosed.push(at)
     } else if c == ')' {
@@ -262,14 +302,16 @@ fn Phrase.joint(self, before: Word, after: Word) -> Text {
   }
 }
 
-// Returns what remains, or none if that has no word.
-pub fn Phrase.tidied(take self) -> Text? {
-  @tidy_brackets()
-  words = @words().filter(word => not word.key.is_empty() or is_bracket(@chars[word.start]))
+// Returns what remains, with the signs that the others have too, or none if that has no word.
+pub fn Phrase.tidied(take self, others: [Phrase]) -> Text? {
+  stays = @signs_shared_with(others)
+  @tidy_brackets(stays)
+  words = @signed_words(0, @chars.size, stays)
+    .filter(word => @says_something(word, stays) or is_bracket(@chars[word.start]))
   if words.all(word => word.key.is_empty()) { return none }
 
   var start = words[0].start
-  while @separates(start) { start += 1 }
+  while @separates(start) and not stays[start] { start += 1 }
   var text = @written(start, words[0].end)
   for at in 1..words.size {
     text.add(@joint(words[at - 1], words[at]))

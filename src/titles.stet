@@ -78,7 +78,7 @@ pub fn shared_title(items: [Item], column: Size, ranked: [Attribute]) -> Text? {
   phrases = without_values(items, column, ranked)
   var shared = copy phrases[0]
   for other in phrases[1..] { shared.keep_shared_with(other) }
-  shared.tidied()
+  shared.tidied(phrases[1..])
 }
 
 // Items are alike if their titles have the same words in the same order, once the values that vary

@@ -38,6 +38,21 @@ test "a title keeps its minus sign" {
   expect title_in("title,Size", ["-5°C Bag S,S", "-5°C Bag M,M"]) == "-5°C Bag"
 }
 
+test "a dash that ends a word is taken for a separator only just beside what went" {
+  expect title_from(["Bracelet O- Red", "Bracelet O- Blue"]) == "Bracelet O"
+  expect title_from(["Bracelet O-, Red, Steel", "Bracelet O-, Blue, Steel"]) == "Bracelet O-, Steel"
+}
+
+test "a mark is shared whatever the spaces around it" {
+  expect title_from(["Card 50 € Red", "Card 50€ Blue"]) == "Card 50 €"
+  expect title_from(["Red Case S24 +", "Case S24+ Blue"]) == "Case S24 +"
+}
+
+test "a lone mark between shared words stays if the other titles have one too" {
+  expect title_from(["Salt & Pepper S", "Salt + Pepper M"]) == "Salt & Pepper"
+  expect title_from(["T-Shirt - Cotton S", "T-Shirt Cotton M"]) == "T-Shirt Cotton"
+}
+
 test "a number with another sign is only taken for a value if nothing else can be" {
   expect title_in("title,Pack", ["2 Lenses -2,2", "3 Lenses -2,3"]) == "Lenses -2"
   expect title_in("title,Size", ["Gel -250 ml,250 ml", "Gel -500 ml,500 ml"]) == "Gel"

@@ -1,0 +1,97 @@
+// Finds a title's signs, which are the marks that may say something about its product, as those in
+// "Card 50 €", "Bracelet O-" and "Case S24 +" do. Brackets and separators between words don't.
+part of phrase
+
+fn is_link(c: Char) -> Bool { c is '&' | '+' | '*' | '~' }
+
+fn is_quote(c: Char) -> Bool { c is '"' | '\'' | '‘' | '’' | '‚' | '„' | '‹' | '›' }
+
+// True for the dash in "O-" or "O-/Red", but not for the one in "Tee-Red" or "Tee-(Red)".
+fn Phrase.ends_word(self, at: Size) -> Bool {
+  if not is_dash(@chars[at]) or at == 0 or @is_space(at - 1) or is_mark(@chars[at - 1]) {
+    return false
+  }
+
+  next = @chars.get(at + 1) else return true
+  next.is_space() or closers.has(next) or (is_separator(next) and not is_dash(next))
+}
+
+// True if there's nothing on one side of these marks but the end of the title or of its brackets.
+fn Phrase.dangles(self, start: Size, end: Size) -> Bool {
+  before = @chars[..start].find_last_where(c => not c.is_space()) else return true
+  after = @chars[end..].first_where(c => not c.is_space()) else return true
+  @opens(before) or is_closing_bracket(after)
+}
+
+// Returns the end of the separators that start here, which may have spaces among them.
+fn Phrase.end_of_separators(self, start: Size) -> Size {
+  var end = start + 1
+  for at in start + 1..@chars.size {
+    if @separates(at) { end = at + 1 } else if not @is_space(at) { break }
+  }
+
+  end
+}
+
+// Returns the signs that remain, each with its own text as its key. A mark that's repeated is one
+// sign, so "★★" isn't "★★★".
+fn Phrase.signs(self) -> List<Word> {
+  var signs = List<Word>(), start: Size = 0
+  while start < @chars.size {
+    c = @chars[start]
+    var end = start + 1, is_sign = @ends_word(start)
+    if @separates(start) and not is_sign {
+      end = @end_of_separators(start)
+      is_sign = @dangles(start, end)
+    } else if is_mark(c) and not is_separator(c) and not is_bracket(c) {
+      while @chars.get(end) == c and not @is_gone[end] { end += 1 }
+      is_sign = true
+    }
+
+    if is_sign and not @has_gap(start, end) {
+      signs.push(Word { start, end, key: @written(start, end) })
+    }
+
+    start = end
+  }
+
+  signs
+}
+
+// True for a separator, a lone link or a paired quote that's beside what went. A separator after it
+// shows that it wasn't linking anything, as in "S24 +/Red".
+fn Phrase.served_what_went(self, sign: Word) -> Bool {
+  c = @chars[sign.start]
+  may_link = is_link(c) or (is_quote(c) and @chars.count(is_quote) > 1)
+  if not is_separator(c) and not (may_link and sign.end == sign.start + 1) { return false }
+
+  // Spaces may be between them, and so may the brackets of what went.
+  for at in reverse 0..sign.start {
+    if @is_gone[at] { return true }
+    if not @is_space(at) and not closers.has(@chars[at]) { break }
+  }
+
+  for at in sign.end..@chars.size {
+    if @is_gone[at] { return not is_separator(@chars[at]) }
+    if not @is_space(at) and not openers.has(@chars[at]) { break }
+  }
+
+  false
+}
+
+// Says of each character whether it's in a sign that stays.
+fn Phrase.signs_shared_with(self, others: [Phrase]) -> List<Bool> {
+  var shared = @signs().filter(sign => not @served_what_went(sign))
+  for other in others {
+    if shared.is_empty() { break }
+    keys = Set.of(other.signs().map(sign => sign.key))
+    shared.retain(sign => keys.has(sign.key))
+  }
+
+  var stays = List.filled(@chars.size, false)
+  for sign in shared {
+    for at in sign.start..sign.end { stays[at] = true }
+  }
+
+  stays
+}
