@@ -486,3 +486,24 @@ test "a title loses the marks that only served its color" with scenarios {
   )
   expect title_of_twins(red) == "Tee"
 }
+
+test "a title keeps a shared word that touches a bracket or a separator" with scenarios {
+  list = """
+    sku,style,title,Color,price,quantity
+    A1,S1,Café Mug,White,19.00,4
+    A2,S1,Café Mug(Black),Black,19.00,4
+    A3,S2,Harbor Tee(Red),RD,19.00,4
+    A4,S2,Harbor Tee(Blue),BL,19.00,4
+    A5,S3,Tee/Red,Red,19.00,4
+    A6,S3,Tee/Navy,Blue,19.00,4
+    A7,S4,"Tee,Cotton,Red",Red,19.00,4
+    A8,S4,"Tee, Cotton, Blue",Blue,19.00,4
+    """
+  expect storefront(list) == [
+    "8 items in 4 styles became 4 products, with 0 compromises.",
+    "Café Mug: Color",
+    "Harbor Tee: Color",
+    "Tee: Color",
+    "Tee,Cotton: Color",
+  ]
+}
