@@ -177,6 +177,41 @@ test "a number keeps its minus sign, whatever is around it" (seed: u64) {
   expect title.contains(number)
 }
 
+// The colors are in the titles, but their column has codes, so the titles' words have to be
+// compared.
+fn title_with_codes(red: Str, blue: Str) -> Text {
+  title_for([[red.replace("COLOR", "Red"), "RD", ""], [blue.replace("COLOR", "Blue"), "BL", ""]])
+}
+
+test "a word that isn't shared goes just as a value does" {
+  name = product_names[each(0..product_names.size)]
+  for (layout, wanted) in layouts {
+    written = layout.replace("NAME", name)
+    title = title_for([
+      [written.replace("COLOR", "Red").replace("SIZE", "S"), "1", ""],
+      [written.replace("COLOR", "Tan").replace("SIZE", "M"), "2", ""],
+    ])
+    expect (layout, title) == (layout, wanted.replace("NAME", name))
+  }
+}
+
+test "a name is shared, however each title sets it apart from the color" {
+  name = each("Harbor Tee", "Café T-Shirt 1,5", "-5°C Bag", "Card 50 €", `Pan 10"`, "Pipe 1/2")
+  var around: List<Text> = ["NAME", "NAME „COLOR“", "NAME【COLOR】", `{COLOR}NAME`]
+  for mark in ",;:/|–—·•".chars { around.append(["NAME{mark}COLOR", "COLOR{mark}NAME"]) }
+  for red in color_layouts + around {
+    for blue in color_layouts + around {
+      title = title_with_codes(red.replace("NAME", name), blue.replace("NAME", name))
+      expect (red, blue, title) == (red, blue, name)
+    }
+  }
+}
+
+test "a hyphen, or a mark between digits, doesn't part shared words" {
+  (red, blue) = each(("T-Shirt", "T-Top"), ("1/2", "1/4"), ("30/32", "30/34"), ("1,5", "1,7"))
+  expect title_with_codes("Big {red}", "Big {blue}") == "Big"
+}
+
 const marks = " -,/()[]\"—"
 
 fn words_in(title: Str) -> List<Text> {
