@@ -38,7 +38,8 @@ own item's value as whole words, whatever their case and the punctuation around 
 place is taken out of each. Blank titles and values are left out of that test. The title is then the
 words that they all share, or else the style. So "Shampoo 250 ml" and "Shampoo 500 ml" give "Shampoo".
 A title that spells a value differently from its column may keep a piece of it, as those would if
-their sizes were "250ml" and "500ml".
+their sizes were "250ml" and "500ml". Brackets and separators part shared words as they do values, so
+"Tee/Red" and "Tee(Navy)" share "Tee", but hyphens and marks between digits still join them.
 
 A slash between digits parts them if an attribute's values aren't all found otherwise, so a waist is
 found in "Jean 30/32". It never does with just one digit on each side, as in "1/2". This is a guess:

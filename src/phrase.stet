@@ -124,14 +124,14 @@ fn Phrase.words_in(self, from: Size, to: Size, is_break: fn(Size) -> Bool) -> Li
 
 fn Phrase.words(self) -> List<Word> { @words_in(0, @chars.size, at => @is_space(at)) }
 
-// Returns the smallest words that remain, along with the marks that stand alone among them.
-fn Phrase.pieces(self, parting: Parting) -> List<Word> {
-  @words_in(0, @chars.size, at => @is_space(at) or @parts_words(at, parting))
+// Returns the smallest words from `from` up to `to`, and the marks that stand alone among them.
+fn Phrase.pieces(self, from: Size, to: Size, parting: Parting) -> List<Word> {
+  @words_in(from, to, at => @is_space(at) or @parts_words(at, parting))
 }
 
 // A value is found by these, since any punctuation may be around it.
 fn Phrase.smallest_words(self, parting: Parting) -> List<Word> {
-  @pieces(parting).filter(word => not word.key.is_empty())
+  @pieces(0, @chars.size, parting).filter(word => not word.key.is_empty())
 }
 
 // Returns the words that remain, in order, without their case or the marks around them.
@@ -195,7 +195,7 @@ pub fn Phrase.take_out_last(edit self, value: Str, parting: Parting) -> Bool {
   wanted = own.smallest_words(parting)
   if wanted.is_empty() { return false }
 
-  pieces = @pieces(parting)
+  pieces = @pieces(0, @chars.size, parting)
   words = pieces.filter(word => not word.key.is_empty())
   first = @find_last(words, own, wanted) else return false
   var start = words[first].start, end = words[first + wanted.size - 1].end
@@ -215,26 +215,49 @@ pub fn Phrase.take_out_last(edit self, value: Str, parting: Parting) -> Bool {
   true
 }
 
-// True if the mark remains somewhere, other than as a hyphen.
+// True if the mark remains somewhere, other than as a hyphen that joins two words.
 fn Phrase.has_mark(self, mark: Char) -> Bool {
   for at, c in @chars {
-    if c == mark and not @is_gone[at] and (c != '-' or @ends_word(at)) { return true }
+    if c != mark or @is_gone[at] { continue }
+    if c != '-' or at == 0 or @is_space(at - 1) or @ends_word(at) { return true }
   }
 
   false
 }
 
-// A mark that stands alone is left for `tidied` to judge, if the other title has it or has any such
-// mark.
-pub fn Phrase.keep_shared_with(edit self, other: Phrase) {
-  keys = Set.of(other.words().map(word => word.key))
+// Takes out each mark that stands alone, if another title has neither it nor any other such mark.
+// `tidied` judges the rest.
+fn Phrase.keep_marks_shared_with(edit self, others: [Phrase]) {
+  lone = @words().filter(word => word.key.is_empty())
+  var shared = Set.of(lone.map(word => @chars[word.start]))
+  for other in others {
+    if shared.all(mark => other.has_mark(mark)) { continue }
+    if other.words().any(word => word.key.is_empty()) { continue }
+    shared.retain(mark => other.has_mark(mark))
+  }
+
+  for word in lone {
+    if not shared.has(@chars[word.start]) { @take_out(word.start, word.end) }
+  }
+}
+
+// Takes out the words that another title lacks. Brackets and separators part them as they do
+// values.
+fn Phrase.keep_words_shared_with(edit self, others: [Phrase]) {
+  var shared = Set.of(@keys(Parting {}))
+  for other in others {
+    keys = Set.of(other.keys(Parting {}))
+    shared.retain(key => keys.has(key))
+  }
+
   words = @words()
   for word in words {
-    if keys.has(word.key) or (word.key.is_empty() and other.has_mark(@chars[word.start])) {
-      continue
-    }
+    pieces = @pieces(word.start, word.end, Parting {})
+    unshared = pieces.filter(piece => not piece.key.is_empty() and not shared.has(piece.key))
 
-    @take_out(word.start, word.end)
+    // If it all goes, so do marks that don't pair as brackets do, such as those of „Red“.
+    if not unshared.is_empty() and unshared.size == pieces.size { @take_out(word.start, word.end) }
+    for piece in unshared { @take_out(piece.start, piece.end) }
   }
 }
 
@@ -303,7 +326,7 @@ fn Phrase.joint(self, before: Word, after: Word) -> Text {
 }
 
 // Returns what remains, with the signs that the others have too, or none if that has no word.
-pub fn Phrase.tidied(take self, others: [Phrase]) -> Text? {
+fn Phrase.tidied(take self, others: [Phrase]) -> Text? {
   stays = @signs_shared_with(others)
   @tidy_brackets(stays)
   words = @signed_words(0, @chars.size, stays)
@@ -319,4 +342,11 @@ pub fn Phrase.tidied(take self, others: [Phrase]) -> Text? {
   }
 
   unicode.words(text).join(" ")
+}
+
+// Returns what this title shares with all the others, or none if that has no word.
+pub fn Phrase.shared_with(take self, others: [Phrase]) -> Text? {
+  @keep_marks_shared_with(others)
+  @keep_words_shared_with(others)
+  @tidied(others)
 }

@@ -75,10 +75,9 @@ pub fn shared_title(items: [Item], column: Size, ranked: [Attribute]) -> Text? {
   first = try titled.first()
   if have_one_title(titled, column) { return unicode.trim(first.cells[column]) }
 
-  phrases = without_values(items, column, ranked)
-  var shared = copy phrases[0]
-  for other in phrases[1..] { shared.keep_shared_with(other) }
-  shared.tidied(phrases[1..])
+  var phrases = without_values(items, column, ranked)
+  own = phrases.remove(0)
+  own.shared_with(phrases)
 }
 
 // Items are alike if their titles have the same words in the same order, once the values that vary
