@@ -162,7 +162,7 @@ test "a title doesn't end in a mark that only some of its items have" {
 test "a number keeps its minus sign, whatever is around it" (seed: u64) {
   var rng = random.new(seed)
   betweens: List<Text> = [
-    " ", " - ", ", ", "/", ",", "|", " + ", " (", ") ", "[", "]", " \"", "\" ",
+    " ", " - ", ", ", "/", ",", "|", " + ", " (", ") ", "[", "]", " \"", "\" ", "/\"",
   ]
   number = each("-5°C", "–5°C", "-.50", "-1,5", "-$5", "-2")
 

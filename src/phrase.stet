@@ -70,8 +70,13 @@ fn Phrase.is_minus(self, at: Size) -> Bool {
   if not is_dash(@chars[at]) or not @starts_number(at + 1) { return false }
   if at == 0 { return true }
 
+  // A quote that ends a word isn't the number's own, as in 10"-12".
   before = @chars[at - 1]
-  before.is_space() or is_separator(before) or is_bracket(before) or @opens(at - 1)
+  if before == '"' {
+    return at == 1 or @is_space(at - 2) or is_mark(@chars[at - 2])
+  }
+
+  before.is_space() or is_separator(before) or is_bracket(before)
 }
 
 // A minus may be just before the word, if dashes part words.

@@ -36,6 +36,7 @@ test "punctuation that served the shared words stays" {
 
 test "a title keeps its minus sign" {
   expect title_in("title,Size", ["-5°C Bag S,S", "-5°C Bag M,M"]) == "-5°C Bag"
+  expect title_from([`"Red/"-5°C" Bag`, `"Blue/"-5°C" Bag`]) == `-5°C" Bag`
 }
 
 test "a dash that ends a word is taken for a separator only just beside what went" {
