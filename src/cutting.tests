@@ -120,14 +120,25 @@ test "values that are cut alike stay apart, and are sorted whole" with scenarios
   ]
 }
 
-test "a number that a value already has counts toward its length" with scenarios {
-  expect results("Size", ["Not specified", ""], "--max-length 15") == [
+test "a number that the program added stays whole, and the text before it is cut" with scenarios {
+  expect results("Color", ["Not specified", ""], "--max-length 15") == [
     "2 items in 1 style became 1 product, with 3 compromises.",
-    "Tee: Not specified, Not specified (",
-    `Showed a blank Size as "Not specified" for 1 item.`,
+    "Tee: Not specified, Not specifi (2)",
+    `Showed a blank Color as "Not specified" for 1 item.`,
     `Renamed "Not specified" to "Not specified (2)", since it was taken.`,
-    `Shortened "Not specified (2)" to "Not specified (".`,
+    `Shortened "Not specified (2)" to "Not specifi (2)".`,
   ]
+}
+
+test "it gets a different number if it would look like another value, whole or cut" with scenarios {
+  other = each("Not specifi (2)", "Not specifi (2) or any")
+  expect results("Color", ["Not specified", "", other], "--max-length 15")[1]
+    == "Tee: Not specified, Not specifi (3), Not specifi (2)"
+}
+
+test "a number that the shop wrote is cut like any other text" with scenarios {
+  expect results("Color", ["Not specified", "Not specified (2)", ""], "--max-length 15")[1]
+    == "Tee: Not specified, Not specified (, Not specifi (3)"
 }
 
 fn plain_cut(value: Str, length: Int) -> Text {
