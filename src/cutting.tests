@@ -1,5 +1,6 @@
 // Runs the whole command with --max-length, and checks its menus and its report.
 import csv
+import random
 import server/scenarios { read_file, run_command, write_file }
 import ./main
 import ./samples { grid }
@@ -148,24 +149,63 @@ fn plain_cut(value: Str, length: Int) -> Text {
   kept.map(c => "{c}").join("")
 }
 
-// A menu is given as each of its values, whole and as it's shown, in the list's order.
-fn check_menu(menu: [(Text, Text)], limit: LengthLimit) {
-  expect Set.of(menu.map(((_, shown)) => plain(shown))).size == menu.size
-  wholes = menu.map(((whole, _)) => whole)
-  var taken = wholes.filter(whole => whole.char_count() <= limit).map(whole => plain(whole))
-  for (whole, shown) in menu {
-    expect shown.char_count() <= limit
-    cut = plain_cut(whole, limit)
-    if whole.char_count() <= limit {
-      expect shown == whole
+// A menu's value, as it's shown without and with --max-length. Its text has no added number.
+data Value { text: Text, whole: Text, shown: Text }
+
+fn Value.cut_before(self, suffix: Str, limit: LengthLimit) -> Text {
+  plain_cut(@text, limit - suffix.size) + suffix
+}
+
+// The values are in the list's order, but those with an added number give way to the rest.
+fn check_menu(menu: [Value], limit: LengthLimit) {
+  expect Set.of(menu.map(value => plain(value.shown))).size == menu.size
+  var taken =
+    menu.filter(value => value.whole.char_count() <= limit).map(value => plain(value.whole))
+  for value in menu.sorted_by(each => each.text != each.whole) {
+    expect value.shown.char_count() <= limit
+    cut = value.cut_before(value.whole[value.text.size..], limit)
+    if value.whole.char_count() <= limit {
+      expect value.shown == value.whole
     } else if not taken.has(plain(cut)) {
-      expect shown == cut
+      expect value.shown == cut
       taken.push(plain(cut))
     } else {
-      suffixes = List.filled_by(menu.size, n => " ({n + 2})")
-      expect suffixes.any(suffix => shown == plain_cut(whole, limit - suffix.size) + suffix)
+      suffixes = List.filled_by(2 * menu.size, n => " ({n + 2})")
+      expect suffixes.any(suffix => value.shown == value.cut_before(suffix, limit))
     }
   }
+}
+
+fn color_menu(colors: [Text], flags: Str) -> List<Text> {
+  results("Color", colors, flags)[1].trim_prefix("Tee: ").split_text(", ").map(color => "{color}")
+}
+
+// These clash with a blank, with its number, or with each other once they're cut.
+const clashing: List<Text> = [
+  "Not specified (2)",
+  "Not specified (3)",
+  "Not specifi (2)",
+  "NOT SPECIFI (3) A",
+  "Not specifie (2)",
+  "Not specifi (4)",
+  "Not specified yet",
+  "Not specified yet A",
+  "Not specified yet B",
+]
+
+test "an added number is never cut, whatever other values its menu has" (seed: u64) with scenarios {
+  limit = each(15, 16, 17)
+  var rng = random.new(seed)
+  var colors = clashing.filter(_ => rng.below(2) == 0) + ["", "Not specified"]
+  rng.shuffle(edit colors)
+  whole = color_menu(colors, "")
+  shown = color_menu(colors, "--max-length {limit}")
+  menu = List.filled_by(colors.size, at => {
+    text: Text = if colors[at].is_empty() { "Not specified" } else { colors[at] }
+    Value { text, whole: whole[at], shown: shown[at] }
+  })
+
+  check_menu(menu, limit)
 }
 
 // Returns the report's compromises, apart from the values that were cut.
@@ -198,7 +238,12 @@ test "cutting changes only the long values, keeps them apart and reports each" (
     var lines = List<Text>()
     for n in 0..rows[0].0.names.size {
       menu = Set.of(rows.map(((whole, cut)) => (whole.picks[n], cut.picks[n]))).keys()
-      check_menu(menu, limit)
+
+      // No generated cell has a bracket, so any number was added.
+      check_menu(
+        menu.map(((whole, shown)) => Value { text: whole.cut_text(" (").0, whole, shown }),
+        limit,
+      )
       for (whole, shown) in menu {
         if shown != whole { lines.push(printed("Shortened \"{whole}\" to \"{shown}\".")) }
       }
