@@ -1,11 +1,7 @@
 # Notes
 
 ## Open questions
-- What if cutting makes two of a menu's values alike? Rules 2 and 11 outrank the plain cut, so the
-  later one is cut further and gets a number. At 15, "Midnight Heather Blue" and "Midnight Heather
-  Green" become "Midnight Heathe" and "Midnight He (2)". A values file can give them better names.
-- Is a number that a value already has part of "the value as the menu would show it"? It's taken to
-  be, so at 15, "Not specified (2)" is cut to "Not specified (".
+None.
 
 ## Rules that must always hold
 1. Every stock code appears exactly once, with its price and quantity unchanged.
@@ -33,6 +29,7 @@
 18. A varying attribute that a split leaves out of a part's menus and name is in the report, unless
     it's blank throughout that part.
 19. A number that stays in a title keeps the minus sign that all its items' titles give it.
+20. A number that the program adds to a value is never cut.
 
 ## Other rules
 **The list**
@@ -151,6 +148,9 @@
 - Of the values that are cut alike, whatever their case and spacing, the first in the list keeps the
   plain cut, even if the menus are sorted. The rest are cut to leave room for a number, which never
   makes them another of the menu's values, whole or cut.
+- A value that already had a number added gives way to any value without one that's cut alike,
+  whichever comes first. It then gets the next of those numbers in place of its own.
+- A number that's in my own cell is cut like any other text.
 - Those numbers count up from 2, in one run for all of a menu's values that have the same first
   N - 10 characters.
 - A value that's cut and numbered is one compromise, and its "Shortened" line has the number. Those

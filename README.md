@@ -101,6 +101,9 @@ If a cut value would look like another in its menu, it's cut further and gets a 
 "Midnight Heather Blue" and "Midnight Heather Green" become "Midnight Heathe" and "Midnight He (2)".
 That keeps the import valid, but tells a shopper little. A values file can give them shorter names.
 
+A number that the program added is never cut. The text before it is, so a blank that's shown as "Not
+specified (2)" becomes "Not specifi (2)". If that looks like another value, it gets a different number.
+
 | Option | What it does |
 |-|-|
 | `--max-options N` | Allows a product N options, from 1 to 3. The default is 3. |
@@ -134,7 +137,8 @@ names a column that the list lacks, or that can't be an option, the list is refu
 - A variant shows its own item's cells in those columns, or what the values file says for them if it
   has them. Case and spacing may differ, and a blank is "Not specified".
 - Beyond that, a value can only get a number, as in "(2)", or be cut by `--max-length`. A cut keeps as
-  much of the value's start as there's room for. An option's name can get a number too.
+  much of the value's start as there's room for, and never leaves just a piece of an added number. An
+  option's name can get a number too.
 - If it's sorted, a menu's positions run from 1 with no gaps, one for each of its values. That they're
   in the right order is only tested.
 - Every value in a menu is some variant's. With `--no-gaps`, so is every combination of the menus.
@@ -153,7 +157,7 @@ names a column that the list lacks, or that can't be an option, the list is refu
   of its own. Finding them is only tested, and so is which product they join.
 - Numbering a clashing value, before any is cut, never makes it another of that menu's real values.
 - Cutting leaves a value as it is if it fits. But a number that it got before then counts toward its
-  length, and can make it too long.
+  length, and can make it too long. It then still ends in a whole number.
 
 **Where the proofs stop**
 - They don't say that a good list is accepted, or that a run ends without a crash. Indexes and sums are

@@ -4,6 +4,15 @@ import ./limits { LengthLimit }
 import ./names { Names }
 import ./spelling
 
+// A value or a name, with the number that it was given if another looked the same.
+pub type Label { pub readonly text: Text, pub readonly number: Int?, pub readonly whole: Text }
+  claim if @number is some(number) { @whole == @text + " ({number})" } else { @whole == @text }
+
+pub fn Label.new(text: Text, number: Int? = none) -> Label {
+  whole: Text = if number is some(added) { "{text} ({added})" } else { text }
+  Label { text, number, whole }
+}
+
 pub data Shortened { whole: Text, given: Text }
 
 // Labels whose cuts differ can still compete for a numbered one, since that keeps less of them. So
@@ -15,16 +24,17 @@ pub spec fn fits(label: Text, limit: LengthLimit?) -> Bool {
   if limit is some(most) { label.char_count() <= most } else { true }
 }
 
-// True if `given` is `whole`, where that fits. Otherwise it has to be as much of the start of
-// `whole` as there's room for, perhaps with a number after it.
-pub spec fn is_fitted(given: Text, whole: Text, limit: LengthLimit?) -> Bool {
+// True if `given` is the whole label, where that fits. Otherwise it has to be as much of the start
+// of the label's text as there's room for, and then a whole number, unless the label had none.
+pub spec fn is_fitted(given: Text, label: Label, limit: LengthLimit?) -> Bool {
   opaque
-  if limit is some(most) and whole.char_count() > most {
-    given == unicode.trim(whole.first_chars(most)) or any number: Int {
-      given == unicode.trim(whole.first_chars(most - " ({number})".size)) + " ({number})"
-    }
+  if limit is some(most) and label.whole.char_count() > most {
+    (label.number is none and given == unicode.trim(label.text.first_chars(most)))
+      or any number: Int {
+        given == unicode.trim(label.text.first_chars(most - " ({number})".size)) + " ({number})"
+      }
   } else {
-    given == whole
+    given == label.whole
   }
 }
 
@@ -44,15 +54,27 @@ fn numbered(label: Str, number: Int, limit: LengthLimit) -> Text {
   cut(label, room) + suffix
 }
 
-fn reserve_cut(edit used: Names, whole: Text, limit: LengthLimit) -> Text {
-  proved require not fits(whole, limit)
-  claim fits(result, limit) and is_fitted(result, whole, limit)
+// Returns what to show if no other label is in the way.
+fn Label.cut_to(self, limit: LengthLimit) -> Text {
+  claim fits(result, limit)
+  claim fits(@whole, limit) or is_fitted(result, self, limit)
+
+  if @number is some(number) { numbered(@text, number, limit) } else { cut(@text, limit) }
+}
+
+// `plain_cuts` has the keys of the labels that have no number, once they're cut. A label that has
+// one gives way to those, wherever they are in the menu.
+fn reserve_cut(edit used: Names, label: Label, limit: LengthLimit, plain_cuts: Set<Text>) -> Text {
+  proved require not fits(label.whole, limit)
+  claim fits(result, limit) and is_fitted(result, label, limit)
   claim not (old used).is_taken(result) and used.is_taken(result)
   claim spelling.key(result) returns _  // A caller's proof needs this to use `is_taken`.
   claim used.has_taken_all_of(old used)
 
-  series = whole.first_chars(limit - room_for_numbers)
-  used.reserve(cut(whole, limit), number => numbered(whole, number, limit), series)
+  series = label.text.first_chars(limit - room_for_numbers)
+  wanted = label.cut_to(limit)
+  gives_way = label.number is not none and plain_cuts.has(spelling.key(wanted))
+  used.reserve(wanted, number => numbered(label.text, number, limit), series, gives_way)
 }
 
 spec fn differ_if_they_fit(labels: [Text], limit: LengthLimit) -> Bool {
@@ -64,35 +86,37 @@ spec fn differ_if_they_fit(labels: [Text], limit: LengthLimit) -> Bool {
 }
 
 // Returns what to show for each of a menu's labels. Those that fit stay as they are.
-pub fn shorten(labels: [Text], limit: LengthLimit, edit shortened: List<Shortened>) -> List<Text> {
+pub fn shorten(labels: [Label], limit: LengthLimit, edit shortened: List<Shortened>) -> List<Text> {
   claim result.size == labels.size
   claim every at, given in result { fits(given, limit) and is_fitted(given, labels[at], limit) }
 
   // Cutting never makes two labels alike.
-  claim if names.all_differ(labels) { names.all_differ(result) }
+  claim if names.all_differ(labels.map(label => label.whole)) { names.all_differ(result) }
 
-  var used = Names(labels.map(label => cut(label, limit)))
-  for at, label in labels {
-    invariant every done in labels[..at] { not fits(done, limit) or used.is_taken(done) }
+  wholes = labels.map(label => label.whole)
+  var used = Names(labels.map(label => label.cut_to(limit))), plain_cuts = Set<Text>()
+  for at, whole in wholes {
+    invariant every done in wholes[..at] { not fits(done, limit) or used.is_taken(done) }
 
-    if label.char_count() <= limit { used.set_aside(label) }
+    if whole.char_count() <= limit { used.set_aside(whole) }
+    if labels[at].number is none { plain_cuts.add(spelling.key(cut(whole, limit))) }
   }
 
-  var shown = copy labels
-  for at, whole in labels {
+  var shown = copy wholes
+  for at, whole in wholes {
     invariant shown.size == labels.size and every n, given in shown {
       if n < at {
         fits(given, limit) and is_fitted(given, labels[n], limit)
       } else {
-        given == labels[n]
+        given == wholes[n]
       }
     }
 
     invariant every given in shown { not fits(given, limit) or used.is_taken(given) }
-    invariant if names.all_differ(labels) { differ_if_they_fit(shown, limit) }
+    invariant if names.all_differ(wholes) { differ_if_they_fit(shown, limit) }
 
     if whole.char_count() <= limit { continue }
-    given = reserve_cut(edit used, whole, limit)
+    given = reserve_cut(edit used, labels[at], limit, plain_cuts)
     shortened.push(Shortened { whole, given })
     prove every other in shown { not fits(other, limit) or used.is_taken(other) }
     shown[at] = given

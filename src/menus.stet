@@ -3,12 +3,13 @@ part proofs/menus
 
 import unicode
 import ./attributes { Attribute, agree }
-import ./lengths { Shortened }
+import ./lengths { Label, Shortened }
 import ./limits { LengthLimit, Limits, most_options }
 import ./names { Names }
 import ./order { Order }
 import ./partition { Partition }
 import ./sheet { Item }
+import ./spelling
 import ./varying { Varying, combines, differences }
 
 // Storefronts don't accept an empty option value.
@@ -193,8 +194,8 @@ pub spec fn are_values_of(words: [Text], item: Item, among: [Attribute], items: 
 pub spec fn Option.describes(self, label: Text, item: Item, items: [Item]) -> Bool {
   opaque
   any words: List<Text> {
-    are_values_of(words, item, @attributes, items) and any whole: Text {
-      is_form_of(whole, words.join(" / ")) and lengths.is_fitted(label, whole, @max_length)
+    are_values_of(words, item, @attributes, items) and any uncut: Label {
+      uncut.text == words.join(" / ") and lengths.is_fitted(label, uncut, @max_length)
     }
   }
 }
@@ -229,29 +230,38 @@ pub fn labels_of(part: Varying, items: [Item]) -> List<Text> {
 }
 
 // Joined names can clash, as "A / B" and "C" do with "A" and "B / C".
-fn told_apart(wanted_names: [Text], edit renamed: List<Renamed>) -> List<Text> {
+fn told_apart(wanted_names: [Text], edit renamed: List<Renamed>) -> List<Label> {
   claim result.size == wanted_names.size
-  claim names.all_differ(result)
-  claim every at, given in result { is_form_of(given, wanted_names[at]) }
-
-  // A name that's given a number isn't one that something else really has.
-  claim every at, given in result {
-    given == wanted_names[at] or not names.is_among(given, wanted_names)
+  claim names.all_differ(result.map(label => label.whole))
+  claim every at, label in result {
+    label.text == wanted_names[at] and is_form_of(label.whole, wanted_names[at])
   }
 
-  var used = Names(wanted_names), given_names = List<Text>()
+  // A name that's given a number isn't one that something else really has.
+  claim every label in result {
+    label.number is none or not names.is_among(label.whole, wanted_names)
+  }
+
+  var used = Names(wanted_names), labels = List<Label>()
   for at, wanted in wanted_names {
-    invariant given_names.size == at and names.all_differ(given_names)
-    invariant every n, given in given_names {
-      used.is_taken(given) and is_form_of(given, wanted_names[n])
+    invariant labels.size == at and names.all_differ(labels.map(label => label.whole))
+    invariant every n, label in labels {
+      used.is_taken(label.whole) and label.text == wanted_names[n]
     }
 
     given = used.reserve(wanted, number => "{wanted} ({number})")
     if given != wanted { renamed.push(Renamed { wanted, given }) }
-    given_names.push(given)
+    number = if given == wanted { none } else { used.last_number(wanted) }
+    label = Label(wanted, number)
+    prove label.whole == given
+    prove spelling.key(given) returns _
+    prove spelling.key(label.whole) == spelling.key(given)
+    prove used.is_taken(label.whole)
+    prove every other in labels { spelling.key(other.whole) != spelling.key(label.whole) }
+    labels.push(label)
   }
 
-  given_names
+  labels
 }
 
 spec fn Menu.attributes(self) -> [Attribute] { @parts.map(part => part.attribute) }
@@ -349,9 +359,10 @@ fn Menu.option(
   claim result.shows(self, items) and result.keeps_to(max_length)
 
   words = @words(items)
-  var labels = told_apart(words.map(each => each.join(" / ")), edit changes.renamed)
-  if max_length is some(limit) {
-    labels = lengths.shorten(labels, limit, edit changes.shortened)
+  uncut = told_apart(words.map(each => each.join(" / ")), edit changes.renamed)
+  labels = match max_length {
+    some(limit) => lengths.shorten(uncut, limit, edit changes.shortened)
+    none => uncut.map(label => label.whole)
   }
 
   Option { name, labels, attributes: proof_only(@attributes()), max_length: proof_only(max_length) }
@@ -375,7 +386,7 @@ pub fn options(
     invariant shown.size == at and every n, option in shown { option.shows(menus[n], items) }
 
     prove menu.attribute_names() == menu.attributes().map(attribute => attribute.name)
-    shown.push(menu.option(option_names[at], items, max_length, edit changes))
+    shown.push(menu.option(option_names[at].whole, items, max_length, edit changes))
   }
 
   shown

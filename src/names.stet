@@ -15,9 +15,8 @@ pub spec fn Names.is_spoken_for(self, name: Text) -> Bool { @spoken_for.has(spel
 
 pub spec fn Names.is_taken(self, name: Text) -> Bool { @taken.has(spelling.key(name)) }
 
-pub spec fn Names.last_number(self, series: Text) -> Int? {
-  @last_numbers.get(spelling.key(series))
-}
+// Returns the number that was last given in a series.
+pub fn Names.last_number(self, series: Str) -> Int? { @last_numbers.get(spelling.key(series)) }
 
 pub spec fn Names.has_taken_all_of(self, earlier: Names) -> Bool {
   every key in earlier.taken { @taken.has(key) }
@@ -34,12 +33,14 @@ pub spec fn is_among(name: Text, all: [Text]) -> Bool {
 pub fn Names.set_aside(edit self, name: Str) { @taken.add(spelling.key(name)) }
 
 // Returns `wanted` if it's free, and otherwise the first free name that `numbered` makes from 2 on.
-// Names that are given the same `series` share one run of numbers.
+// Names that are given the same `series` share one run of numbers. With `gives_way`, it's
+// numbered even if it's free, since someone else will want it.
 pub fn Names.reserve(
   edit self,
   wanted: Str,
   numbered: fn(Int) -> Text,
   series: Str? = none,
+  gives_way: Bool = false,
 ) -> Text {
   claim result == wanted
     or @last_number(series else wanted) is some(last) and result == numbered(last)
@@ -51,7 +52,7 @@ pub fn Names.reserve(
   claim @has_taken_all_of(old self)
 
   var name: Text = wanted
-  if @taken.has(spelling.key(name)) {
+  if gives_way or @taken.has(spelling.key(name)) {
     edit number = @last_numbers.get_or_insert(spelling.key(series else wanted), 1)
     loop {
       number += 1
