@@ -253,6 +253,8 @@ fn told_apart(wanted_names: [Text], edit renamed: List<Renamed>) -> List<Label> 
     if given != wanted { renamed.push(Renamed { wanted, given }) }
     number = if given == wanted { none } else { used.last_number(wanted) }
     label = Label(wanted, number)
+
+    // The label reads just as the name that was reserved, so it's unlike all the earlier ones.
     prove label.whole == given
     prove spelling.key(given) returns _
     prove spelling.key(label.whole) == spelling.key(given)

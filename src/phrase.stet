@@ -250,10 +250,14 @@ fn Phrase.keep_marks_shared_with(edit self, others: [Phrase]) {
 // values.
 fn Phrase.keep_words_shared_with(edit self, others: [Phrase]) {
   var shared = Set.of(@keys(Parting {}))
+  own_count = shared.size
   for other in others {
     keys = Set.of(other.keys(Parting {}))
     shared.retain(key => keys.has(key))
   }
+
+  // Usually only the values differed, and they're out already.
+  if shared.size == own_count { return }
 
   words = @words()
   for word in words {
