@@ -1,7 +1,10 @@
 # Notes
 
 ## Open questions
-None.
+- Is a dash between a bracket and a number a minus? Rule 19 makes that the safer guess, so
+  "[Red]-5°C Bag" gives "-5°C Bag". But then "Jean (Blue)-501" gives "Jean -501".
+- Should other marks that shops put between words go beside a value, as separators do? They're taken
+  for shared marks, so "Tee > Red" gives "Tee >", and so it is with "**" and a full-width "｜".
 
 ## Rules that must always hold
 1. Every stock code appears exactly once, with its price and quantity unchanged.
@@ -23,9 +26,10 @@ None.
 14. A variant shows only its own cell's value, or what my values file says for it, which only
     `--max-length` may cut. That file is never overwritten.
 15. Without `--sort`, `--values` or `--max-length`, both results are exactly as they were before
-    those options.
+    those options, apart from faults that have been mended since.
 16. With `--max-length N`, no option value in the catalog has more than N characters.
-17. Without `--max-length`, both results are exactly as they were before that option.
+17. Without `--max-length`, both results are exactly as they were before that option, apart from
+    faults that have been mended since.
 18. A varying attribute that a split leaves out of a part's menus and name is in the report, unless
     it's blank throughout that part.
 19. A number that stays in a title keeps the minus sign that all its items' titles give it.
@@ -114,8 +118,9 @@ None.
 - A repeated mark is one sign, so "++" isn't a lone +, and "★★" isn't shared with "★★★".
 - A lone mark goes with a value that has it, as in "25 €". The stop in "Tee (Red)." goes with the
   bracket.
-- A mark that isn't shared goes from the title's ends and from beside what went. Between two words
-  that stay, a lone one stays if each other title has some lone mark, as "Salt + Pepper" does.
+- A lone mark or a separator that isn't shared goes from the title's ends. Between two words that
+  stay, a lone one stays if each other title has some lone mark. So "Salt & Pepper" and "Salt + Pepper"
+  give the first.
 - A handle is the style and those values, in lower case with hyphens, and a number if it's taken.
   That number never makes it another style's own handle.
 

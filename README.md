@@ -46,8 +46,8 @@ found in "Jean 30/32". It never does with just one digit on each side, as in "1/
 "5/16" can be parted, if an attribute such as a pack's size is 5 or 16.
 
 A mark that all the titles share stays, as in "-5°C Bag" and "Card 50 €", unless it's part of a value or
-word that went. Brackets and paired quotes go if they lost their first or last word. So does a
-separator (`, ; : - / | – — · •`), or a lone `&`, `+`, `*` or `~`, beside what went, but a minus that
+word that went. Brackets and paired double quotes go if they lost their first or last word. A separator
+(`, ; : - / | – — · •`), or a lone `&`, `+`, `*` or `~`, goes if it's beside what went, but a minus that
 starts a number is never a separator. This is a guess too: "Bracelet O- Red" loses its minus, since
 it looks like "Tee- Red". And a mark that's not in that list stays, so "Tee > Red" gives "Tee >".
 
@@ -180,7 +180,7 @@ names a column that the list lacks, or that can't be an option, the list is refu
 - that a number is added to a value only when it clashes, and which spelling is shown;
 - which of the values that are cut alike keeps the plain cut, and that cutting changes nothing else;
 - the order of values, rows and split parts;
-- the titles, the names of split parts, and the report.
+- the titles, with their signs, the names of split parts, and the report, with what a split hides.
 
 **Only tested,** on examples: refusing a list for anything but a repeated stock code or a row's
 length; refusing a values file; which menus are combined; the names of options that clash or have a
