@@ -137,6 +137,11 @@ test "it gets a different number if it would look like another value, whole or c
     == "Tee: Not specified, Not specifi (3), Not specifi (2)"
 }
 
+test "a numbered value fits a limit that's larger than any text" with scenarios {
+  expect results("Color", ["Not specified", ""], "--max-length 92337203685477580")[1]
+    == "Tee: Not specified, Not specified (2)"
+}
+
 test "a number that the shop wrote is cut like any other text" with scenarios {
   expect results("Color", ["Not specified", "Not specified (2)", ""], "--max-length 15")[1]
     == "Tee: Not specified, Not specified (, Not specifi (3)"

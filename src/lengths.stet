@@ -50,7 +50,8 @@ fn numbered(label: Str, number: Int, limit: LengthLimit) -> Text {
   claim result == unicode.trim(label.first_chars(limit - " ({number})".size)) + " ({number})"
 
   suffix = " ({number})"
-  room = Size.of(limit - suffix.size) else panic("a menu has under a trillion values")
+  room = limit - suffix.size
+  if room < 0 { panic("a menu has under a trillion values") }
   cut(label, room) + suffix
 }
 
