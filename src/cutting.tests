@@ -213,6 +213,12 @@ test "an added number is never cut, whatever other values its menu has" (seed: u
   check_menu(menu, limit)
 }
 
+// No generated cell ends in a number in brackets, so any such number was added.
+fn unnumbered(whole: Str) -> Text {
+  (text, some(rest)) = whole.cut_last('(') else return whole
+  if rest.trim_suffix(")").to_int() is none { whole } else { text.trim_suffix(" ") }
+}
+
 // Returns the report's compromises, apart from the values that were cut.
 fn other_compromises(report: Str) -> List<Str> {
   report.lines().filter(line => {
@@ -244,9 +250,8 @@ test "cutting changes only the long values, keeps them apart and reports each" (
     for n in 0..rows[0].0.names.size {
       menu = Set.of(rows.map(((whole, cut)) => (whole.picks[n], cut.picks[n]))).keys()
 
-      // No generated cell has a bracket, so any number was added.
       check_menu(
-        menu.map(((whole, shown)) => Value { text: whole.cut_text(" (").0, whole, shown }),
+        menu.map(((whole, shown)) => Value { text: unnumbered(whole), whole, shown }),
         limit,
       )
       for (whole, shown) in menu {
