@@ -1,8 +1,9 @@
 // Makes a product's title for shoppers, and its handle for the storefront.
 import unicode
 import ./attributes { Attribute }
+import ./marks { is_mark }
 import ./partition { Partition }
-import ./phrase { Parting, Phrase, is_mark }
+import ./phrase { Parting, Phrase }
 import ./sheet { Item }
 import ./spelling
 

@@ -2,20 +2,6 @@
 // "Card 50 €", "Bracelet O-" and "Case S24 +" do. Brackets and separators between words don't.
 part of phrase
 
-fn is_link(c: Char) -> Bool { c is '&' | '+' | '*' | '~' }
-
-fn is_quote(c: Char) -> Bool { c is '"' | '\'' | '‘' | '’' | '‚' | '„' | '‹' | '›' }
-
-// True for the dash in "O-" or "O-/Red", but not for the one in "Tee-Red" or "Tee-(Red)".
-fn Phrase.ends_word(self, at: Size) -> Bool {
-  if not is_dash(@chars[at]) or at == 0 or @is_space(at - 1) or is_mark(@chars[at - 1]) {
-    return false
-  }
-
-  next = @chars.get(at + 1) else return true
-  next.is_space() or closers.has(next) or (is_separator(next) and not is_dash(next))
-}
-
 // True if there's nothing on one side of these marks but the end of the title or of its brackets.
 fn Phrase.dangles(self, start: Size, end: Size) -> Bool {
   before = @chars[..start].find_last_where(c => not c.is_space()) else return true
@@ -39,7 +25,7 @@ fn Phrase.signs(self) -> List<Word> {
   var signs = List<Word>(), start: Size = 0
   while start < @chars.size {
     c = @chars[start]
-    var end = start + 1, is_sign = @ends_word(start)
+    var end = start + 1, is_sign = @is_trailing_dash(start)
     if @separates(start) and not is_sign {
       end = @end_of_separators(start)
       is_sign = @dangles(start, end)
@@ -77,21 +63,4 @@ fn Phrase.served_what_went(self, sign: Word) -> Bool {
   }
 
   false
-}
-
-// Says of each character whether it's in a sign that stays.
-fn Phrase.signs_shared_with(self, others: [Phrase]) -> List<Bool> {
-  var shared = @signs().filter(sign => not @served_what_went(sign))
-  for other in others {
-    if shared.is_empty() { break }
-    keys = Set.of(other.signs().map(sign => sign.key))
-    shared.retain(sign => keys.has(sign.key))
-  }
-
-  var stays = List.filled(@chars.size, false)
-  for sign in shared {
-    for at in sign.start..sign.end { stays[at] = true }
-  }
-
-  stays
 }
