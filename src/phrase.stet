@@ -8,20 +8,36 @@ part phrase/values, phrase/signs, phrase/sharing, phrase/tidying
 import unicode
 import ./marks {
   closers, is_bracket, is_closing_bracket, is_dash, is_link, is_mark, is_opening_bracket, is_quote,
-  is_separator, openers,
+  is_separator, means_and, openers,
 }
 
-pub type Phrase { chars: List<Char>, is_gone: List<Bool> }
+pub type Phrase { chars: List<Char>, fates: List<Fate> }
 
-// A word that's all punctuation, such as "&", has an empty key.
-data Word { start: Size, end: Size, key: Text }
+// What has become of a character. One that's pinned is in a sign that stays, so it counts even
+// where other punctuation would be tidied away.
+type Fate = present | pinned | gone
 
-// Whether hyphens, and slashes between digits, part the words around them. Usually they join them.
-pub data Parting { hyphens: Bool = false, slashes: Bool = false }
+// A run of characters that nothing parts.
+data Token { start: Size, end: Size, kind: Kind }
+
+// A word is compared by its key, which doesn't have its case or the marks around it. A lone mark is
+// all punctuation, such as "&" or "★★".
+type Kind = word(key: Text) | lone_mark
+
+// What parts two tokens, besides a space or a gap where something went.
+pub table Parting     | by_punctuation: Bool | by_hyphens: Bool | by_slashes_in_digits: Bool {
+  spaces              | false                | false            | false
+  punctuation         | true                 | false            | false
+  hyphens             | true                 | true             | false
+  slashes             | true                 | false            | true
+  hyphens_and_slashes | true                 | true             | true
+}
+
+fn Token.is_word(self) -> Bool { @kind is :word(_) }
 
 pub fn Phrase.new(text: Str) -> Phrase {
   chars = text.char_list()
-  Phrase { is_gone: List.filled(chars.size, false), chars }
+  Phrase { fates: List.filled(chars.size, Fate.present), chars }
 }
 
 fn Phrase.written(self, start: Size, end: Size) -> Text {
@@ -30,10 +46,14 @@ fn Phrase.written(self, start: Size, end: Size) -> Text {
   text
 }
 
-fn Phrase.has_gap(self, start: Size, end: Size) -> Bool { @is_gone[start..end].has(true) }
+fn Phrase.is_gone(self, at: Size) -> Bool { @fates[at] is :gone }
+
+fn Phrase.is_pinned(self, at: Size) -> Bool { @fates[at] is :pinned }
+
+fn Phrase.has_gap(self, start: Size, end: Size) -> Bool { @fates[start..end].has(:gone) }
 
 fn Phrase.erase(edit self, start: Size, end: Size) {
-  for at in start..end { @is_gone[at] = true }
+  for at in start..end { @fates[at] = :gone }
 }
 
 fn Phrase.is_space(self, at: Size) -> Bool { @chars[at].is_space() }
@@ -83,52 +103,49 @@ fn Phrase.is_between_digits(self, at: Size) -> Bool {
   at > 0 and @is_digit(at - 1) and @is_digit(at + 1)
 }
 
-// True for punctuation that parts two words even with no space, as in "Blue/S" or "Tee(Red)". It
-// may in "30/32", but never does in "Men's" or "1/2".
-fn Phrase.parts_words(self, at: Size, parting: Parting) -> Bool {
+// Brackets and separators can part two words with no space, as in "Blue/S" or "Tee(Red)". A slash
+// may in "30/32", but nothing does in "Men's" or "1/2".
+fn Phrase.is_break(self, at: Size, parting: Parting) -> Bool {
   c = @chars[at]
+  if @is_gone(at) or c.is_space() { return true }
+  if not parting.by_punctuation { return false }
   if is_bracket(c) { return true }
+  if not is_separator(c) { return false }
   if @is_between_digits(at) {
-    return c == '/' and parting.slashes and ((at > 1 and @is_digit(at - 2)) or @is_digit(at + 2))
+    is_long = (at > 1 and @is_digit(at - 2)) or @is_digit(at + 2)
+    return c == '/' and parting.by_slashes_in_digits and is_long
   }
 
-  is_separator(c) and (c != '-' or parting.hyphens)
+  c != '-' or parting.by_hyphens
 }
 
-// Returns the words that remain from `from` up to `to`, without the separators that follow them.
-fn Phrase.words_in(self, from: Size, to: Size, is_break: fn(Size) -> Bool) -> List<Word> {
-  var words = List<Word>(), start = from
-  for at in from..=to {
-    if at < to and not @is_gone[at] and not is_break(at) { continue }
-    if start < at {
-      var end = at
-      while end > start + 1 and is_separator(@chars[end - 1]) { end -= 1 }
-      bare = @written(start, end)
-      key = unicode.name_key(unicode.trim_where(bare, is_mark))
-      words.push(Word { start, end, key })
-    }
+// Returns the token for these characters. It leaves off the separators at their end, apart from
+// those that are pinned to it, as in "O-".
+fn Phrase.token(self, start: Size, limit: Size) -> Token {
+  var end = limit
+  while end > start + 1 and is_separator(@chars[end - 1]) { end -= 1 }
+  while end < limit and @is_pinned(end) { end += 1 }
 
+  key = unicode.name_key(unicode.trim_where(@written(start, end), is_mark))
+  Token { start, end, kind: if key.is_empty() { :lone_mark } else { :word(key) } }
+}
+
+// Returns the words and lone marks that remain, from `from` up to `to` or else the title's end.
+fn Phrase.tokens(self, parting: Parting, from: Size = 0, to: Size? = none) -> List<Token> {
+  end = to else @chars.size
+  var tokens = List<Token>(), start = from
+  for at in from..=end {
+    if at < end and not @is_break(at, parting) { continue }
+    if start < at { tokens.push(@token(start, at)) }
     start = at + 1
   }
 
-  words
+  tokens
 }
 
-fn Phrase.words(self) -> List<Word> { @words_in(0, @chars.size, at => @is_space(at)) }
-
-// Returns the smallest words from `from` up to `to`, and the marks that stand alone among them.
-fn Phrase.pieces(self, from: Size, to: Size, parting: Parting) -> List<Word> {
-  @words_in(from, to, at => @is_space(at) or @parts_words(at, parting))
-}
-
-// A value is found by these, since any punctuation may be around it.
-fn Phrase.smallest_words(self, parting: Parting) -> List<Word> {
-  @pieces(0, @chars.size, parting).filter(word => not word.key.is_empty())
-}
-
-// Returns the words that remain, in order, without their case or the marks around them.
-pub fn Phrase.keys(self, parting: Parting) -> List<Text> {
-  @smallest_words(parting).map(word => word.key)
+// Returns the keys of the words that remain, in order.
+pub fn Phrase.keys(self) -> List<Text> {
+  @tokens(:punctuation).filter_map(token => if token.kind is :word(key) { key } else { none })
 }
 
 // Takes out the words from `from` up to `to`, with their own brackets and the separators that touch

@@ -9,12 +9,7 @@ import ./spelling
 
 // The ways to look for an attribute's values, in order. Marks join words if they can, so that
 // "White Tee, Off-White Trim" loses its first "White".
-const partings = [
-  Parting {},
-  Parting { hyphens: true },
-  Parting { slashes: true },
-  Parting { hyphens: true, slashes: true },
-]
+const partings: List<Parting> = [:punctuation, :hyphens, :slashes, :hyphens_and_slashes]
 
 // Takes each item's value of an attribute out of its title, provided that every title has it.
 // Returns false if one doesn't.
@@ -91,7 +86,7 @@ pub fn equal_titles(items: [Item], title_column: Size?, ranked: [Attribute]) -> 
   var words = List.filled(items.size, List<Text>()), next = 0
   for at, item in items {
     if sheet.is_blank(item.cells[column]) { continue }
-    words[at] = phrases[next].keys(Parting {})
+    words[at] = phrases[next].keys()
     next += 1
   }
 

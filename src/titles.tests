@@ -54,6 +54,11 @@ test "a lone mark between shared words stays if the other titles have one too" {
   expect title_from(["T-Shirt - Cotton S", "T-Shirt Cotton M"]) == "T-Shirt Cotton"
 }
 
+test "a link stays where words went from the middle only if it means \"and\"" {
+  (link, title) = each(("&", "Tea & Mug"), ("+", "Tea + Mug"), ("*", "Tea Mug"), ("~", "Tea Mug"))
+  expect title_from(["Tea {link} Red Mug", "Tea {link} Blue Mug"]) == title
+}
+
 test "a number with another sign is only taken for a value if nothing else can be" {
   expect title_in("title,Pack", ["2 Lenses -2,2", "3 Lenses -2,3"]) == "Lenses -2"
   expect title_in("title,Size", ["Gel -250 ml,250 ml", "Gel -500 ml,500 ml"]) == "Gel"

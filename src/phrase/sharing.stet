@@ -1,76 +1,85 @@
 // Compares a title with its product's other titles, and keeps what they all share.
+//
+// A mark is shared if every title has it as a sign, and then it's pinned, so that it stays even at
+// the title's end. Any other mark is left for tidying, which only keeps it between words. So "Card
+// €" and "Card $" give "Card", but "Salt & Pepper" and "Salt + Pepper" give the first. A lone mark
+// doesn't even stay there if some title has nothing in its place.
 part of phrase
 
 // True if the mark remains somewhere, other than as a hyphen that joins two words.
 fn Phrase.has_mark(self, mark: Char) -> Bool {
   for at, c in @chars {
-    if c != mark or @is_gone[at] { continue }
+    if c != mark or @is_gone(at) { continue }
     if c != '-' or at == 0 or @is_space(at - 1) or @is_trailing_dash(at) { return true }
   }
 
   false
 }
 
-// Takes out each mark that stands alone, if another title has neither it nor any other such mark.
-// `tidied` judges the rest.
-fn Phrase.keep_marks_shared_with(edit self, others: [Phrase]) {
-  lone = @words().filter(word => word.key.is_empty())
-  var shared = Set.of(lone.map(word => @chars[word.start]))
+fn Phrase.lone_marks(self) -> List<Token> { @tokens(:spaces).filter(token => not token.is_word()) }
+
+// Takes out each lone mark that has no counterpart in some other title. The same mark will do,
+// wherever it is, and so will any lone one.
+fn Phrase.take_out_unmatched_marks(edit self, others: [Phrase]) {
+  lone = @lone_marks()
+  var matched = Set.of(lone.map(token => @chars[token.start]))
   for other in others {
-    if shared.all(mark => other.has_mark(mark)) { continue }
-    if other.words().any(word => word.key.is_empty()) { continue }
-    shared.retain(mark => other.has_mark(mark))
+    if matched.all(mark => other.has_mark(mark)) or not other.lone_marks().is_empty() { continue }
+    matched.retain(mark => other.has_mark(mark))
   }
 
-  for word in lone {
-    if not shared.has(@chars[word.start]) { @take_out(word.start, word.end) }
+  for token in lone {
+    if not matched.has(@chars[token.start]) { @take_out(token.start, token.end) }
   }
 }
 
 // Takes out the words that another title lacks. Brackets and separators part them as they do
 // values.
-fn Phrase.keep_words_shared_with(edit self, others: [Phrase]) {
-  var shared = Set.of(@keys(Parting {}))
+fn Phrase.take_out_unshared_words(edit self, others: [Phrase]) {
+  var shared = Set.of(@keys())
   own_count = shared.size
   for other in others {
-    keys = Set.of(other.keys(Parting {}))
+    keys = Set.of(other.keys())
     shared.retain(key => keys.has(key))
   }
 
   // Usually only the values differed, and they're out already.
   if shared.size == own_count { return }
 
-  words = @words()
-  for word in words {
-    pieces = @pieces(word.start, word.end, Parting {})
-    unshared = pieces.filter(piece => not piece.key.is_empty() and not shared.has(piece.key))
+  between_spaces = @tokens(:spaces)
+  for whole in between_spaces {
+    tokens = @tokens(:punctuation, whole.start, whole.end)
+    unshared = tokens.filter(token => token.kind is :word(key) and not shared.has(key))
 
     // If it all goes, so do marks that don't pair as brackets do, such as those of „Red“.
-    if not unshared.is_empty() and unshared.size == pieces.size { @take_out(word.start, word.end) }
-    for piece in unshared { @take_out(piece.start, piece.end) }
+    if not unshared.is_empty() and unshared.size == tokens.size {
+      @take_out(whole.start, whole.end)
+    }
+
+    for word in unshared { @take_out(word.start, word.end) }
   }
 }
 
-// Says of each character whether it's in a sign that stays.
-fn Phrase.signs_shared_with(self, others: [Phrase]) -> List<Bool> {
+// Pins each sign that all the other titles have too, unless it only served what went.
+fn Phrase.pin_shared_signs(edit self, others: [Phrase]) {
   var shared = @signs().filter(sign => not @served_what_went(sign))
   for other in others {
     if shared.is_empty() { break }
-    keys = Set.of(other.signs().map(sign => sign.key))
-    shared.retain(sign => keys.has(sign.key))
+    texts = Set.of(other.signs().map(sign => sign.text))
+    shared.retain(sign => texts.has(sign.text))
   }
 
-  var stays = List.filled(@chars.size, false)
   for sign in shared {
-    for at in sign.start..sign.end { stays[at] = true }
+    for at in sign.start..sign.end { @fates[at] = :pinned }
   }
-
-  stays
 }
 
 // Returns what this title shares with all the others, or none if that has no word.
 pub fn Phrase.shared_with(take self, others: [Phrase]) -> Text? {
-  @keep_marks_shared_with(others)
-  @keep_words_shared_with(others)
-  @tidied(others)
+  // Taking out a word can leave a mark alone, so the marks that were always alone go first. Signs
+  // come last, since they depend on what went.
+  @take_out_unmatched_marks(others)
+  @take_out_unshared_words(others)
+  @pin_shared_signs(others)
+  @tidied()
 }
