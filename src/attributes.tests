@@ -33,15 +33,14 @@ test "a column ranks last just when nine in ten of its values are on one item" {
   cells.grow_by(each(0, 50), "é0")
   cells.grow_by(each(0, 1, 2), " ")
 
-  list = one_style("Code,Finish,Wanted", cells.map(cell => "{cell},{cell},{cell}"))
-  tiers = ranked(list, Wishes { prefer: ["Wanted"] }).map(attribute => attribute.rank.tier)
-  expect tiers
+  rows = cells.map(cell => "{cell},{cell},{cell}")
+  sample = one_style("Code,Finish,Wanted", rows, Wishes { prefer: ["Wanted"] })
+  expect sample.ranked.map(attribute => attribute.rank.tier)
     == [:preferred, :familiar, if single >= 9 * repeated { :serial_number } else { :ordinary }]
 }
 
 fn tier_of(heading: Str, cells: List<Text> = ["5", "5"]) -> Tier {
-  list = one_style("\"{heading.replace("\"", "\"\"")}\"", cells)
-  ranked(list, Wishes {})[0].rank.tier
+  one_style("\"{heading.replace("\"", "\"\"")}\"", cells).ranked[0].rank.tier
 }
 
 test "a column is a weight just when it has that word, whatever marks are around it" {
@@ -61,6 +60,6 @@ test "a weight is a weight even if all its values differ" {
 
 test "a detail and a repeated value are known whatever their gaps" {
   gap = each("  ", "\t", "\n", "\u{a0}")
-  expect ranked(one_style("\"Sale{gap}price\"", ["5"]), Wishes {}).is_empty()
+  expect one_style("\"Sale{gap}price\"", ["5"]).ranked.is_empty()
   expect tier_of("Shade", ["Sky Blue", "\"Sky{gap}Blue\""]) == :ordinary
 }

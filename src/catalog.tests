@@ -1,8 +1,10 @@
+import ./samples
+
 // Returns a line for each product.
 fn products(rows: [Text], limits: Limits = Limits {}) -> List<Text> {
-  list = sheet.read("sku,style,title,Color,Size,price,quantity\n{rows.join(",1,1\n")},1,1\n")
-  regroup(list, attributes.ranked(list, attributes.Wishes {}), limits).products.map(each => {
-    skus = each.variants.map(variant => variant.item.cells[0]).join(" ")
+  sample = samples.read("sku,style,title,Color,Size,price,quantity\n{rows.join(",1,1\n")},1,1\n")
+  sample.regroup(limits).products.map(each => {
+    skus = each.variants.map(variant => sample.sku(variant.item)).join(" ")
     "{each.handle} | {each.title} | {each.options.map(option => option.name).join(" ")} | {skus}"
   })
 }

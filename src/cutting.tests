@@ -9,8 +9,8 @@ import ./trials { LengthLimit, Mode, OptionLimit, Row, VariantLimit, plain, prin
 // Returns the summary, each product's title and variants, and the compromises under the products.
 // The items are all of the style Tee. If they're sorted, each value comes after its position.
 fn results(columns: Str, items: [Text], flags: Str, values: Str = "") -> List<Text> {
-  var list = "sku,style,price,quantity,{columns}\n", lines = List<Text>()
-  for at, item in items { list.add("T{at + 1},Tee,19.00,4,{item}\n") }
+  list = samples.one_style_csv(columns, items)
+  var lines = List<Text>()
 
   scenarios.run(main.main, autostart: false, files: [("items.csv", list)], () => {
     write_file("values.csv", "column,value,shown\n{values}")

@@ -1,7 +1,5 @@
 import csv
-import ./catalog
-import ./limits { Limits }
-import ./samples
+import ./samples { Sample }
 
 fn of(rows: Str) -> Glossary { read("column,value,shown\n{rows}") }
 
@@ -58,12 +56,12 @@ test "a file is refused just when it shows a value as two, or a shown value as a
 
 // Returns a line for each product, with its title and its variants' stock codes and values.
 fn Glossary.products(self, columns: Str, rows: [Text]) -> List<Text> {
-  var list = samples.one_style(columns, rows)
+  var list = sheet.read(samples.one_style_csv(columns, rows))
   @reword(edit list)
-  ranked = attributes.ranked(list, attributes.Wishes {})
-  @check_columns(list.columns, ranked)
-  catalog.regroup(list, ranked, Limits {}, is_sorted: true).products.map(each => {
-    variants = each.variants.map(variant => ([variant.item.cells[0]] + variant.values).join(" "))
+  sample = Sample(list)
+  @check_columns(list.columns, sample.ranked)
+  sample.regroup(is_sorted: true).products.map(each => {
+    variants = each.variants.map(variant => ([sample.sku(variant.item)] + variant.values).join(" "))
     "{each.title}: {variants.join(", ")}"
   })
 }

@@ -1,12 +1,11 @@
-import ./attributes
 import ./samples { grid, one_style }
 
 // Returns a line for each option.
 fn shown(columns: Str, rows: [Text], limits: Limits = Limits {}) -> List<Text> {
-  list = one_style(columns, rows)
-  choice = varying.choose(list.items, attributes.ranked(list, attributes.Wishes {}))
+  sample = one_style(columns, rows)
+  choice = varying.choose(sample.list.items, sample.ranked)
   var changes = Changes {}
-  options(arrange(choice.kept, limits), list.items, limits.max_length, edit changes)
+  options(arrange(choice.kept, limits), sample.list.items, limits.max_length, edit changes)
     .map(option => "{option.name}: {option.labels.join(", ")}")
 }
 

@@ -1,10 +1,7 @@
 // Checks products' titles on lists whose items' titles are made from a name and their values.
 import csv
 import random
-import ./attributes { Wishes }
-import ./catalog
-import ./limits { Limits }
-import ./sheet
+import ./samples
 
 // Returns the title of the one product that these items make. Each has a title, a color and a size.
 fn title_for(items: [List<Text>]) -> Text {
@@ -15,8 +12,7 @@ fn title_for(items: [List<Text>]) -> Text {
     writer.write_row(fixed + cells)
   }
 
-  list = sheet.read(writer.take_text())
-  products = catalog.regroup(list, attributes.ranked(list, Wishes {}), Limits {}).products
+  products = samples.read(writer.take_text()).regroup().products
   expect products.size == 1
   products[0].title
 }

@@ -1,10 +1,9 @@
 import ./samples { one_style }
 
 fn tee(columns: Str, rows: [Text], limits: Limits = Limits {}) -> Product {
-  list = one_style(columns, rows)
+  sample = one_style(columns, rows)
   var order = Order.as_listed()
-  ranked = attributes.ranked(list, attributes.Wishes {})
-  build("tee", "Tee", list.items, [], ranked, limits, edit order)
+  build("tee", "Tee", sample.list.items, [], sample.ranked, limits, edit order)
 }
 
 test "each item becomes a variant with its own values" {

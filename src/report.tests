@@ -2,9 +2,8 @@ import ./limits { Limits }
 import ./samples
 
 fn report_on(text: Str, limits: Limits = Limits {}) -> Text {
-  list = sheet.read(text)
-  ranked = attributes.ranked(list, attributes.Wishes {})
-  write(catalog.regroup(list, ranked, limits), list, ranked)
+  sample = samples.read(text)
+  write(sample.regroup(limits), sample.list, sample.ranked)
 }
 
 test "the report has each compromise, and leaves out the styles that needed none" {
@@ -64,9 +63,7 @@ test "gaps and clashing labels are reported, and a cell can't break a line" {
 
 test "a label that clashes in two menus is two compromises" {
   rows = samples.grid([["Not specified", ""], ["Not specified", ""]])
-  list = samples.one_style("Color,Size", rows)
-  ranked = attributes.ranked(list, attributes.Wishes {})
-  report = write(catalog.regroup(list, ranked, Limits {}), list, ranked)
+  report = report_on(samples.one_style_csv("Color,Size", rows))
   expect report.count(`Renamed "Not specified" to "Not specified (2)"`) == 2
 }
 

@@ -1,11 +1,33 @@
-// Helpers that make flat lists for the tests.
-import ./sheet { Sheet }
+// Makes flat lists for the tests, and takes them as far as the code under test needs.
+import ./attributes { Attribute, Wishes }
+import ./catalog { Catalog }
+import ./limits { Limits }
+import ./sheet { Item, Sheet }
 
-// Makes a list of one style, Tee, with the stock codes T1, T2 and so on.
-pub fn one_style(columns: Str, rows: [Text]) -> Sheet {
+// A list that has been read, with its attributes from the best to the worst.
+pub data Sample { list: Sheet, ranked: List<Attribute> }
+
+pub fn Sample.new(list: Sheet, wishes: Wishes = Wishes {}) -> Sample {
+  Sample { list, ranked: attributes.ranked(list, wishes) }
+}
+
+pub fn Sample.regroup(self, limits: Limits = Limits {}, is_sorted: Bool = false) -> Catalog {
+  catalog.regroup(@list, @ranked, limits, is_sorted)
+}
+
+pub fn Sample.sku(self, item: Item) -> Text { item.cells[@list.layout.sku] }
+
+pub fn read(text: Str) -> Sample { Sample(sheet.read(text)) }
+
+// Writes a list of one style, Tee, with the stock codes T1, T2 and so on.
+pub fn one_style_csv(columns: Str, rows: [Text]) -> Text {
   var text = "sku,style,price,quantity,{columns}\n"
   for at, row in rows { text.add("T{at + 1},Tee,9.50,1,{row}\n") }
-  sheet.read(text)
+  text
+}
+
+pub fn one_style(columns: Str, rows: [Text], wishes: Wishes = Wishes {}) -> Sample {
+  Sample(sheet.read(one_style_csv(columns, rows)), wishes)
 }
 
 // Returns a row for each way to take one value from each list.

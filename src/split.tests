@@ -2,10 +2,9 @@ import ./samples { grid, one_style }
 
 // Returns a line for each piece, with its shares and its size.
 fn pieces(columns: Str, rows: [Text], max_variants: VariantLimit) -> List<Text> {
-  list = one_style(columns, rows)
-  ranked = attributes.ranked(list, attributes.Wishes {})
+  sample = one_style(columns, rows)
   var splits = List<Split>(), order = Order.as_listed()
-  fit(list.items, ranked, Limits { max_variants }, edit order, [], edit splits)
+  fit(sample.list.items, sample.ranked, Limits { max_variants }, edit order, [], edit splits)
     .map(piece => "{piece.name()}: {piece.items.size}")
 }
 
@@ -31,15 +30,10 @@ test "a share that's still too large is split again" {
 }
 
 test "lookalikes with no titles go in as few groups as possible" {
-  list = one_style("Size", ["S", "M", "s", "M", "L", "S"])
+  sample = one_style("Size", ["S", "M", "s", "M", "L", "S"])
   var splits = List<Split>()
-  groups = separate_lookalikes(
-    list.items,
-    none,
-    attributes.ranked(list, attributes.Wishes {}),
-    edit splits,
-  )
-  expect groups.map(group => group.map(item => item.cells[0]).join(" "))
+  groups = separate_lookalikes(sample.list.items, none, sample.ranked, edit splits)
+  expect groups.map(group => group.map(item => sample.sku(item)).join(" "))
     == ["T1 T2 T5", "T3 T4", "T6"]
   expect splits.size == 2
 }

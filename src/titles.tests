@@ -1,9 +1,9 @@
 import ./samples { one_style }
 
-// The first column has the titles.
 fn title_in(columns: Str, rows: [Text], carry: List<Text> = []) -> Text? {
-  list = one_style(columns, rows)
-  shared_title(list.items, 4, attributes.ranked(list, attributes.Wishes { carry }))
+  sample = one_style(columns, rows, attributes.Wishes { carry })
+  column = sample.list.layout.title else panic("the sample has titles")
+  shared_title(sample.list.items, column, sample.ranked)
 }
 
 // The items have no attributes.
@@ -124,8 +124,8 @@ test "a title that's nothing but its values shares no word" {
 
 // Returns a number for each item, which those with equal titles share.
 fn designs_in(columns: Str, rows: [Text]) -> List<Size> {
-  list = one_style(columns, rows)
-  equal_titles(list.items, 4, attributes.ranked(list, attributes.Wishes {})).classes
+  sample = one_style(columns, rows)
+  equal_titles(sample.list.items, sample.list.layout.title, sample.ranked).classes
 }
 
 test "titles are equal if they have the same words in the same order" {

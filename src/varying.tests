@@ -2,8 +2,8 @@ import ./samples { one_style }
 
 // Returns the names of the kept attributes, and then a line for each that was dropped.
 fn outcome(columns: Str, rows: [Text]) -> List<Text> {
-  list = one_style(columns, rows)
-  choice = choose(list.items, attributes.ranked(list, attributes.Wishes {}))
+  sample = one_style(columns, rows)
+  choice = choose(sample.list.items, sample.ranked)
   choice.kept.map(each => each.attribute.name)
     + choice.dropped.map(each => "{each.name} from {each.follows_from.join(" and ")}")
 }
