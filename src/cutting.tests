@@ -1,45 +1,21 @@
 // Runs the whole command with --max-length, and checks its menus and its report.
-import csv
 import random
-import server/scenarios { read_file, run_command, write_file }
-import ./main
-import ./samples { grid }
+import server/scenarios
+import ./runs { Variant, values_header }
+import ./samples { grid, one_style_csv }
 import ./trials { LengthLimit, Mode, OptionLimit, Row, VariantLimit, plain, printed }
 
 // Returns the summary, each product's title and variants, and the compromises under the products.
-// The items are all of the style Tee. If they're sorted, each value comes after its position.
+// The items are all of the style Tee.
 fn results(columns: Str, items: [Text], flags: Str, values: Str = "") -> List<Text> {
-  list = samples.one_style_csv(columns, items)
-  var lines = List<Text>()
-
-  scenarios.run(main.main, autostart: false, files: [("items.csv", list)], () => {
-    write_file("values.csv", "column,value,shown\n{values}")
-    outcome = run_command("items.csv --out new {flags}")
-    expect (outcome.exit_code, outcome.stderr) == (0, "")
-    lines.push(outcome.stdout.trim_suffix("\n"))
-
-    rows = csv.rows(read_file("new/catalog.csv") else panic("it was saved"), ',')
-    added = rows[0].find("sku") else panic("that's a column")
-    expect rows.map(row => copy row[added..]).sorted() == csv.rows(list, ',').sorted()
-    for _, variants in rows[1..].group_by(row => row[0]) {
-      lines.push("{variants[0][1]}: {variants.map(row => describe(row[..added])).join(", ")}")
-    }
-
-    report = read_file("new/report.txt") else panic("it was saved")
-    for line in report.lines() {
-      if line.strip_prefix("    ") is some(compromise) { lines.push(compromise) }
-    }
-  })
-
-  lines
+  made = runs.run(one_style_csv(columns, items), flags, values_header + values)
+  made.lines(variants => variants.map(variant => describe(variant)).join(", ")) + made.compromises()
 }
 
-fn describe(row: [Text]) -> Text {
-  picks = List<Text>.filled_by(3, n => {
-    if row.get(8 + n) is some(position) { "{position} {row[3 + 2 * n]}" } else { row[3 + 2 * n] }
-  })
-
-  picks.filter(pick => not pick.is_blank()).join("|")
+// If the values are sorted, each comes after its position.
+fn describe(variant: Variant) -> Text {
+  if variant.positions.is_empty() { return variant.picks.join("|") }
+  List.filled_by(variant.picks.size, n => "{variant.positions[n]} {variant.picks[n]}").join("|")
 }
 
 test "a long value is cut once for its menu, and only with --max-length" with scenarios {
@@ -182,7 +158,7 @@ fn check_menu(menu: [Value], limit: LengthLimit) {
 }
 
 fn color_menu(colors: [Text], flags: Str) -> List<Text> {
-  results("Color", colors, flags)[1].trim_prefix("Tee: ").split_text(", ").map(color => "{color}")
+  runs.run(one_style_csv("Color", colors), flags).variants.flat_map(variant => variant.picks)
 }
 
 // These clash with a blank, with its number, or with each other once they're cut.

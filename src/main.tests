@@ -1,5 +1,6 @@
 // These tests run the real main on a simulated machine.
 import server/scenarios { CommandResult, check_concurrent, read_file, run_command, write_file }
+import ./runs { values_header }
 
 const tees = """
   sku,style,title,Color,Size,Hex,price,quantity
@@ -112,8 +113,6 @@ test "the list is never overwritten" with scenarios {
     expect read_file(name) == tees
   })
 }
-
-const values_header = "column,value,shown\n"
 
 test "a bad values file is a wrong command whatever the list has, and changes no file"
     with scenarios {

@@ -2,6 +2,7 @@
 import csv
 import random
 import ./samples
+import ./trials { title_marks, words_in }
 
 // Returns the title of the one product that these items make. Each has a title, a color and a size.
 fn title_for(items: [List<Text>]) -> Text {
@@ -208,18 +209,10 @@ test "a hyphen, or a mark between digits, doesn't part shared words" {
   expect title_with_codes("Big {red}", "Big {blue}") == "Big"
 }
 
-const marks = " -,/()[]\"—"
-
-fn words_in(title: Str) -> List<Text> {
-  var spaced: Text = title
-  for mark in marks.chars { spaced = spaced.replace("{mark}", " ") }
-  spaced.words().map(word => "{word}")
-}
-
 test "a title is the style, or has only words from its items' titles" (seed: u64) {
   var rng = random.new(seed)
   words: List<Text> = ["a", "b", "ab", "é", "1", "COLOR", "SIZE"]
-  all_marks = marks.char_list()
+  all_marks = title_marks.char_list()
   var layout = ""
   for _ in 0..rng.below(16) {
     for _ in 0..rng.below(3) { layout.push_char(all_marks[rng.below(all_marks.size)]) }

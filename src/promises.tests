@@ -67,8 +67,7 @@ fn check_positions(trial: Trial, rows: [Row]) {
 
   expect positions.is_sorted()
   for at, row in rows {
-    blanks = List<Text>.filled(3 - row.names.size, "")
-    expect row.positions == positions[at].map(position => "{position}") + blanks
+    expect row.positions == positions[at].map(position => "{position}")
   }
 }
 

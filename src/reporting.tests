@@ -141,8 +141,8 @@ fn check_title(title: Str, part: Part, style: Str) {
   shares: Text = if part.shares.is_empty() { "" } else { " ({part.shares.join("; ")})" }
   expect title.ends_with(shares)
   base = title.trim_suffix(shares)
-  known = part.items.flat_map(item => words_in(item.cell("title")))
-  expect base == style or words_in(base).all(word => known.has(word))
+  known = part.items.flat_map(item => item.title_words())
+  expect base == style or words_in(plain(base)).all(word => known.has(word))
   expect not base.is_blank()
 }
 

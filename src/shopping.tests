@@ -1,39 +1,9 @@
 // Runs the whole command, and checks what a shopper would see: each product's title and menus.
 import csv
 import random
-import server/scenarios { CommandResult, read_file, run_command }
-import ./main
+import server/scenarios
+import ./runs { contents, storefront }
 import ./samples { grid }
-
-// Returns the summary, and then a line for each product, which `describe` makes from its rows.
-fn products(list: Str, flags: Str, describe: fn([List<Text>]) -> Text) -> List<Text> {
-  var lines = List<Text>()
-  scenarios.run(main.main, autostart: false, files: [("items.csv", list)], () => {
-    outcome = run_command("items.csv --out new {flags}")
-    expect outcome == CommandResult { stdout: outcome.stdout }
-    lines.push(outcome.stdout.trim_suffix("\n"))
-
-    rows = csv.rows(read_file("new/catalog.csv") else panic("it was saved"), ',')
-    expect rows.map(row => copy row[8..]).sorted() == csv.rows(list, ',').sorted()
-    for _, variants in rows[1..].group_by(row => row[0]) { lines.push(describe(variants)) }
-  })
-
-  lines
-}
-
-// Describes each product by its title and the names of its menus.
-fn storefront(list: Str, flags: Str = "") -> List<Text> {
-  products(list, flags, variants => {
-    first = variants[0]
-    menus = [first[2], first[4], first[6]].filter(name => not name.is_empty())
-    "{first[1]}: {menus.join(", ")}"
-  })
-}
-
-// Describes each product by its title and its stock codes.
-fn contents(list: Str, flags: Str = "") -> List<Text> {
-  products(list, flags, variants => "{variants[0][1]}: {variants.map(row => row[8]).join(" ")}")
-}
 
 // Lists jeans with a waist of 30, 32 and 34 in each color and inseam, coded V1, V2 and so on.
 fn jeans(colors: List<Text>, inseams: List<Text>) -> Text {
@@ -260,10 +230,10 @@ test "a design is only parted by its own lookalikes" (seed: u64) with scenarios 
     )
   }
 
-  made = products(list, "", variants => variants.map(row => row[8]).join(" "))[1..]
+  made = runs.run(list).products().map(variants => variants.map(variant => variant.sku()))
   expect (made.size > 1) == have_lookalikes(mugs)
   for _, alike in mugs.group_by(mug => mug.design) {
-    expect have_lookalikes(alike) or made.any(skus => alike.all(mug => skus.words().has(mug.sku)))
+    expect have_lookalikes(alike) or made.any(skus => alike.all(mug => skus.has(mug.sku)))
   }
 }
 
@@ -311,10 +281,11 @@ test "a menu doesn't show Light Blue twice" with scenarios {
     T3,HT  10,Red,S,19.00,4
     T4,HT\u{a0}10,Red,M,19.00,4
     """
-  expect products(list, "", variants => variants.map(row => "{row[3]}/{row[5]}").join(", ")) == [
-    "4 items in 1 style became 1 product, with 1 compromise.",
-    "Light Blue/S, Light Blue/M, Red/S, Red/M",
-  ]
+  expect runs.run(list).lines(variants => variants.map(each => each.picks.join("/")).join(", "))
+    == [
+      "4 items in 1 style became 1 product, with 1 compromise.",
+      "HT 10: Light Blue/S, Light Blue/M, Red/S, Red/M",
+    ]
 }
 
 test "a no-break space makes a lookalike, but no space makes another color" with scenarios {
@@ -339,10 +310,10 @@ test "a part's name doesn't promise a range of waists" with scenarios {
     J6,JEAN,Jean,34,59.00,4
     J7,JEAN,Jean,36,59.00,4
     """
-  expect products(list, "--max-variants 4", variants => "{variants[0][0]}: {variants[0][1]}") == [
+  expect runs.run(list, "--max-variants 4").lines(variants => variants[0].handle) == [
     "7 items in 1 style became 2 products, with 1 compromise.",
-    "jean-30-40-and-2-more: Jean (30, 40 and 2 more)",
-    "jean-31-34-36: Jean (31, 34, 36)",
+    "Jean (30, 40 and 2 more): jean-30-40-and-2-more",
+    "Jean (31, 34, 36): jean-31-34-36",
   ]
 }
 
@@ -369,20 +340,19 @@ test "a part's name gives only values that it has, and counts the rest" (
   var list = "sku,style,price,quantity,Waist,Inseam\n"
   for at, row in rows { list.add("J{at},Jean,1,1,{row}\n") }
 
-  _ = products(list, "--max-variants {max_variants}", variants => {
-    title = variants[0][1]
+  for variants in runs.run(list, "--max-variants {max_variants}").products() {
+    title = variants[0].title
     expect (title == "Jean") == (rows.size <= max_variants)
     if title.strip_prefix("Jean (") is some(names) {
       for name in names.trim_suffix(")").split_text("; ") {
-        column = if name.starts_with("W") { 12 } else { 13 }
-        check_name(name, Set.of(variants.map(row => row[column])))
+        column = if name.starts_with("W") { "Waist" } else { "Inseam" }
+        check_name(name, Set.of(variants.map(variant => variant.cell(column))))
       }
     }
 
-    expect variants[0][0]
+    expect variants[0].handle
       == title.lower_ascii().split_in(marks).filter(word => word != "").join("-")
-    title
-  })
+  }
 }
 
 test "choosing a waist doesn't change a jean's cut" with scenarios {
@@ -445,12 +415,9 @@ test "each design is one product with its own name, however its sizes are writte
     list.add("J{at},JEAN,1,1,{row},\"{title}\"\n")
   }
 
-  made = products(list, "", variants => {
-    expect variants.all(row => row[1] == row[12])
-    variants[0][1]
-  })
-
-  expect made[1..].size == 3
+  made = runs.run(list)
+  expect made.variants.all(variant => variant.title == variant.cell("notes"))
+  expect made.products().size == 3
 }
 
 // Returns the title of a red item and its blue twin.
@@ -459,9 +426,9 @@ fn title_of_twins(red: Str) -> Text {
   writer.write_row(["sku", "style", "title", "Color", "price", "quantity"])
   writer.write_row(["A1", "S1", red, "Red", "19.00", "4"])
   writer.write_row(["A2", "S1", red.replace("Red", "Blue"), "Blue", "19.00", "4"])
-  made = products(writer.take_text(), "", variants => variants[0][1])
-  expect made[0] == "2 items in 1 style became 1 product, with 0 compromises."
-  made[1]
+  made = runs.run(writer.take_text())
+  expect made.summary == "2 items in 1 style became 1 product, with 0 compromises."
+  made.variants[0].title
 }
 
 test "a title keeps its signs and symbols" with scenarios {

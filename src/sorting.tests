@@ -1,35 +1,20 @@
 // Runs the whole command with --sort or --values, and checks the order of its rows and menus.
-import csv
-import server/scenarios { read_file, run_command, write_file }
-import ./main
+import server/scenarios
+import ./runs { Variant, values_header }
 
-// Returns the summary, and then each product's title and rows. A row is its stock code, and the
-// position and value that it has in each menu. The list is given without its prices and quantities.
+// Returns the summary, and then each product's title and rows. The list is given without its prices
+// and quantities.
 fn catalog_of(list: Str, flags: Str, values: Str = "") -> List<Text> {
-  var text = "", lines = List<Text>()
-  for at, line in list.lines() {
-    text.add("{line},{if at == 0 { "price,quantity" } else { "19.00,4" }}\n")
-  }
-
-  scenarios.run(main.main, autostart: false, files: [("items.csv", text)], () => {
-    write_file("values.csv", "column,value,shown\n{values}")
-    outcome = run_command("items.csv --out new {flags}")
-    expect (outcome.exit_code, outcome.stderr) == (0, "")
-    lines.push(outcome.stdout.trim_suffix("\n"))
-
-    rows = csv.rows(read_file("new/catalog.csv") else panic("it was saved"), ',')
-    expect rows.map(row => copy row[11..]).sorted() == csv.rows(text, ',').sorted()
-    for _, variants in rows[1..].group_by(row => row[0]) {
-      lines.push("{variants[0][1]}: {variants.map(row => describe(row)).join(", ")}")
-    }
-  })
-
-  lines
+  lines = list.lines()
+  priced = ["{lines[0]},price,quantity"] + lines[1..].map(line => "{line},19.00,4")
+  runs.run(priced.join("\n"), flags, values_header + values)
+    .lines(variants => variants.map(variant => describe(variant)).join(", "))
 }
 
-fn describe(row: [Text]) -> Text {
-  picks = List.filled_by(3, n => " {row[8 + n]}={row[3 + 2 * n]}")
-  row[11] + picks.filter(pick => pick != " =").join("")
+// Gives the stock code, and the position and value that it has in each menu.
+fn describe(variant: Variant) -> Text {
+  picks = List.filled_by(variant.picks.size, n => " {variant.positions[n]}={variant.picks[n]}")
+  variant.sku() + picks.join("")
 }
 
 const tees = """

@@ -2,8 +2,7 @@
 // checks that use it, shares code with the program.
 import csv
 import random
-import server/scenarios { read_file, run_command, write_file }
-import ./main
+import ./runs { Variant }
 
 // There are few values, so that items often agree. Some differ only in spelling, and some would
 // clash when they're joined.
@@ -169,11 +168,16 @@ pub fn Trial.tier(self, attribute: Text) -> Int {
   if singles * 10 >= Set.of(written).size * 9 { 4 } else { 2 }
 }
 
+// The generated titles have only these marks between their words.
+pub const title_marks = " -,/()[]\"—"
+
 pub fn words_in(title: Str) -> List<Text> {
-  var spaced = plain(title)
-  for mark in ",-/()\"".chars { spaced = spaced.replace("{mark}", " ") }
+  var spaced: Text = title
+  for mark in title_marks.chars { spaced = spaced.replace("{mark}", " ") }
   spaced.words().map(word => "{word}")
 }
+
+pub fn Item.title_words(self) -> List<Text> { words_in(plain(@cell("title"))) }
 
 fn without_last(words: [Text], wanted: [Text]) -> List<Text>? {
   for end in reverse wanted.size..words.size + 1 {
@@ -186,7 +190,7 @@ fn without_last(words: [Text], wanted: [Text]) -> List<Text>? {
 
 // Returns the words that remain of each of a style's titles, once the values that vary are out.
 pub fn Trial.designs(self, style: [Item]) -> List<List<Text>> {
-  var designs = style.map(item => words_in(item.cell("title")))
+  var designs = style.map(item => item.title_words())
   titles = style.map(item => "{item.cell("title").trim()}")
   if Set.of(titles.filter(title => not title.is_empty())).size <= 1 { return designs }
 
@@ -279,24 +283,14 @@ fn Trial.values_file(self) -> Text {
   writer.take_text()
 }
 
-fn Trial.read_row(self, cells: [Text]) -> Row {
-  var names = List<Text>(), picks = List<Text>()
-  for at in [2, 4, 6] {
-    expect cells[at].is_empty() == cells[at + 1].is_empty()
-    if not cells[at].is_empty() {
-      names.push(cells[at])
-      picks.push(cells[at + 1])
-    }
-  }
-
-  added = if @is_sorted { 11 } else { 8 }
+fn Trial.row_of(self, variant: Variant) -> Row {
   Row {
-    handle: cells[0],
-    title: cells[1],
-    names,
-    picks,
-    positions: cells[8..added],
-    item: @item(cells[added..]),
+    handle: variant.handle,
+    title: variant.title,
+    names: variant.names,
+    picks: variant.picks,
+    positions: variant.positions,
+    item: @item(header.map(column => variant.cell(column))),
   }
 }
 
@@ -312,22 +306,17 @@ pub fn run(
   writer.write_row(header)
   for item in trial.items { writer.write_row(item.cells) }
 
-  var command = "in -o new --max-options {max_options} --max-variants {max_variants}"
-  if no_gaps { command.add(" --no-gaps") }
-  if max_length is some(limit) { command.add(" --max-length {limit}") }
-  if mode is :sorted { command.add(" --sort") }
-  if mode is :with_values_file { command.add(" --values words") }
-  for name in trial.prefer { command.add(" --prefer {name}") }
-  for name in trial.carry { command.add(" --carry {name}") }
+  var flags = "--max-options {max_options} --max-variants {max_variants}"
+  if no_gaps { flags.add(" --no-gaps") }
+  if max_length is some(limit) { flags.add(" --max-length {limit}") }
+  if mode is :sorted { flags.add(" --sort") }
+  if mode is :with_values_file { flags.add(" --values values.csv") }
+  for name in trial.prefer { flags.add(" --prefer {name}") }
+  for name in trial.carry { flags.add(" --carry {name}") }
 
-  scenarios.run(main.main, autostart: false, files: [("in", writer.take_text())], () => {
-    write_file("words", trial.values_file())
-    expect run_command(command).exit_code == 0
-    saved = read_file("new/catalog.csv") else panic("it was saved")
-    trial.rows = csv.rows(saved, ',')[1..].map(cells => trial.read_row(cells))
-    trial.report = read_file("new/report.txt") else panic("it was saved")
-  })
-
+  made = runs.run(writer.take_text(), flags, trial.values_file())
+  trial.rows = made.variants.map(variant => trial.row_of(variant))
+  trial.report = made.report
   trial
 }
 
