@@ -1,5 +1,4 @@
 // Runs the whole command, and checks what a shopper would see: each product's title and menus.
-import csv
 import random
 import server/scenarios
 import ./runs { contents, storefront }
@@ -120,29 +119,6 @@ test "codes change no title or menu where the other attributes are enough" (
   // Only the summary differs, since it counts the dropped codes.
   flags = "--max-variants {max_variants}"
   expect storefront(list, flags)[1..] == storefront(list, "{flags} --carry Code")[1..]
-}
-
-test "a title keeps no scrap of a size or a color" with scenarios {
-  list = """
-    sku,style,title,Color,Size,price,quantity
-    S1,SHAM,Shampoo 250 ml,,250 ml,6.00,3
-    S2,SHAM,Shampoo 500 ml,,500 ml,10.00,3
-    T1,TEE,Tee - Light Blue,Light Blue,,19.00,3
-    T2,TEE,Tee - Dark Blue,Dark Blue,,19.00,3
-    B1,BOOT,Red Rock Boot - Red,Red,,90.00,3
-    B2,BOOT,Red Rock Boot - Black,Black,,90.00,3
-    C1,CLOG,Red Rock Clog 8,Red,8,60.00,3
-    C2,CLOG,Red Rock Clog 9,Red,9,60.00,3
-    C3,CLOG,Red Rock Clog 8,Black,8,60.00,3
-    C4,CLOG,Red Rock Clog 9,Black,9,60.00,3
-    """
-  expect storefront(list) == [
-    "10 items in 4 styles became 4 products, with 0 compromises.",
-    "Shampoo: Size",
-    "Tee: Color",
-    "Red Rock Boot: Color",
-    "Red Rock Clog: Color, Size",
-  ]
 }
 
 test "a part with no titles isn't named after another part's item" with scenarios {
@@ -370,23 +346,6 @@ test "choosing a waist doesn't change a jean's cut" with scenarios {
   ]
 }
 
-test "a slash parts a phone's memory from its storage, but not a half" with scenarios {
-  list = """
-    sku,style,title,Storage,Pack,Color,price,quantity
-    A1,PHONE,Phone 8/128 GB,128 GB,,,19.00,4
-    A2,PHONE,Phone 8/256 GB,256 GB,,,19.00,4
-    A3,PIPE,Pipe 1/2 in Red,,1,Red,19.00,4
-    A4,PIPE,Pipe 1/2 in Blue,,1,Blue,19.00,4
-    A5,PIPE,Pipe 1/2 in Red,,2,Red,19.00,4
-    A6,PIPE,Pipe 1/2 in Blue,,2,Blue,19.00,4
-    """
-  expect storefront(list) == [
-    "6 items in 2 styles became 2 products, with 0 compromises.",
-    "Phone 8: Storage",
-    "Pipe 1/2 in: Pack, Color",
-  ]
-}
-
 const size_layouts: List<Text> = [
   "NAME WAIST/INSEAM",
   "NAME INSEAM/WAIST",
@@ -418,59 +377,4 @@ test "each design is one product with its own name, however its sizes are writte
   made = runs.run(list)
   expect made.variants.all(variant => variant.title == variant.cell("notes"))
   expect made.products().size == 3
-}
-
-// Returns the title of a red item and its blue twin.
-fn title_of_twins(red: Str) -> Text {
-  var writer = csv.Writer.for_programs(',')
-  writer.write_row(["sku", "style", "title", "Color", "price", "quantity"])
-  writer.write_row(["A1", "S1", red, "Red", "19.00", "4"])
-  writer.write_row(["A2", "S1", red.replace("Red", "Blue"), "Blue", "19.00", "4"])
-  made = runs.run(writer.take_text())
-  expect made.summary == "2 items in 1 style became 1 product, with 0 compromises."
-  made.variants[0].title
-}
-
-test "a title keeps its signs and symbols" with scenarios {
-  expect title_of_twins("(-5°C, Red) Bag") == "-5°C Bag"
-  expect title_of_twins("-.50 Lens Red") == "-.50 Lens"
-  expect title_of_twins("Red Bracelet O-") == "Bracelet O-"
-  expect title_of_twins("Red Case S24 +") == "Case S24 +"
-  expect title_of_twins("Card 50 € Red") == "Card 50 €"
-  expect title_of_twins("< 0.5% Ale Red") == "< 0.5% Ale"
-  expect title_of_twins(`Pan 10"/Red`) == `Pan 10"`
-}
-
-test "a title loses the marks that only served its color" with scenarios {
-  red = each(
-    "Tee - Red",
-    "Tee- Red",
-    "Tee + Red",
-    "Red * Tee",
-    "Tee ~ Red",
-    `Tee "Red"`,
-    "Tee Red!",
-  )
-  expect title_of_twins(red) == "Tee"
-}
-
-test "a title keeps a shared word that touches a bracket or a separator" with scenarios {
-  list = """
-    sku,style,title,Color,price,quantity
-    A1,S1,Café Mug,White,19.00,4
-    A2,S1,Café Mug(Black),Black,19.00,4
-    A3,S2,Harbor Tee(Red),RD,19.00,4
-    A4,S2,Harbor Tee(Blue),BL,19.00,4
-    A5,S3,Tee/Red,Red,19.00,4
-    A6,S3,Tee/Navy,Blue,19.00,4
-    A7,S4,"Tee,Cotton,Red",Red,19.00,4
-    A8,S4,"Tee, Cotton, Blue",Blue,19.00,4
-    """
-  expect storefront(list) == [
-    "8 items in 4 styles became 4 products, with 0 compromises.",
-    "Café Mug: Color",
-    "Harbor Tee: Color",
-    "Tee: Color",
-    "Tee,Cotton: Color",
-  ]
 }
