@@ -1,4 +1,6 @@
 import random
+import server/scenarios
+import ./runs { contents }
 
 const words: List<Text> = ["a", "b", "ab", "é"]
 
@@ -36,4 +38,30 @@ test "texts have the same key just when they have the same words" (seed: u64) {
   for a in texts {
     for b in texts { expect (key(a.1) == key(b.1)) == (a.0 == b.0) }
   }
+}
+
+test "a menu doesn't show Light Blue twice" with scenarios {
+  list = """
+    sku,style,Color,Size,price,quantity
+    T1,HT 10,Light Blue,S,19.00,4
+    T2,HT 10,Light  Blue,M,19.00,4
+    T3,HT  10,Red,S,19.00,4
+    T4,HT\u{a0}10,Red,M,19.00,4
+    """
+  expect runs.run(list).lines(variants => variants.map(each => each.picks.join("/")).join(", "))
+    == [
+      "4 items in 1 style became 1 product, with 1 compromise.",
+      "HT 10: Light Blue/S, Light Blue/M, Red/S, Red/M",
+    ]
+}
+
+test "a no-break space makes a lookalike, but no space makes another color" with scenarios {
+  list = """
+    sku,style,Color,price,quantity
+    C1,CAP,Light Blue,14.00,4
+    C2,CAP,Light\u{a0}Blue,14.00,2
+    C3,CAP,LightBlue,14.00,4
+    """
+  expect contents(list)
+    == ["3 items in 1 style became 2 products, with 1 compromise.", "CAP: C1 C3", "CAP: C2"]
 }

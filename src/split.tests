@@ -1,4 +1,8 @@
+import random
+import server/scenarios
+import ./runs { storefront }
 import ./samples { grid, one_style }
+import ./trials
 
 // Returns a line for each piece, with its shares and its size.
 fn pieces(columns: Str, rows: [Text], max_variants: VariantLimit) -> List<Text> {
@@ -36,4 +40,69 @@ test "lookalikes with no titles go in as few groups as possible" {
   expect groups.map(group => group.map(item => sample.sku(item)).join(" "))
     == ["T1 T2 T5", "T3 T4", "T6"]
   expect splits.size == 2
+}
+
+test "a part with no titles isn't named after another part's item" with scenarios {
+  list = """
+    sku,style,title,Color,price,quantity
+    T1,TEE,Red Tee,Red,19.00,3
+    T2,TEE,,Blue,19.00,3
+    """
+  expect storefront(list, "--max-variants 1")[1..] == ["Red Tee (Red): ", "TEE (Blue): "]
+}
+
+test "a part's name doesn't promise a range of waists" with scenarios {
+  list = """
+    sku,style,title,Waist,price,quantity
+    J1,JEAN,Jean,30,59.00,4
+    J2,JEAN,Jean,40,59.00,4
+    J3,JEAN,Jean,42,59.00,4
+    J4,JEAN,Jean,32,59.00,4
+    J5,JEAN,Jean,31,59.00,4
+    J6,JEAN,Jean,34,59.00,4
+    J7,JEAN,Jean,36,59.00,4
+    """
+  expect runs.run(list, "--max-variants 4").lines(variants => variants[0].handle) == [
+    "7 items in 1 style became 2 products, with 1 compromise.",
+    "Jean (30, 40 and 2 more): jean-30-40-and-2-more",
+    "Jean (31, 34, 36): jean-31-34-36",
+  ]
+}
+
+const marks = ascii_set(" ,;()")
+
+// Checks a name such as "W30, W40 and 2 more" against the values that its part has.
+fn check_name(name: Str, values: Set<Text>) {
+  (listed, rest) = name.cut_text(" and ")
+  named = listed.split_text(", ").map(value => "{value}")
+  more = (rest else "0").trim_suffix(" more").to_int() else panic("the rest are counted")
+  expect named.all(value => values.has(value)) and Set.of(named).size == named.size
+  expect named.size + more == values.size
+}
+
+test "a part's name gives only values that it has, and counts the rest" (
+  seed: u64,
+  max_variants: trials.VariantLimit,
+) with scenarios {
+  var rng = random.new(seed)
+  waists = List.filled_by(1 + rng.below(12), n => "W{30 + n}")
+  var rows = grid([waists, List.filled_by(1 + rng.below(12), n => "L{30 + n}")])
+  rng.shuffle(edit rows)
+  rows.truncate(1 + rng.below(rows.size))
+  var list = "sku,style,price,quantity,Waist,Inseam\n"
+  for at, row in rows { list.add("J{at},Jean,1,1,{row}\n") }
+
+  for variants in runs.run(list, "--max-variants {max_variants}").products() {
+    title = variants[0].title
+    expect (title == "Jean") == (rows.size <= max_variants)
+    if title.strip_prefix("Jean (") is some(names) {
+      for name in names.trim_suffix(")").split_text("; ") {
+        column = if name.starts_with("W") { "Waist" } else { "Inseam" }
+        check_name(name, Set.of(variants.map(variant => variant.cell(column))))
+      }
+    }
+
+    expect variants[0].handle
+      == title.lower_ascii().split_in(marks).filter(word => word != "").join("-")
+  }
 }

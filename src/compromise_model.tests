@@ -1,5 +1,5 @@
-// Works out from NOTES.md what compromises each generated list needs, and checks that the report
-// has just those and that the catalog makes them.
+// A slow model of the rules in README.md and NOTES.md. It works out what compromises each generated
+// list needs, and checks that the report has just those and that the catalog makes them.
 import server/scenarios
 import ./trials {
   Item, Mode, OptionLimit, Row, Trial, VariantLimit, agree, attributes_in, follows, plain, printed,
