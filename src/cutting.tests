@@ -97,6 +97,19 @@ test "values that are cut alike stay apart, and are sorted whole" with scenarios
   ]
 }
 
+test "a cut value gives way to an earlier one, and to a later one that fits" with scenarios {
+  fabrics: List<Text> = [
+    "Midnight Heather Blue",
+    "Midnight Heather Green",
+    "Organic Cotton Jersey",
+    "Organic Cotton",
+  ]
+  expect results("Fabric", fabrics, "--max-length 15")[..2] == [
+    "4 items in 1 style became 1 product, with 3 compromises.",
+    "Tee: Midnight Heathe, Midnight He (2), Organic Cot (2), Organic Cotton",
+  ]
+}
+
 test "a number that the program added stays whole, and the text before it is cut" with scenarios {
   expect results("Color", ["Not specified", ""], "--max-length 15") == [
     "2 items in 1 style became 1 product, with 3 compromises.",

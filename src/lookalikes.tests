@@ -1,7 +1,7 @@
 // Tests which items go together when a style has some that no attribute tells apart.
 import random
 import server/scenarios
-import ./runs { contents }
+import ./runs { contents, storefront }
 import ./samples { grid }
 
 test "choosing a color doesn't change a mug's design" with scenarios {
@@ -17,6 +17,23 @@ test "choosing a color doesn't change a mug's design" with scenarios {
     "Cat Mug: M1 M4",
     "Dog Mug: M2 M3",
   ]
+}
+
+test "a supplier's code that's carried doesn't tell designs apart" with scenarios {
+  list = """
+    sku,style,title,Vendor SKU,Color,price,quantity
+    M1,MUG,Cat Mug,V1,Red,19.00,4
+    M2,MUG,Dog Mug,V2,Red,19.00,4
+    M3,MUG,Dog Mug,V3,Blue,19.00,4
+    M4,MUG,Cat Mug,V4,Blue,19.00,4
+    """
+  flags = `--carry "Vendor SKU"`
+  expect contents(list, flags) == [
+    "4 items in 1 style became 2 products, with 2 compromises.",
+    "Cat Mug: M1 M4",
+    "Dog Mug: M2 M3",
+  ]
+  expect storefront(list, flags)[1..] == ["Cat Mug: Color", "Dog Mug: Color"]
 }
 
 test "a design stays together, whatever values, case and marks its titles have" with scenarios {

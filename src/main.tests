@@ -56,6 +56,33 @@ test "the options name the columns and set the limits" with scenarios {
   })
 }
 
+test "a list with semicolons keeps them and its prices, and items with no style stay apart"
+    with scenarios {
+  with_tool(() => {
+    write_file(
+      "de",
+      """
+        Nr;Modell;Text;Farbe;Preis;Menge
+        001;H;Hemd Rot;Rot;9,50;3
+        002;H;Hemd Blau;Blau;1.009,50;0
+        003;;Tasse;Rot;4,00;7
+        004;;Schirm;Blau;12,00;2
+        """,
+    )
+    columns = "--sku-column Nr --style-column Modell --price-column Preis --quantity-column Menge"
+    expect run_command("de --out new {columns} --title-column Text")
+      == CommandResult { stdout: "4 items in 3 styles became 3 products, with 0 compromises.\n" }
+    expect read_file("new/catalog.csv") == """
+      {added.replace(",", ";")};Nr;Modell;Text;Farbe;Preis;Menge
+      h;Hemd;Farbe;Rot;;;;;001;H;Hemd Rot;Rot;9,50;3
+      h;Hemd;Farbe;Blau;;;;;002;H;Hemd Blau;Blau;1.009,50;0
+      003;Tasse;;;;;;;003;;Tasse;Rot;4,00;7
+      004;Schirm;;;;;;;004;;Schirm;Blau;12,00;2
+
+      """
+  })
+}
+
 test "--no-gaps combines the menus that would offer something unsold" with scenarios {
   with_tool(() => {
     expect run_command("in -o new --no-gaps").exit_code == 0
@@ -104,11 +131,29 @@ test "a list that's refused changes no file" with scenarios {
   })
 }
 
+test "nothing is saved if a stock code is repeated with a space, even in another style"
+    with scenarios {
+  with_tool(() => {
+    write_file(
+      "in",
+      """
+        sku,style,Color,price,quantity
+        T1,TEE,Red,19.00,4
+        T2,TEE,Blue,19.00,4
+        T1 ,CAP,Red,19.00,4
+        """,
+    )
+    expect run_command("in --out new")
+      == refusal(1, `in: row 4 repeats the stock code "T1" from row 2`)
+    expect saved_files() == (none, none)
+  })
+}
+
 test "the list is never overwritten" with scenarios {
   with_tool(() => {
-    name = each("catalog.csv", "report.txt")
+    (name, folder) = each(("catalog.csv", "."), ("report.txt", "."), ("new/catalog.csv", "new"))
     write_file(name, tees)
-    expect run_command("{name} -o .")
+    expect run_command("{name} -o {folder}")
       == refusal(2, "the results would overwrite the list, so choose another --out")
     expect read_file(name) == tees
   })

@@ -1,3 +1,5 @@
+import server/scenarios
+import ./runs
 import ./samples { grid, one_style }
 
 // Returns a line for each option.
@@ -53,4 +55,17 @@ test "a gap that takes three menus to see is closed too" {
   rows = grid([["1", "2"], ["1", "2"], ["1", "2"]])
   expect shown("X,Y,Z", rows, Limits { no_gaps: true }).size == 3
   expect shown("X,Y,Z", rows[1..], Limits { no_gaps: true }).size == 1
+}
+
+test "without gaps, the catalog offers only the pairs that were sold" with scenarios {
+  list = """
+    sku,style,Color,Size,price,quantity
+    T1,TEE,Red,S,19.00,4
+    T2,TEE,Red,M,19.00,4
+    T3,TEE,Blue,S,19.00,4
+    """
+  made = runs.run(list, "--no-gaps")
+  expect made.summary == "3 items in 1 style became 1 product, with 1 compromise."
+  expect made.variants.all(variant => variant.names == ["Color / Size"])
+  expect made.variants.flat_map(variant => variant.picks) == ["Red / S", "Red / M", "Blue / S"]
 }

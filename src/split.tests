@@ -1,6 +1,6 @@
 import random
 import server/scenarios
-import ./runs { storefront }
+import ./runs { contents, storefront }
 import ./samples { grid, one_style }
 import ./trials
 
@@ -40,6 +40,24 @@ test "lookalikes with no titles go in as few groups as possible" {
   expect groups.map(group => group.map(item => sample.sku(item)).join(" "))
     == ["T1 T2 T5", "T3 T4", "T6"]
   expect splits.size == 2
+}
+
+test "a part that's split only once can hide what the others are named by" with scenarios {
+  list = """
+    sku,style,title,Color,Size,price,quantity
+    T1,TEE,Tee,Red,M,19.00,4
+    T2,TEE,Tee,Red,S,19.00,4
+    T3,TEE,Tee,Blue,S,19.00,4
+    """
+  flags = "--max-variants 1 --sort"
+  expect contents(list, flags) == [
+    "3 items in 1 style became 3 products, with 3 compromises.",
+    "Tee (Red; S): T2",
+    "Tee (Red; M): T1",
+    "Tee (Blue): T3",
+  ]
+  expect runs.run(list, flags).report.lines().last_items(2)
+    == ["  Product tee-blue: 1 variant", `    Hid Size, which is always "S" here.`]
 }
 
 test "a part with no titles isn't named after another part's item" with scenarios {

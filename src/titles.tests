@@ -484,3 +484,18 @@ test "a title keeps a shared word that touches a bracket or a separator" with sc
     "Tee,Cotton: Color",
   ]
 }
+
+test "an unknown mark stays, and a dash between a bracket and a number is a minus" with scenarios {
+  list = """
+    sku,style,title,Color,price,quantity
+    A1,S1,Tee > Red,Red,19.00,4
+    A2,S1,Tee > Blue,Blue,19.00,4
+    A3,S2,Jean (Red)-501,Red,19.00,4
+    A4,S2,Jean (Blue)-501,Blue,19.00,4
+    """
+  expect storefront(list) == [
+    "4 items in 2 styles became 2 products, with 0 compromises.",
+    "Tee >: Color",
+    "Jean -501: Color",
+  ]
+}
