@@ -102,7 +102,7 @@ fn Catalog.add_product(
   shares = piece.name()
   full_title: Text = if piece.shares.is_empty() { title } else { "{title} ({shares})" }
   wanted = titles.handle("{style} {shares}")
-  handle = @handles.reserve(wanted, number => "{wanted}-{number}")
+  handle = @handles.reserve(wanted, number => "{wanted}-{number}").name
   hidden = piece.hidden(varied)
   @products.push(
     product.build(handle, full_title, piece.items, hidden, ranked, @limits, edit order)

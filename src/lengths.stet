@@ -1,17 +1,9 @@
 // Cuts a menu's labels to the storefront's length, and keeps them apart.
 import unicode
+import ./labels { Label, suffix }
 import ./limits { LengthLimit }
 import ./names { Names }
 import ./spelling
-
-// A value or a name, with the number that it was given if another looked the same.
-pub type Label { pub readonly text: Text, pub readonly number: Int?, pub readonly whole: Text }
-  claim if @number is some(number) { @whole == @text + " ({number})" } else { @whole == @text }
-
-pub fn Label.new(text: Text, number: Int? = none) -> Label {
-  whole: Text = if number is some(added) { "{text} ({added})" } else { text }
-  Label { text, number, whole }
-}
 
 pub data Shortened { whole: Text, given: Text }
 
@@ -49,18 +41,21 @@ fn numbered(label: Str, number: Int, limit: LengthLimit) -> Text {
   claim result.char_count() <= limit
   claim result == unicode.trim(label.first_chars(limit - " ({number})".size)) + " ({number})"
 
-  suffix = " ({number})"
-  room = limit - suffix.size
+  ending = suffix(number)
+  room = limit - ending.size
   if room < 0 { panic("a menu has under a trillion values") }
-  cut(label, room) + suffix
+  cut(label, room) + ending
 }
 
 // Returns what to show if no other label is in the way.
-fn Label.cut_to(self, limit: LengthLimit) -> Text {
+fn first_choice(label: Label, limit: LengthLimit) -> Text {
   claim fits(result, limit)
-  claim fits(@whole, limit) or is_fitted(result, self, limit)
+  claim fits(label.whole, limit) or is_fitted(result, label, limit)
 
-  if @number is some(number) { numbered(@text, number, limit) } else { cut(@text, limit) }
+  match label.number {
+    some(number) => numbered(label.text, number, limit)
+    none => cut(label.text, limit)
+  }
 }
 
 // `plain_cuts` has the keys of the labels that have no number, once they're cut. A label that has
@@ -73,9 +68,9 @@ fn reserve_cut(edit used: Names, label: Label, limit: LengthLimit, plain_cuts: S
   claim used.has_taken_all_of(old used)
 
   series = label.text.first_chars(limit - room_for_numbers)
-  wanted = label.cut_to(limit)
+  wanted = first_choice(label, limit)
   gives_way = label.number is not none and plain_cuts.has(spelling.key(wanted))
-  used.reserve(wanted, number => numbered(label.text, number, limit), series, gives_way)
+  used.reserve(wanted, number => numbered(label.text, number, limit), series, gives_way).name
 }
 
 spec fn differ_if_they_fit(labels: [Text], limit: LengthLimit) -> Bool {
@@ -95,7 +90,7 @@ pub fn shorten(labels: [Label], limit: LengthLimit, edit shortened: List<Shorten
   claim if names.all_differ(labels.map(label => label.whole)) { names.all_differ(result) }
 
   wholes = labels.map(label => label.whole)
-  var used = Names(labels.map(label => label.cut_to(limit))), plain_cuts = Set<Text>()
+  var used = Names(labels.map(label => first_choice(label, limit))), plain_cuts = Set<Text>()
   for at, whole in wholes {
     invariant every done in wholes[..at] { not fits(done, limit) or used.is_taken(done) }
 

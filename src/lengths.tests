@@ -1,6 +1,6 @@
-fn at_15(labels: [Text]) -> List<Text> {
-  var shortened = List<Shortened>()
-  shorten(labels.map(text => Label(text)), 15, edit shortened)
+fn at_15(values: [Text]) -> List<Text> {
+  var renamed = List<labels.Renamed>(), shortened = List<Shortened>()
+  shorten(labels.told_apart(values, edit renamed), 15, edit shortened)
 }
 
 test "a label is cut by code points, and loses any white space at its end" {

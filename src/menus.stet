@@ -3,13 +3,13 @@ part proofs/menus
 
 import unicode
 import ./attributes { Attribute, agree }
-import ./lengths { Label, Shortened }
+import ./labels { Label, Renamed, is_form_of, told_apart }
+import ./lengths { Shortened }
 import ./limits { LengthLimit, Limits, most_options }
-import ./names { Names }
+import ./names
 import ./order { Order }
 import ./partition { Partition }
 import ./sheet { Item }
-import ./spelling
 import ./varying { Varying, combines, differences }
 
 // Storefronts don't accept an empty option value.
@@ -28,9 +28,6 @@ pub data Option {
   attributes: ProofOnly<List<Attribute>>,
   max_length: ProofOnly<LengthLimit?>,
 }
-
-// A name or label that needed a number, since another one looked the same.
-pub data Renamed { wanted: Text, given: Text }
 
 // The names and labels that aren't shown as they were wanted.
 pub data Changes { renamed: List<Renamed> = [], shortened: List<Shortened> = [] }
@@ -179,11 +176,6 @@ pub spec fn is_value_of(word: Text, item: Item, column: Size, items: [Item]) -> 
   }
 }
 
-// True if `given` is `wanted`, perhaps with a number after it.
-pub spec fn is_form_of(given: Text, wanted: [u8]) -> Bool {
-  given == wanted or any number: Int { given == wanted + " ({number})" }
-}
-
 pub spec fn are_values_of(words: [Text], item: Item, among: [Attribute], items: [Item]) -> Bool {
   words.size == among.size
     and every k, word in words { is_value_of(word, item, among[k].column, items) }
@@ -227,43 +219,6 @@ pub fn labels_of(part: Varying, items: [Item]) -> List<Text> {
     cell: Text = unicode.trim(items[at].value_in(part.attribute.column))
     if cell.is_empty() { blank_label } else { cell }
   })
-}
-
-// Joined names can clash, as "A / B" and "C" do with "A" and "B / C".
-fn told_apart(wanted_names: [Text], edit renamed: List<Renamed>) -> List<Label> {
-  claim result.size == wanted_names.size
-  claim names.all_differ(result.map(label => label.whole))
-  claim every at, label in result {
-    label.text == wanted_names[at] and is_form_of(label.whole, wanted_names[at])
-  }
-
-  // A name that's given a number isn't one that something else really has.
-  claim every label in result {
-    label.number is none or not names.is_among(label.whole, wanted_names)
-  }
-
-  var used = Names(wanted_names), labels = List<Label>()
-  for at, wanted in wanted_names {
-    invariant labels.size == at and names.all_differ(labels.map(label => label.whole))
-    invariant every n, label in labels {
-      used.is_taken(label.whole) and label.text == wanted_names[n]
-    }
-
-    given = used.reserve(wanted, number => "{wanted} ({number})")
-    if given != wanted { renamed.push(Renamed { wanted, given }) }
-    number = if given == wanted { none } else { used.last_number(wanted) }
-    label = Label(wanted, number)
-
-    // The label reads just as the name that was reserved, so it's unlike all the earlier ones.
-    prove label.whole == given
-    prove spelling.key(given) returns _
-    prove spelling.key(label.whole) == spelling.key(given)
-    prove used.is_taken(label.whole)
-    prove every other in labels { spelling.key(other.whole) != spelling.key(label.whole) }
-    labels.push(label)
-  }
-
-  labels
 }
 
 spec fn Menu.attributes(self) -> [Attribute] { @parts.map(part => part.attribute) }

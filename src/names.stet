@@ -3,6 +3,9 @@ import ./spelling
 
 pub type Names { taken: Set<Text>, spoken_for: Set<Text>, last_numbers: Map<Text, Int> }
 
+// A name that was handed out. It has a number if it isn't the one that was wanted.
+pub data Given { name: Text, number: Int? = none }
+
 // The names that are spoken for only go to someone who asks for them.
 pub fn Names.new(spoken_for: [Text]) -> Names {
   claim every name in spoken_for { result.is_spoken_for(name) }
@@ -14,9 +17,6 @@ pub fn Names.new(spoken_for: [Text]) -> Names {
 pub spec fn Names.is_spoken_for(self, name: Text) -> Bool { @spoken_for.has(spelling.key(name)) }
 
 pub spec fn Names.is_taken(self, name: Text) -> Bool { @taken.has(spelling.key(name)) }
-
-// Returns the number that was last given in a series.
-pub fn Names.last_number(self, series: Str) -> Int? { @last_numbers.get(spelling.key(series)) }
 
 pub spec fn Names.has_taken_all_of(self, earlier: Names) -> Bool {
   every key in earlier.taken { @taken.has(key) }
@@ -41,39 +41,38 @@ pub fn Names.reserve(
   numbered: fn(Int) -> Text,
   series: Str? = none,
   gives_way: Bool = false,
-) -> Text {
-  claim result == wanted
-    or @last_number(series else wanted) is some(last) and result == numbered(last)
-  claim result == wanted or not @is_spoken_for(result)
+) -> Given {
+  claim match result.number {
+    some(number) => result.name == numbered(number) and not @is_spoken_for(result.name)
+    none => result.name == wanted
+  }
+
   claim @spoken_for == old @spoken_for
 
   // No name is handed out twice.
-  claim not (old self).is_taken(result) and @is_taken(result)
+  claim not (old self).is_taken(result.name) and @is_taken(result.name)
   claim @has_taken_all_of(old self)
 
-  var name: Text = wanted
-  if gives_way or @taken.has(spelling.key(name)) {
-    edit number = @last_numbers.get_or_insert(spelling.key(series else wanted), 1)
-    loop {
-      number += 1
-      name = numbered(number)
-      if not @taken.has(spelling.key(name)) and not @spoken_for.has(spelling.key(name)) { break }
-    }
-  }
+  if not gives_way and @taken.add(spelling.key(wanted)) { return Given { name: wanted } }
 
-  @taken.add(spelling.key(name))
-  name
+  edit number = @last_numbers.get_or_insert(spelling.key(series else wanted), 1)
+  loop {
+    number += 1
+    name = numbered(number)
+    key = spelling.key(name)
+    if not @spoken_for.has(key) and @taken.add(key) { return Given { name, number } }
+  }
 }
 
 test "a name that's taken gets the next free number" {
   var names = Names([])
   wanted: List<Text> = ["a", "a 3", "A", "a", "a 2"]
-  expect wanted.map(name => names.reserve(name, n => "{name} {n}"))
+  expect wanted.map(name => names.reserve(name, n => "{name} {n}").name)
     == ["a", "a 3", "A 2", "a 4", "a 2 2"]
 }
 
 test "a number is skipped if that name is spoken for" {
   wanted: List<Text> = ["a", "a", "A 2"]
   var names = Names(wanted)
-  expect wanted.map(name => names.reserve(name, n => "{name} {n}")) == ["a", "a 3", "A 2"]
+  expect wanted.map(name => names.reserve(name, n => "{name} {n}").name) == ["a", "a 3", "A 2"]
 }

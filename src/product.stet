@@ -3,9 +3,10 @@ part proofs/product
 
 import unicode
 import ./attributes { Attribute, has_no_lookalikes }
+import ./labels { Renamed }
 import ./lengths { Shortened }
 import ./limits { Limits }
-import ./menus { Menu, Option, Renamed }
+import ./menus { Menu, Option }
 import ./names
 import ./order { Order }
 import ./sheet { Item }
