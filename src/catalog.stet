@@ -2,7 +2,7 @@
 import unicode
 import ./attributes { Attribute, has_no_lookalikes }
 import ./limits { Limits }
-import ./names { Names }
+import ./names { Names, Request }
 import ./order { Order }
 import ./partition { Partition }
 import ./product { Product }
@@ -102,7 +102,7 @@ fn Catalog.add_product(
   shares = piece.name()
   full_title: Text = if piece.shares.is_empty() { title } else { "{title} ({shares})" }
   wanted = titles.handle("{style} {shares}")
-  handle = @handles.reserve(wanted, number => "{wanted}-{number}").name
+  handle = @handles.reserve(Request { name: wanted }, number => "{wanted}-{number}").name
   hidden = piece.hidden(varied)
   @products.push(
     product.build(handle, full_title, piece.items, hidden, ranked, @limits, edit order)
@@ -156,7 +156,8 @@ pub fn regroup(
   claim every item: Item { result.copies_of(item) == list.items.count_of(item) }
 
   styles = group_by_style(list.items, list.layout.style)
-  own_handles = styles.map(items => titles.handle(style_name(items[0], list.layout)))
+  own_handles =
+    styles.map(items => Request { name: titles.handle(style_name(items[0], list.layout)) })
   var catalog = Catalog { limits, is_sorted, handles: Names(own_handles) }
   for at, items in styles {
     invariant every item: Item {

@@ -1,5 +1,5 @@
 // Adds a number to each of a menu's values, or a product's option names, that looks like another.
-import ./names { Names }
+import ./names { Names, Request }
 
 // A value or a name, with the number that it was given if another looked the same.
 pub type Label { pub readonly text: Text, pub readonly number: Int?, pub readonly whole: Text }
@@ -14,11 +14,7 @@ pub spec fn is_form_of(given: Text, wanted: [u8]) -> Bool {
 }
 
 // Returns what follows a label's text to give it this number.
-pub fn suffix(number: Int) -> Text {
-  claim result == " ({number})"
-
-  " ({number})"
-}
+pub fn suffix(number: Int) -> Text { " ({number})" }
 
 // Joined names can clash, as "A / B" and "C" do with "A" and "B / C".
 pub fn told_apart(wanted_names: [Text], edit renamed: List<Renamed>) -> List<Label> {
@@ -33,14 +29,15 @@ pub fn told_apart(wanted_names: [Text], edit renamed: List<Renamed>) -> List<Lab
     label.number is none or not names.is_among(label.whole, wanted_names)
   }
 
-  var used = Names(wanted_names), labels = List<Label>()
+  requests = wanted_names.map(name => Request { name })
+  var used = Names(requests), labels = List<Label>()
   for at, wanted in wanted_names {
     invariant labels.size == at and names.all_differ(labels.map(label => label.whole))
     invariant every n, label in labels {
       used.is_taken(label.whole) and label.text == wanted_names[n]
     }
 
-    given = used.reserve(wanted, number => wanted + suffix(number))
+    given = used.reserve(requests[at], number => wanted + suffix(number))
     if given.number is not none { renamed.push(Renamed { wanted, given: given.name }) }
     labels.push(Label { text: wanted, number: given.number, whole: given.name })
   }

@@ -2,7 +2,7 @@
 import unicode
 import ./labels { Label, suffix }
 import ./limits { LengthLimit }
-import ./names { Names }
+import ./names { Names, Request }
 import ./spelling
 
 pub data Shortened { whole: Text, given: Text }
@@ -11,6 +11,9 @@ pub data Shortened { whole: Text, given: Text }
 // those that agree up to this far from the limit share a run of numbers. If each began again at 2,
 // a long menu would take quadratic time.
 const room_for_numbers = 10
+
+// From lowest to highest. Of labels that would be shown alike, the highest keeps that name.
+type Priority = cut_with_number | plain_cut | uncut
 
 pub spec fn fits(label: Text, limit: LengthLimit?) -> Bool {
   if limit is some(most) { label.char_count() <= most } else { true }
@@ -47,30 +50,35 @@ fn numbered(label: Str, number: Int, limit: LengthLimit) -> Text {
   cut(label, room) + ending
 }
 
-// Returns what to show if no other label is in the way.
-fn first_choice(label: Label, limit: LengthLimit) -> Text {
-  claim fits(result, limit)
-  claim fits(label.whole, limit) or is_fitted(result, label, limit)
+// Asks for what the label would show if no other were in the way.
+fn request_for(label: Label, limit: LengthLimit) -> Request {
+  claim fits(result.name, limit) and is_fitted(result.name, label, limit)
+  claim (result.priority >= Int(Priority.uncut)) == fits(label.whole, limit)
 
-  match label.number {
-    some(number) => numbered(label.text, number, limit)
-    none => cut(label.text, limit)
+  if label.whole.char_count() <= limit {
+    Request { name: label.whole, priority: Int(Priority.uncut) }
+  } else if label.number is some(number) {
+    Request { name: numbered(label.text, number, limit), priority: Int(Priority.cut_with_number) }
+  } else {
+    Request { name: cut(label.text, limit), priority: Int(Priority.plain_cut) }
   }
 }
 
-// `plain_cuts` has the keys of the labels that have no number, once they're cut. A label that has
-// one gives way to those, wherever they are in the menu.
-fn reserve_cut(edit used: Names, label: Label, limit: LengthLimit, plain_cuts: Set<Text>) -> Text {
-  proved require not fits(label.whole, limit)
+// True if no label that's cut can be given this name.
+spec fn is_out_of_reach(name: Text, used: Names) -> Bool {
+  used.is_taken(name) or used.is_kept_from(name, Int(Priority.plain_cut))
+}
+
+fn reserve_cut(edit used: Names, label: Label, request: Request, limit: LengthLimit) -> Text {
+  proved require not fits(label.whole, limit) and request.priority < Int(Priority.uncut)
+  proved require fits(request.name, limit) and is_fitted(request.name, label, limit)
   claim fits(result, limit) and is_fitted(result, label, limit)
-  claim not (old used).is_taken(result) and used.is_taken(result)
+  claim not is_out_of_reach(result, old used) and used.is_taken(result)
   claim spelling.key(result) returns _  // A caller's proof needs this to use `is_taken`.
   claim used.has_taken_all_of(old used)
 
   series = label.text.first_chars(limit - room_for_numbers)
-  wanted = first_choice(label, limit)
-  gives_way = label.number is not none and plain_cuts.has(spelling.key(wanted))
-  used.reserve(wanted, number => numbered(label.text, number, limit), series, gives_way).name
+  used.reserve(request, number => numbered(label.text, number, limit), series).name
 }
 
 spec fn differ_if_they_fit(labels: [Text], limit: LengthLimit) -> Bool {
@@ -90,15 +98,8 @@ pub fn shorten(labels: [Label], limit: LengthLimit, edit shortened: List<Shorten
   claim if names.all_differ(labels.map(label => label.whole)) { names.all_differ(result) }
 
   wholes = labels.map(label => label.whole)
-  var used = Names(labels.map(label => first_choice(label, limit))), plain_cuts = Set<Text>()
-  for at, whole in wholes {
-    invariant every done in wholes[..at] { not fits(done, limit) or used.is_taken(done) }
-
-    if whole.char_count() <= limit { used.set_aside(whole) }
-    if labels[at].number is none { plain_cuts.add(spelling.key(cut(whole, limit))) }
-  }
-
-  var shown = copy wholes
+  requests = labels.map(label => request_for(label, limit))
+  var used = Names(requests), shown = copy wholes
   for at, whole in wholes {
     invariant shown.size == labels.size and every n, given in shown {
       if n < at {
@@ -108,13 +109,13 @@ pub fn shorten(labels: [Label], limit: LengthLimit, edit shortened: List<Shorten
       }
     }
 
-    invariant every given in shown { not fits(given, limit) or used.is_taken(given) }
+    invariant every given in shown { not fits(given, limit) or is_out_of_reach(given, used) }
     invariant if names.all_differ(wholes) { differ_if_they_fit(shown, limit) }
 
     if whole.char_count() <= limit { continue }
-    given = reserve_cut(edit used, labels[at], limit, plain_cuts)
+    given = reserve_cut(edit used, labels[at], requests[at], limit)
     shortened.push(Shortened { whole, given })
-    prove every other in shown { not fits(other, limit) or used.is_taken(other) }
+    prove every other in shown { not fits(other, limit) or is_out_of_reach(other, used) }
     shown[at] = given
   }
 

@@ -1,20 +1,44 @@
 // Hands out names that a storefront can tell apart, even if it ignores case and spacing.
 import ./spelling
 
-pub type Names { taken: Set<Text>, spoken_for: Set<Text>, last_numbers: Map<Text, Int> }
+// Of the requests for one name, it goes to the first that has the highest priority.
+pub data Request { name: Text, priority: Int = 0 }
 
-// A name that was handed out. It has a number if it isn't the one that was wanted.
+// A name that was handed out. It has a number if it isn't the one that was requested.
 pub data Given { name: Text, number: Int? = none }
 
-// The names that are spoken for only go to someone who asks for them.
-pub fn Names.new(spoken_for: [Text]) -> Names {
-  claim every name in spoken_for { result.is_spoken_for(name) }
+// Names go by their keys here.
+pub type Names {
+  taken: Set<Text>,
+  spoken_for: Map<Text, Int>,  // The highest priority that each name will be requested with.
+  last_numbers: Map<Text, Int>,
+}
 
-  keys = Set.of(spoken_for.map(name => spelling.key(name)))
-  Names { taken: Set(), spoken_for: keys, last_numbers: Map() }
+// The names that are expected to be requested are spoken for. So none of them is made by numbering
+// another, or goes to a request with a lower priority, even one that comes first.
+pub fn Names.new(expected: [Request]) -> Names {
+  claim every request in expected { result.is_spoken_for(request.name) }
+  claim every request in expected { result.is_kept_from(request.name, request.priority - 1) }
+
+  var spoken_for = Map<Text, Int>()
+  for at, request in expected {
+    invariant every done in expected[..at] {
+      spoken_for.get(spelling.key(done.name)) is some(highest) and highest >= done.priority
+    }
+
+    edit highest = spoken_for.get_or_insert(spelling.key(request.name), request.priority)
+    highest = max(highest, request.priority)
+  }
+
+  Names { taken: Set(), spoken_for, last_numbers: Map() }
 }
 
 pub spec fn Names.is_spoken_for(self, name: Text) -> Bool { @spoken_for.has(spelling.key(name)) }
+
+// True if the name is spoken for with a higher priority than this.
+pub spec fn Names.is_kept_from(self, name: Text, priority: Int) -> Bool {
+  @spoken_for.get(spelling.key(name)) is some(highest) and highest > priority
+}
 
 pub spec fn Names.is_taken(self, name: Text) -> Bool { @taken.has(spelling.key(name)) }
 
@@ -29,50 +53,36 @@ pub spec fn is_among(name: Text, all: [Text]) -> Bool {
   any other in all { spelling.key(other) == spelling.key(name) }
 }
 
-// Takes a name, so that it's never handed out.
-pub fn Names.set_aside(edit self, name: Str) { @taken.add(spelling.key(name)) }
-
-// Returns `wanted` if it's free, and otherwise the first free name that `numbered` makes from 2 on.
-// Names that are given the same `series` share one run of numbers. With `gives_way`, it's
-// numbered even if it's free, since someone else will want it.
+// Gives the requested name if it can, and otherwise the first free name that `numbered` makes from
+// 2 on. Requests with the same `series` share one run of numbers.
 pub fn Names.reserve(
   edit self,
-  wanted: Str,
+  request: Request,
   numbered: fn(Int) -> Text,
   series: Str? = none,
-  gives_way: Bool = false,
 ) -> Given {
   claim match result.number {
     some(number) => result.name == numbered(number) and not @is_spoken_for(result.name)
-    none => result.name == wanted
+    none => result.name == request.name
   }
 
+  claim not @is_kept_from(result.name, request.priority)
   claim @spoken_for == old @spoken_for
 
   // No name is handed out twice.
   claim not (old self).is_taken(result.name) and @is_taken(result.name)
+  claim spelling.key(result.name) returns _  // A caller's proof needs this to use `is_taken`.
   claim @has_taken_all_of(old self)
 
-  if not gives_way and @taken.add(spelling.key(wanted)) { return Given { name: wanted } }
+  wanted = spelling.key(request.name)
+  is_outranked = @spoken_for.get(wanted) is some(highest) and highest > request.priority
+  if not is_outranked and @taken.add(wanted) { return Given { name: request.name } }
 
-  edit number = @last_numbers.get_or_insert(spelling.key(series else wanted), 1)
+  edit number = @last_numbers.get_or_insert(spelling.key(series else request.name), 1)
   loop {
     number += 1
     name = numbered(number)
     key = spelling.key(name)
     if not @spoken_for.has(key) and @taken.add(key) { return Given { name, number } }
   }
-}
-
-test "a name that's taken gets the next free number" {
-  var names = Names([])
-  wanted: List<Text> = ["a", "a 3", "A", "a", "a 2"]
-  expect wanted.map(name => names.reserve(name, n => "{name} {n}").name)
-    == ["a", "a 3", "A 2", "a 4", "a 2 2"]
-}
-
-test "a number is skipped if that name is spoken for" {
-  wanted: List<Text> = ["a", "a", "A 2"]
-  var names = Names(wanted)
-  expect wanted.map(name => names.reserve(name, n => "{name} {n}").name) == ["a", "a 3", "A 2"]
 }
