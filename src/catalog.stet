@@ -2,6 +2,7 @@
 import unicode
 import ./attributes { Attribute, has_no_lookalikes }
 import ./limits { Limits }
+import ./lookalikes { Lookalikes }
 import ./names { Names, Request }
 import ./order { Order }
 import ./partition { Partition }
@@ -13,7 +14,13 @@ import ./titles
 import ./varying { Varying }
 
 // A style became the catalog's products from `start` up to `end`.
-pub data Style { name: Text, splits: List<Split>, start: Size, end: Size }
+pub data Style {
+  name: Text,
+  separated: List<Lookalikes>,
+  splits: List<Split>,
+  start: Size,
+  end: Size,
+}
 
 pub type Catalog {
   pub readonly limits: Limits,
@@ -119,8 +126,8 @@ fn Catalog.add_style(edit self, items: [Item], layout: Layout, ranked: [Attribut
   name = style_name(items[0], layout)
   start = @products.size
   var order = if @is_sorted { Order.sorted(items) } else { Order.as_listed() }
-  var splits = List<Split>()
-  groups = split.separate_lookalikes(items, layout.title, ranked, edit splits)
+  var separated = List<Lookalikes>(), splits = List<Split>()
+  groups = lookalikes.separate(items, layout.title, ranked, edit separated)
   for at, group in groups {
     invariant if (old self).chooses_from(ranked) { @chooses_from(ranked) }
     invariant every item: Item {
@@ -141,7 +148,7 @@ fn Catalog.add_style(edit self, items: [Item], layout: Layout, ranked: [Attribut
     }
   }
 
-  @styles.push(Style { name, splits, start, end: @products.size })
+  @styles.push(Style { name, separated, splits, start, end: @products.size })
 }
 
 pub fn regroup(

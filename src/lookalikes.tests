@@ -2,7 +2,16 @@
 import random
 import server/scenarios
 import ./runs { contents, storefront }
-import ./samples { grid }
+import ./samples { grid, one_style }
+
+test "lookalikes with no titles go in as few groups as possible" {
+  sample = one_style("Size", ["S", "M", "s", "M", "L", "S"])
+  var found = List<Lookalikes>()
+  groups = separate(sample.list.items, none, sample.ranked, edit found)
+  expect groups.map(group => group.map(item => sample.sku(item)).join(" "))
+    == ["T1 T2 T5", "T3 T4", "T6"]
+  expect found.size == 2
+}
 
 test "choosing a color doesn't change a mug's design" with scenarios {
   list = """

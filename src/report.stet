@@ -2,6 +2,7 @@
 import printf
 import ./attributes { Attribute }
 import ./catalog { Catalog, Style }
+import ./lookalikes { Lookalikes }
 import ./menus
 import ./product { Compromise, Product }
 import ./sheet { Layout, Sheet }
@@ -9,18 +10,15 @@ import ./split { Split }
 
 fn quoted(names: [Text]) -> List<Text> { names.map(name => "\"{name}\"") }
 
-fn describe_split(reason: Split, layout: Layout) -> Text {
-  match reason {
-    :lookalikes(items) => {
-      skus = items.map(item => item.cells[layout.sku]).join(", ")
-      "Separated {skus}, since no attribute tells them apart."
-    }
-    :too_many(within, size, attribute, shares) => {
-      whole: Text = if within.is_empty() { "" } else { " in \"{within.join("; ")}\"" }
-      parts = quoted(shares).join(", ")
-      "Split {size} items{whole} by {attribute} into {parts}, since they're too many."
-    }
-  }
+fn describe_lookalikes(alike: Lookalikes, layout: Layout) -> Text {
+  skus = alike.items.map(item => item.cells[layout.sku]).join(", ")
+  "Separated {skus}, since no attribute tells them apart."
+}
+
+fn describe_split(split: Split) -> Text {
+  within: Text = if split.within.is_empty() { "" } else { " in \"{split.within.join("; ")}\"" }
+  parts = quoted(split.shares).join(", ")
+  "Split {split.size} items{within} by {split.attribute} into {parts}, since they're too many."
 }
 
 fn describe(compromise: Compromise) -> Text {
@@ -45,7 +43,8 @@ fn heading(each: Product) -> Text {
 }
 
 fn count_compromises(style: Style, products: [Product]) -> Int {
-  style.splits.size + products[style.start..style.end].sum(each => each.compromises.size)
+  in_products = products[style.start..style.end].sum(each => each.compromises.size)
+  style.separated.size + style.splits.size + in_products
 }
 
 pub fn summary(regrouped: Catalog) -> Text {
@@ -83,7 +82,8 @@ pub fn write(regrouped: Catalog, list: Sheet, ranked: [Attribute]) -> Text {
   for style in regrouped.styles {
     if count_compromises(style, regrouped.products) == 0 { continue }
     lines.append(["", "Style {style.name}"])
-    for reason in style.splits { lines.push("  {describe_split(reason, list.layout)}") }
+    for alike in style.separated { lines.push("  {describe_lookalikes(alike, list.layout)}") }
+    for each in style.splits { lines.push("  {describe_split(each)}") }
     for each in regrouped.products[style.start..style.end] {
       lines.push("  {heading(each)}")
       for compromise in each.compromises { lines.push("    {describe(compromise)}") }

@@ -33,15 +33,6 @@ test "a share that's still too large is split again" {
     == ["Red; S: 1", "Red; M: 1", "Blue; S: 1", "Blue; M: 1"]
 }
 
-test "lookalikes with no titles go in as few groups as possible" {
-  sample = one_style("Size", ["S", "M", "s", "M", "L", "S"])
-  var splits = List<Split>()
-  groups = separate_lookalikes(sample.list.items, none, sample.ranked, edit splits)
-  expect groups.map(group => group.map(item => sample.sku(item)).join(" "))
-    == ["T1 T2 T5", "T3 T4", "T6"]
-  expect splits.size == 2
-}
-
 test "a part that's split only once can hide what the others are named by" with scenarios {
   list = """
     sku,style,title,Color,Size,price,quantity
