@@ -91,29 +91,27 @@ fn Catalog.add_product(
   edit self,
   style: Str,
   title: Str,
-  piece: split.Piece,
+  part: split.Part,
   varied: [Varying],
   ranked: [Attribute],
   edit order: Order,
 ) {
-  proved require 0 < piece.items.size <= @limits.max_variants
-    and has_no_lookalikes(piece.items, ranked)
+  proved require 0 < part.items.size <= @limits.max_variants
+    and has_no_lookalikes(part.items, ranked)
   proved require order.is_sorted == @is_sorted
   claim order.is_sorted == old order.is_sorted
   claim @limits == old @limits and @is_sorted == old @is_sorted
   claim if (old self).chooses_from(ranked) { @chooses_from(ranked) }
   claim every item: Item {
-    @copies_of(item) == (old self).copies_of(item) + piece.items.count_of(item)
+    @copies_of(item) == (old self).copies_of(item) + part.items.count_of(item)
   }
 
-  shares = piece.name()
-  full_title: Text = if piece.shares.is_empty() { title } else { "{title} ({shares})" }
+  shares = part.name()
+  full_title: Text = if part.shares.is_empty() { title } else { "{title} ({shares})" }
   wanted = titles.handle("{style} {shares}")
   handle = @handles.reserve(Request { name: wanted }, number => "{wanted}-{number}").name
-  hidden = piece.hidden(varied)
-  @products.push(
-    product.build(handle, full_title, piece.items, hidden, ranked, @limits, edit order)
-  )
+  hidden = part.hidden(varied)
+  @products.push(product.build(handle, full_title, part.items, hidden, ranked, @limits, edit order))
 }
 
 fn Catalog.add_style(edit self, items: [Item], layout: Layout, ranked: [Attribute]) {
@@ -135,16 +133,16 @@ fn Catalog.add_style(edit self, items: [Item], layout: Layout, ranked: [Attribut
     }
 
     title = title_of(group, layout, ranked) else name
-    pieces = split.fit(group, ranked, @limits, edit order, [], edit splits)
-    varied: List<Varying> = if pieces.size > 1 { varying.find(group, ranked) } else { [] }
+    parts = split.fit(group, ranked, @limits, edit order, [], edit splits)
+    varied: List<Varying> = if parts.size > 1 { varying.find(group, ranked) } else { [] }
     spec before = self
-    for index, piece in pieces {
+    for index, part in parts {
       invariant every item: Item {
-        @copies_of(item) == before.copies_of(item) + split.copies_in(pieces[..index], item)
+        @copies_of(item) == before.copies_of(item) + split.copies_in(parts[..index], item)
       }
 
-      own_title = if has_a_title(piece.items, layout) { title } else { name }
-      @add_product(name, own_title, piece, varied, ranked, edit order)
+      own_title = if has_a_title(part.items, layout) { title } else { name }
+      @add_product(name, own_title, part, varied, ranked, edit order)
     }
   }
 

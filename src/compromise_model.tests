@@ -254,15 +254,15 @@ fn account_of(rows: [Row]) -> List<Text> {
     size = Set.of(rows.map(row => row.picks[n])).size
     offered *= size
     menus.push("{option} ({size})")
-    parts = attributes_in(option)
-    if parts.size > 1 {
-      lines.push("Combined {parts.join(" and ")} into one option.")
+    columns = attributes_in(option)
+    if columns.size > 1 {
+      lines.push("Combined {columns.join(" and ")} into one option.")
     }
 
-    for column in parts { lines.append(respellings(items, column)) }
+    for column in columns { lines.append(respellings(items, column)) }
     for _, alike in rows.group_by(row => row.picks[n]) {
       row = alike[0]
-      wanted = parts.map(column => shown(items, row.item, column)).join(" / ")
+      wanted = columns.map(column => shown(items, row.item, column)).join(" / ")
       if row.picks[n] != wanted {
         renamed.push("Renamed \"{wanted}\" to \"{row.picks[n]}\", since it was taken.")
       }

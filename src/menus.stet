@@ -16,10 +16,10 @@ import ./varying { Varying, combines, differences }
 pub const blank_label = "Not specified"
 
 // One or more attributes, in the file's order, that the shopper picks at once.
-pub type Menu { pub readonly parts: List<Varying>, pub readonly values: Partition }
+pub type Menu { pub readonly varied: List<Varying>, pub readonly values: Partition }
   // Two items get the same pick just when they agree on all of the menu's attributes.
-  claim @parts.size > 0 and combines(@values, @parts, @values.classes.size)
-  claim every part in @parts { part.values.classes.size == @values.classes.size }
+  claim @varied.size > 0 and combines(@values, @varied, @values.classes.size)
+  claim every each in @varied { each.values.classes.size == @values.classes.size }
 
 // A menu as the shopper sees it. It has a label for each class of the menu's values.
 pub data Option {
@@ -32,27 +32,28 @@ pub data Option {
 // The names and labels that aren't shown as they were wanted.
 pub data Changes { renamed: List<Renamed> = [], shortened: List<Shortened> = [] }
 
-fn Menu.column(self) -> Size { @parts[0].attribute.column }
+fn Menu.column(self) -> Size { @varied[0].attribute.column }
 
 pub spec fn Menu.is_made_from(self, kept: [Varying]) -> Bool {
-  every part in @parts { kept.has(part) }
+  every each in @varied { kept.has(each) }
 }
 
 // Returns how many of the menus' attributes the items at i and j differ in.
 pub spec fn differences_in(menus: [Menu], i: Int, j: Int) -> Int {
-  menus.sum(menu => differences(menu.parts, i, j))
+  menus.sum(menu => differences(menu.varied, i, j))
 }
 
 fn Menu.combined_with(self, other: Menu) -> Menu {
-  claim every part in result.parts { @parts.has(part) or other.parts.has(part) }
+  claim every each in result.varied { @varied.has(each) or other.varied.has(each) }
   claim every i: Int {
     every j: Int {
-      differences(result.parts, i, j) == differences(@parts, i, j) + differences(other.parts, i, j)
+      differences(result.varied, i, j)
+        == differences(@varied, i, j) + differences(other.varied, i, j)
     }
   }
 
   Menu {
-    parts: (@parts + other.parts).sorted_by(part => part.attribute.column),
+    varied: (@varied + other.varied).sorted_by(each => each.attribute.column),
     values: @values.along_with(other.values),
   }
 }
@@ -63,7 +64,7 @@ fn take_shortest(edit menus: List<Menu>) -> Menu {
   claim (old menus).has(result) and every menu in menus { (old menus).has(menu) }
   claim every i: Int {
     every j: Int {
-      differences_in(menus, i, j) + differences(result.parts, i, j)
+      differences_in(menus, i, j) + differences(result.varied, i, j)
         == differences_in(old menus, i, j)
     }
   }
@@ -135,7 +136,7 @@ pub fn arrange(kept: [Varying], limits: Limits) -> List<Menu> {
     every j: Int { differences_in(result, i, j) == differences(kept, i, j) }
   }
 
-  var menus = kept.map(each => Menu { parts: [each], values: each.values })
+  var menus = kept.map(each => Menu { varied: [each], values: each.values })
   loop {
     invariant every menu in menus { menu.is_made_from(kept) }
     invariant every i: Int {
@@ -207,24 +208,24 @@ pub spec fn Option.is_named_from(self, ranked: [Attribute]) -> Bool {
 
 // Returns a label for each of an attribute's values, spelled as in the values file, or else as in
 // the first item that has it.
-pub fn labels_of(part: Varying, items: [Item]) -> List<Text> {
-  claim result.size == part.values.count
-  claim every class, first in part.values.firsts {
+pub fn labels_of(varied: Varying, items: [Item]) -> List<Text> {
+  claim result.size == varied.values.count
+  claim every class, first in varied.values.firsts {
     first < items.size
-      and sheet.wording(items[first], part.attribute.column) is some(cell)
+      and sheet.wording(items[first], varied.attribute.column) is some(cell)
       and shows_cell(result[class], cell)
   }
 
-  part.values.first_members().map(at => {
-    cell: Text = unicode.trim(items[at].value_in(part.attribute.column))
+  varied.values.first_members().map(at => {
+    cell: Text = unicode.trim(items[at].value_in(varied.attribute.column))
     if cell.is_empty() { blank_label } else { cell }
   })
 }
 
-spec fn Menu.attributes(self) -> [Attribute] { @parts.map(part => part.attribute) }
+spec fn Menu.attributes(self) -> [Attribute] { @varied.map(each => each.attribute) }
 
 pub spec fn Menu.describes(self, items: [Item]) -> Bool {
-  @values.classes.size == items.size and every part in @parts { part.describes(items) }
+  @values.classes.size == items.size and every each in @varied { each.describes(items) }
 }
 
 // Returns each of the menu's values as a word for each of its attributes. So a combined menu lists
@@ -236,9 +237,9 @@ fn Menu.words(self, items: [Item]) -> List<List<Text>> {
     are_values_of(result[@values.classes[at]], item, @attributes(), items)
   }
 
-  part_labels = @parts.map(part => labels_of(part, items))
+  own_labels = @varied.map(each => labels_of(each, items))
   @values.first_members().map(at => {
-    List.filled_by(@parts.size, index => part_labels[index][@parts[index].values.classes[at]])
+    List.filled_by(@varied.size, index => own_labels[index][@varied[index].values.classes[at]])
   })
 }
 
@@ -269,9 +270,9 @@ fn positions_of(keys: [List<Size>]) -> List<Size> {
 fn Menu.positions(self, items: [Item], edit order: Order) -> List<Size> {
   claim result.size == @values.count and run_from_one(result)
 
-  part_places = @parts.map(part => order.places(part, items))
+  own_places = @varied.map(each => order.places(each, items))
   places = @values.first_members().map(at => {
-    List.filled_by(@parts.size, index => part_places[index][@parts[index].values.classes[at]])
+    List.filled_by(@varied.size, index => own_places[index][@varied[index].values.classes[at]])
   })
 
   positions_of(places)
@@ -291,7 +292,7 @@ pub fn positions_in(menus: [Menu], items: [Item], edit order: Order) -> List<Lis
   all
 }
 
-pub fn Menu.attribute_names(self) -> List<Text> { @parts.map(part => part.attribute.name) }
+pub fn Menu.attribute_names(self) -> List<Text> { @varied.map(each => each.attribute.name) }
 
 // True if the option has a different label for each of the menu's values, which describes the items
 // that have that value.

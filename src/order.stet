@@ -37,12 +37,12 @@ fn places_in(style: [Item], column: Size) -> Map<Text, Size> {
 
 // Returns a place for each of the values that some of the style's items have. The lowest goes
 // first.
-pub fn Order.places(edit self, part: Varying, items: [Item]) -> List<Size> {
-  if not @is_sorted { return List.filled(part.values.count, 0) }
+pub fn Order.places(edit self, varied: Varying, items: [Item]) -> List<Size> {
+  if not @is_sorted { return List.filled(varied.values.count, 0) }
 
-  column = part.attribute.column
+  column = varied.attribute.column
   edit places = @known.get_or_insert_by(column, () => places_in(@style, column))
-  part.values.first_members().map(at => {
+  varied.values.first_members().map(at => {
     places.get(spelling.key(items[at].value_in(column))) else panic("the style has that value")
   })
 }

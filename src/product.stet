@@ -110,28 +110,28 @@ pub spec fn are_positioned(variants: [Variant], options: [Option]) -> Bool {
 pub spec fn Product.items(self) -> [Item] { @variants.map(variant => variant.item) }
 
 // Notes the cells that aren't shown as they were written.
-fn spelling_changes(part: Varying, items: [Item]) -> List<Compromise> {
-  labels = menus.labels_of(part, items)
+fn spelling_changes(varied: Varying, items: [Item]) -> List<Compromise> {
+  labels = menus.labels_of(varied, items)
   var changes = List<Compromise>(), seen = Set<Text>(), blanks = 0
   for at, item in items {
-    written = unicode.trim(item.cells[part.attribute.column])
-    shown = labels[part.values.classes[at]]
+    written = unicode.trim(item.cells[varied.attribute.column])
+    shown = labels[varied.values.classes[at]]
     if written.is_empty() {
       blanks += 1
     } else if written != shown and seen.add(written) {
-      changes.push(:respelled(part.attribute.name, written, shown))
+      changes.push(:respelled(varied.attribute.name, written, shown))
     }
   }
 
-  if blanks > 0 { changes.push(:blank(part.attribute.name, blanks)) }
+  if blanks > 0 { changes.push(:blank(varied.attribute.name, blanks)) }
   changes
 }
 
 fn menu_compromises(arranged: [Menu], items: [Item]) -> List<Compromise> {
   var compromises = List<Compromise>()
   for menu in arranged {
-    if menu.parts.size > 1 { compromises.push(:combined(menu.attribute_names())) }
-    for part in menu.parts { compromises.append(spelling_changes(part, items)) }
+    if menu.varied.size > 1 { compromises.push(:combined(menu.attribute_names())) }
+    for each in menu.varied { compromises.append(spelling_changes(each, items)) }
   }
 
   possible = menus.combinations(arranged)
@@ -197,7 +197,9 @@ pub fn build(
 
   choice = varying.choose(items, ranked)
   arranged = menus.arrange(choice.kept, limits)
-  prove every menu in arranged { menu.describes(items) } by { prove menu.parts[0].describes(items) }
+  prove every menu in arranged { menu.describes(items) } by {
+    prove menu.varied[0].describes(items)
+  }
 
   var changes = menus.Changes {}
   options = menus.options(arranged, items, limits.max_length, edit changes)

@@ -9,8 +9,8 @@ import ./trials {
 fn check_picks(rows: [Row]) {
   for row in rows {
     for n, option in row.names {
-      parts = attributes_in(option)
-      truth = parts
+      columns = attributes_in(option)
+      truth = columns
         .map(name => row.item.value(name))
         .map(value => if value.is_empty() { "not specified" } else { value[..] })
         .join(" / ")
@@ -18,7 +18,7 @@ fn check_picks(rows: [Row]) {
       expect pick == truth or pick.starts_with("{truth} (")
       if pick != truth { expect rows.any(other => plain(other.picks[n]) == truth) }
       for other in rows {
-        expect (plain(other.picks[n]) == pick) == agree(row.item, other.item, parts)
+        expect (plain(other.picks[n]) == pick) == agree(row.item, other.item, columns)
       }
     }
   }

@@ -16,17 +16,18 @@ pub data Split { within: List<Text>, size: Size, attribute: Text, shares: List<T
 // Some of the values of the column that a style was split by, named as in "Red, Blue".
 pub data Share { column: Size, name: Text }
 
-// The items of one product. Its shares say which part of the style it has.
-pub data Piece { items: List<Item>, shares: List<Share> }
+// The items of one product. Its shares say which values it was split off by, so a style that fits
+// is one part with none.
+pub data Part { items: List<Item>, shares: List<Share> }
 
-// An attribute that varied before any split, but has just this value in a piece.
+// An attribute that varied before any split, but has just this value in a part.
 pub data Hidden { name: Text, value: Text }
 
-pub fn Piece.name(self) -> Text { @shares.map(share => share.name).join("; ") }
+pub fn Part.name(self) -> Text { @shares.map(share => share.name).join("; ") }
 
 // Returns which of the attributes that varied have one value here, in the columns' order. A blank
-// isn't hidden, and nor is a value that the piece is named by.
-pub fn Piece.hidden(self, varied: [Varying]) -> List<Hidden> {
+// isn't hidden, and nor is a value that the part is named by.
+pub fn Part.hidden(self, varied: [Varying]) -> List<Hidden> {
   var found = List<Hidden>()
   for attribute in varied.map(each => each.attribute).sorted_by(each => each.column) {
     if @shares.any(share => share.column == attribute.column) { continue }
@@ -41,8 +42,8 @@ pub fn Piece.hidden(self, varied: [Varying]) -> List<Hidden> {
   found
 }
 
-pub spec fn copies_in(pieces: [Piece], item: Item) -> Int {
-  pieces.sum(piece => piece.items.count_of(item))
+pub spec fn copies_in(parts: [Part], item: Item) -> Int {
+  parts.sum(part => part.items.count_of(item))
 }
 
 // A way to divide items by one attribute. Each share has a run of its values, which are in order.
@@ -118,7 +119,7 @@ fn Division.groups(self, items: [Item], ranked: ProofOnly<List<Attribute>>) -> L
     .map(((_, group)) => group)
 }
 
-// Splits items into pieces that are small enough.
+// Splits items into parts that are small enough.
 pub fn fit(
   items: [Item],
   ranked: [Attribute],
@@ -126,11 +127,11 @@ pub fn fit(
   edit order: Order,
   shares: [Share],
   edit splits: List<Split>,
-) -> List<Piece> {
+) -> List<Part> {
   proved require items.size > 0 and has_no_lookalikes(items, ranked)
-  claim every piece in result { piece.items.size <= limits.max_variants }
-  claim every piece in result {
-    piece.items.size > 0 and has_no_lookalikes(piece.items, ranked)
+  claim every part in result { part.items.size <= limits.max_variants }
+  claim every part in result {
+    part.items.size > 0 and has_no_lookalikes(part.items, ranked)
   }
 
   claim every item: Item { copies_in(result, item) == items.count_of(item) }
@@ -140,7 +141,7 @@ pub fn fit(
   // What fits isn't split.
   claim if items.size <= limits.max_variants { result.size == 1 }
 
-  if items.size <= limits.max_variants { return [Piece { items, shares }] }
+  if items.size <= limits.max_variants { return [Part { items, shares }] }
 
   divisions = varying.choose(items, ranked).kept
     .map(by => divide(by, order.places(by, items), limits.max_variants))
@@ -155,16 +156,16 @@ pub fn fit(
   // A share that's still too large has just one value of that attribute, so the recursion goes no
   // deeper than the number of attributes.
   groups = best.groups(items, proof_only(ranked))
-  var pieces = List<Piece>()
+  var parts = List<Part>()
   for at, group in groups {
     invariant every item: Item {
-      copies_in(pieces, item) == groups[..at].sum(done => done.count_of(item))
+      copies_in(parts, item) == groups[..at].sum(done => done.count_of(item))
     }
 
     prove has_no_lookalikes(group, ranked)
     share = Share { column: best.by.attribute.column, name: names[at] }
-    pieces.append(fit(group, ranked, limits, edit order, shares + [share], edit splits))
+    parts.append(fit(group, ranked, limits, edit order, shares + [share], edit splits))
   }
 
-  pieces
+  parts
 }

@@ -4,32 +4,32 @@ import ./runs { contents, storefront }
 import ./samples { grid, one_style }
 import ./trials
 
-// Returns a line for each piece, with its shares and its size.
-fn pieces(columns: Str, rows: [Text], max_variants: VariantLimit) -> List<Text> {
+// Returns a line for each part, with its shares and its size.
+fn parts(columns: Str, rows: [Text], max_variants: VariantLimit) -> List<Text> {
   sample = one_style(columns, rows)
   var splits = List<Split>(), order = Order.as_listed()
   fit(sample.list.items, sample.ranked, Limits { max_variants }, edit order, [], edit splits)
-    .map(piece => "{piece.name()}: {piece.items.size}")
+    .map(part => "{part.name()}: {part.items.size}")
 }
 
 test "a style that just fits stays whole, and one more item splits it" {
   rows = grid([["Red", "Blue"], ["S", "M"]])
-  expect pieces("Color,Size", rows, 4) == [": 4"]
-  expect pieces("Color,Size", rows, 3) == ["Red: 2", "Blue: 2"]
+  expect parts("Color,Size", rows, 4) == [": 4"]
+  expect parts("Color,Size", rows, 3) == ["Red: 2", "Blue: 2"]
 }
 
 test "the split that makes the fewest products wins" {
   rows = grid([["Red", "Blue", "Green"], ["S", "M", "L", "XL"]])
-  expect pieces("Color,Size", rows, 8) == ["Red, Blue: 8", "Green: 4"]
-  expect pieces("Color,Size", rows, 6) == ["S, M: 6", "L, XL: 6"]
+  expect parts("Color,Size", rows, 8) == ["Red, Blue: 8", "Green: 4"]
+  expect parts("Color,Size", rows, 6) == ["S, M: 6", "L, XL: 6"]
 }
 
 test "a long run of values is named by its first two and a count" {
-  expect pieces("Size", ["1", "2", "3", "4", "5"], 4) == ["1, 2 and 2 more: 4", "5: 1"]
+  expect parts("Size", ["1", "2", "3", "4", "5"], 4) == ["1, 2 and 2 more: 4", "5: 1"]
 }
 
 test "a share that's still too large is split again" {
-  expect pieces("Color,Size", grid([["Red", "Blue"], ["S", "M"]]), 1)
+  expect parts("Color,Size", grid([["Red", "Blue"], ["S", "M"]]), 1)
     == ["Red; S: 1", "Red; M: 1", "Blue; S: 1", "Blue; M: 1"]
 }
 

@@ -83,7 +83,7 @@ proof fn some_menu_differs(arranged: [Menu], size: Int, i: Int, j: Int) {
 // Items that differ in just one attribute of one menu are alike in the other menus.
 proof fn just_one_menu_differs(arranged: [Menu], size: Int, n: Int, i: Int, j: Int) {
   require every menu in arranged { menu.values.classes.size == size }, 0 <= i < size, 0 <= j < size
-  require 0 <= n < arranged.size, not arranged[n].parts[0].values.alike(i, j)
+  require 0 <= n < arranged.size, not arranged[n].varied[0].values.alike(i, j)
   require menus.differences_in(arranged, i, j) == 1
   claim every m, menu in arranged { menu.values.alike(i, j) == (m != n) }
 }
@@ -97,7 +97,7 @@ proof fn needed_menu_is_a_choice(
 ) {
   require are_labeled(variants, arranged, options), 0 <= n < arranged.size
   require every menu in arranged { menu.values.classes.size == variants.size }
-  require varying.is_needed(arranged[n].parts[0], kept, [], variants.size)
+  require varying.is_needed(arranged[n].varied[0], kept, [], variants.size)
   require every i: Int {
     every j: Int {
       menus.differences_in(arranged, i, j) == varying.differences(kept, i, j)
@@ -108,7 +108,7 @@ proof fn needed_menu_is_a_choice(
 
   prove every i in 0..variants.size {
     every j in 0..variants.size {
-      if not arranged[n].parts[0].values.alike(i, j) and varying.differences(kept, i, j) == 1 {
+      if not arranged[n].varied[0].values.alike(i, j) and varying.differences(kept, i, j) == 1 {
         is_a_choice(n, variants)
       }
     }
