@@ -11,7 +11,6 @@ import ./sheet { Item, Layout, Sheet }
 import ./spelling
 import ./split { Split }
 import ./titles
-import ./varying { Varying }
 
 // A style became the catalog's products from `start` up to `end`.
 pub data Style {
@@ -92,7 +91,6 @@ fn Catalog.add_product(
   style: Str,
   title: Str,
   part: split.Part,
-  varied: [Varying],
   ranked: [Attribute],
   edit order: Order,
 ) {
@@ -110,8 +108,9 @@ fn Catalog.add_product(
   full_title: Text = if part.shares.is_empty() { title } else { "{title} ({shares})" }
   wanted = titles.handle("{style} {shares}")
   handle = @handles.reserve(Request { name: wanted }, number => "{wanted}-{number}").name
-  hidden = part.hidden(varied)
-  @products.push(product.build(handle, full_title, part.items, hidden, ranked, @limits, edit order))
+  @products.push(
+    product.build(handle, full_title, part.items, part.hidden, ranked, @limits, edit order)
+  )
 }
 
 fn Catalog.add_style(edit self, items: [Item], layout: Layout, ranked: [Attribute]) {
@@ -133,8 +132,7 @@ fn Catalog.add_style(edit self, items: [Item], layout: Layout, ranked: [Attribut
     }
 
     title = title_of(group, layout, ranked) else name
-    parts = split.fit(group, ranked, @limits, edit order, [], edit splits)
-    varied: List<Varying> = if parts.size > 1 { varying.find(group, ranked) } else { [] }
+    parts = split.fit(group, ranked, @limits, edit order, edit splits)
     spec before = self
     for index, part in parts {
       invariant every item: Item {
@@ -142,7 +140,7 @@ fn Catalog.add_style(edit self, items: [Item], layout: Layout, ranked: [Attribut
       }
 
       own_title = if has_a_title(part.items, layout) { title } else { name }
-      @add_product(name, own_title, part, varied, ranked, edit order)
+      @add_product(name, own_title, part, ranked, edit order)
     }
   }
 

@@ -18,29 +18,12 @@ pub data Share { column: Size, name: Text }
 
 // The items of one product. Its shares say which values it was split off by, so a style that fits
 // is one part with none.
-pub data Part { items: List<Item>, shares: List<Share> }
+pub data Part { items: List<Item>, shares: List<Share> = [], hidden: List<Hidden> = [] }
 
 // An attribute that varied before any split, but has just this value in a part.
 pub data Hidden { name: Text, value: Text }
 
 pub fn Part.name(self) -> Text { @shares.map(share => share.name).join("; ") }
-
-// Returns which of the attributes that varied have one value here, in the columns' order. A blank
-// isn't hidden, and nor is a value that the part is named by.
-pub fn Part.hidden(self, varied: [Varying]) -> List<Hidden> {
-  var found = List<Hidden>()
-  for attribute in varied.map(each => each.attribute).sorted_by(each => each.column) {
-    if @shares.any(share => share.column == attribute.column) { continue }
-    value = unicode.trim(@items[0].value_in(attribute.column))
-    key = spelling.key(value)
-    if not value.is_empty()
-        and @items.all(item => spelling.key(item.value_in(attribute.column)) == key) {
-      found.push(Hidden { name: attribute.name, value })
-    }
-  }
-
-  found
-}
 
 pub spec fn copies_in(parts: [Part], item: Item) -> Int {
   parts.sum(part => part.items.count_of(item))
@@ -119,8 +102,8 @@ fn Division.groups(self, items: [Item], ranked: ProofOnly<List<Attribute>>) -> L
     .map(((_, group)) => group)
 }
 
-// Splits items into parts that are small enough.
-pub fn fit(
+// Splits items into parts that are small enough. `shares` are those that they already have.
+fn split_further(
   items: [Item],
   ranked: [Attribute],
   limits: Limits,
@@ -137,9 +120,6 @@ pub fn fit(
   claim every item: Item { copies_in(result, item) == items.count_of(item) }
 
   claim order.is_sorted == old order.is_sorted
-
-  // What fits isn't split.
-  claim if items.size <= limits.max_variants { result.size == 1 }
 
   if items.size <= limits.max_variants { return [Part { items, shares }] }
 
@@ -164,8 +144,53 @@ pub fn fit(
 
     prove has_no_lookalikes(group, ranked)
     share = Share { column: best.by.attribute.column, name: names[at] }
-    parts.append(fit(group, ranked, limits, edit order, shares + [share], edit splits))
+    parts.append(split_further(group, ranked, limits, edit order, shares + [share], edit splits))
   }
 
+  parts
+}
+
+// Returns which of the attributes that varied have one value in the part. A blank isn't hidden, and
+// nor is a value that the part is named by.
+fn hidden_in(part: Part, varied: [Attribute]) -> List<Hidden> {
+  var found = List<Hidden>()
+  for attribute in varied {
+    if part.shares.any(share => share.column == attribute.column) { continue }
+    value = unicode.trim(part.items[0].value_in(attribute.column))
+    key = spelling.key(value)
+    if not value.is_empty()
+        and part.items.all(item => spelling.key(item.value_in(attribute.column)) == key) {
+      found.push(Hidden { name: attribute.name, value })
+    }
+  }
+
+  found
+}
+
+// Returns the parts that the items have to be in, each with what it hides in the columns' order.
+pub fn fit(
+  items: [Item],
+  ranked: [Attribute],
+  limits: Limits,
+  edit order: Order,
+  edit splits: List<Split>,
+) -> List<Part> {
+  proved require items.size > 0 and has_no_lookalikes(items, ranked)
+  claim every part in result { part.items.size <= limits.max_variants }
+  claim every part in result {
+    part.items.size > 0 and has_no_lookalikes(part.items, ranked)
+  }
+
+  claim every item: Item { copies_in(result, item) == items.count_of(item) }
+  claim order.is_sorted == old order.is_sorted
+
+  // What fits isn't split.
+  claim if items.size <= limits.max_variants { result.size == 1 }
+
+  if items.size <= limits.max_variants { return [Part { items }] }
+
+  var parts = split_further(items, ranked, limits, edit order, [], edit splits)
+  varied = varying.find(items, ranked).map(each => each.attribute).sorted_by(each => each.column)
+  for edit part in parts { part.hidden = hidden_in(part, varied) }
   parts
 }

@@ -8,7 +8,7 @@ import ./trials
 fn parts(columns: Str, rows: [Text], max_variants: VariantLimit) -> List<Text> {
   sample = one_style(columns, rows)
   var splits = List<Split>(), order = Order.as_listed()
-  fit(sample.list.items, sample.ranked, Limits { max_variants }, edit order, [], edit splits)
+  fit(sample.list.items, sample.ranked, Limits { max_variants }, edit order, edit splits)
     .map(part => "{part.name()}: {part.items.size}")
 }
 
