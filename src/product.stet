@@ -6,12 +6,14 @@ import ./attributes { Attribute, has_no_lookalikes }
 import ./labels { Renamed }
 import ./lengths { Shortened }
 import ./limits { Limits }
-import ./menus { Menu, Option }
+import ./menus { Menu }
 import ./names
 import ./order { Order }
+import ./positions { positions_in, run_from_one }
 import ./sheet { Item }
 import ./split { Hidden }
 import ./varying { Dropped, Varying }
+import ./wording { Option }
 
 // An item, with its value for each of the product's options. If the menus are sorted, it also has
 // the position of each value in its menu, from 1.
@@ -111,7 +113,7 @@ pub spec fn Product.items(self) -> [Item] { @variants.map(variant => variant.ite
 
 // Notes the cells that aren't shown as they were written.
 fn spelling_changes(varied: Varying, items: [Item]) -> List<Compromise> {
-  labels = menus.labels_of(varied, items)
+  labels = wording.labels_of(varied, items)
   var changes = List<Compromise>(), seen = Set<Text>(), blanks = 0
   for at, item in items {
     written = unicode.trim(item.cells[varied.attribute.column])
@@ -201,12 +203,12 @@ pub fn build(
     prove menu.varied[0].describes(items)
   }
 
-  var changes = menus.Changes {}
-  options = menus.options(arranged, items, limits.max_length, edit changes)
+  var changes = wording.Changes {}
+  options = wording.options(arranged, items, limits.max_length, edit changes)
   prove every option in options { option.is_named_from(ranked) }
 
   positions: List<List<Size>> = if order.is_sorted {
-    menus.positions_in(arranged, items, edit order)
+    positions_in(arranged, items, edit order)
   } else {
     []
   }

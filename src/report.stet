@@ -3,10 +3,10 @@ import printf
 import ./attributes { Attribute }
 import ./catalog { Catalog, Style }
 import ./lookalikes { Lookalikes }
-import ./menus
 import ./product { Compromise, Product }
 import ./sheet { Layout, Sheet }
 import ./split { Split }
+import ./wording
 
 fn quoted(names: [Text]) -> List<Text> { names.map(name => "\"{name}\"") }
 
@@ -27,7 +27,7 @@ fn describe(compromise: Compromise) -> Text {
     :dropped(dropped) =>
       "Dropped {dropped.name}, which follows from {dropped.follows_from.join(" and ")}."
     :combined(names) => "Combined {names.join(" and ")} into one option."
-    :blank(attribute, items) => "Showed a blank {attribute} as \"{menus.blank_label}\" for {items.with_noun("item", "items")}."
+    :blank(attribute, items) => "Showed a blank {attribute} as \"{wording.blank_label}\" for {items.with_noun("item", "items")}."
     :respelled(attribute, written, shown) => "Showed the {attribute} \"{written}\" as \"{shown}\"."
     :renamed(renamed) => "Renamed \"{renamed.wanted}\" to \"{renamed.given}\", since it was taken."
     :shortened(shortened) => "Shortened \"{shortened.whole}\" to \"{shortened.given}\"."

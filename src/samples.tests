@@ -2,7 +2,10 @@
 import ./attributes { Attribute, Wishes }
 import ./catalog { Catalog }
 import ./limits { Limits }
+import ./menus
 import ./sheet { Item, Sheet }
+import ./varying
+import ./wording
 
 // A list that has been read, with its attributes from the best to the worst.
 pub data Sample { list: Sheet, ranked: List<Attribute> }
@@ -38,4 +41,13 @@ pub fn grid(lists: [List<Text>]) -> List<Text> {
   }
 
   rows
+}
+
+// Returns a line for each option of the one product that these rows make.
+pub fn options_of(columns: Str, rows: [Text], limits: Limits = Limits {}) -> List<Text> {
+  sample = one_style(columns, rows)
+  arranged = menus.arrange(varying.choose(sample.list.items, sample.ranked).kept, limits)
+  var changes = wording.Changes {}
+  wording.options(arranged, sample.list.items, limits.max_length, edit changes)
+    .map(option => "{option.name}: {option.labels.join(", ")}")
 }

@@ -2,12 +2,12 @@
 import unicode
 import ./attributes { Attribute, has_no_lookalikes, look_alike }
 import ./limits { Limits, VariantLimit }
-import ./menus
 import ./order { Order }
 import ./partition { Partition }
 import ./sheet { Item }
 import ./spelling
 import ./varying { Varying }
+import ./wording
 
 // How some items were split by an attribute. `within` names the part that they were, if they had
 // been split before.
@@ -71,7 +71,7 @@ fn share_name(values: [Text]) -> Text {
 }
 
 fn Division.share_names(self, items: [Item]) -> List<Text> {
-  labels = menus.labels_of(@by, items)
+  labels = wording.labels_of(@by, items)
   Partition
     .by(labels.size, at => @share_of_value[@values[at]])
     .groups(@values.map(value => labels[value]))

@@ -1,4 +1,4 @@
-// Lemmas about how many combinations some menus have, and what their labels describe.
+// Lemmas about how many combinations some menus have.
 part of menus
 
 proof fn product_without(counts: [Int], at: Int) {
@@ -19,15 +19,4 @@ proof fn product_ignores_order(a: [Int], b: [Int]) {
     product_without(b, at)
     product_ignores_order(a[..a.size - 1], b.without(at))
   }
-}
-
-pub proof fn more_items_describe_too(
-  option: Option,
-  label: Text,
-  item: Item,
-  items: [Item],
-  more: [Item],
-) {
-  require option.describes(label, item, items), every other in items { more.has(other) }
-  claim option.describes(label, item, more)
 }

@@ -62,7 +62,7 @@ proof fn positions_follow_labels(
   require every n, menu in arranged {
     menu.values.classes.size == variants.size
       and positions[n].size == menu.values.count
-      and menus.run_from_one(positions[n])
+      and run_from_one(positions[n])
   }
 
   claim are_positioned(variants, options)
@@ -185,7 +185,7 @@ proof fn descriptions_ignore_order(before: [Variant], after: [Variant], options:
     }
   } by {
     if variant.values.get(n) is some(label) {
-      menus.more_items_describe_too(option, label, variant.item, items, others)
+      wording.more_items_describe_too(option, label, variant.item, items, others)
     }
   }
 }
