@@ -42,6 +42,7 @@ pub fn Phrase.new(text: Str) -> Phrase {
 
 fn Phrase.written(self, start: Size, end: Size) -> Text {
   var text = ""
+  text.reserve(end - start)
   for c in @chars[start..end] { text.push_char(c) }
   text
 }

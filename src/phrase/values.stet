@@ -52,7 +52,8 @@ fn Phrase.completes(self, token: Token, found: [Char], value: Phrase) -> Bool {
 // Takes out the last place that has `value` as whole words. Returns false if there's none.
 pub fn Phrase.take_out_last(edit self, value: Str, parting: Parting) -> Bool {
   own = Phrase(value)
-  wanted = own.tokens(parting).filter(token => token.is_word())
+  var wanted = own.tokens(parting)
+  wanted.retain(token => token.is_word())
   if wanted.is_empty() { return false }
 
   tokens = @tokens(parting)
