@@ -224,3 +224,24 @@ lists that `stet test --scripts` tries.
 - which menus are combined, and the names of options that clash or have a nameless column;
 - the handles' words and numbers, and which number a cut value gets;
 - saving, with failures and with two runs at once.
+
+## Finding your way in the code
+Everything is in src/, and main.stet is the only module that uses files.
+
+| To see how it | Read |
+|-|-|
+| reads the list and the values file | sheet, glossary |
+| ranks attributes, and drops some | attributes, varying |
+| takes each style through the steps above | catalog, then product |
+| separates lookalikes | lookalikes, placement |
+| finds a title | titles, then phrase and the folder of that name |
+| splits a style | split |
+| combines menus, and words them | menus, wording |
+| numbers and cuts values | labels, names, lengths |
+| sorts | order, scales, positions |
+| writes the results | export, report |
+
+A module's tests are beside it, as split.tests is beside split.stet, and sorting.tests and cutting.tests
+try those options through the whole command. promises.tests and compromise_model.tests check the lists
+that trials.tests generates. The tests share the helpers in samples.tests and runs.tests. The scripts in
+test/ run the built program.

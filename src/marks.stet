@@ -26,6 +26,6 @@ pub fn is_quote(c: Char) -> Bool { c is '"' | '\'' | '‘' | '’' | '‚' | '�
 
 pub fn means_and(c: Char) -> Bool { c is '&' | '+' }
 
-// A link can stand between a name and a value as a separator does, as in "Tee + Red" or "Tee ~
-// Red". But it can also be part of the name, as in "Case S24 +".
+// A link can stand between a name and a value as a separator does, as it does in "Tee + Red" and in
+// "Tee ~ Red". But it can also be part of the name, as in "Case S24 +".
 pub fn is_link(c: Char) -> Bool { means_and(c) or c is '*' | '~' }

@@ -1,8 +1,8 @@
 // Compares a title with its product's other titles, and keeps what they all share.
 //
 // A mark is shared if every title has it as a sign, and then it's pinned, so that it stays even at
-// the title's end. Any other mark is left for tidying, which only keeps it between words. So "Card
-// €" and "Card $" give "Card", but "Salt & Pepper" and "Salt + Pepper" give the first. A lone mark
+// the title's end. Any other lone mark is left for tidying, which only keeps it between words. So
+// "Card €" and "Card $" give "Card", but "Salt & Pepper" and "Salt + Pepper" give the first. It
 // doesn't even stay there if some title has nothing in its place.
 part of phrase
 
