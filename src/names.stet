@@ -76,13 +76,19 @@ pub fn Names.reserve(
 
   wanted = spelling.key(request.name)
   is_outranked = @spoken_for.get(wanted) is some(highest) and highest > request.priority
-  if not is_outranked and @taken.add(wanted) { return Given { name: request.name } }
+  if not is_outranked and not @taken.has(wanted) {
+    @taken.add(wanted)
+    return Given { name: request.name }
+  }
 
   edit number = @last_numbers.get_or_insert(spelling.key(series else request.name), 1)
   loop {
     number += 1
     name = numbered(number)
     key = spelling.key(name)
-    if not @spoken_for.has(key) and @taken.add(key) { return Given { name, number } }
+    if not @spoken_for.has(key) and not @taken.has(key) {
+      @taken.add(key)
+      return Given { name, number }
+    }
   }
 }

@@ -37,6 +37,8 @@ pub fn Partition.by<K: Key + Copy>(size: Size, key: fn(Size) -> K) -> Partition 
 
     invariant every i, class in classes { numbers.get(key(i)) == class }
     invariant every class, first in firsts { first < at and classes[first] == class }
+
+    // A new class gets the next number, so classes are numbered in the order that they appear.
     invariant are_first(firsts, classes)
 
     next = numbers.size
